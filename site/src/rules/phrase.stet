@@ -1,0 +1,91 @@
+// A phrase is a row of cards, and the translation that the family typed for it.
+//
+// Each card carries its own cues, and a cue has no position of its own. So moving, removing or
+// wrapping cards can't slide a cue onto another sign.
+import json { Json }
+import ./cue { Cue }
+
+// One use of a sign. `sign` is the sign's id in the book.
+pub data Card { key id: Int, sign: Int, cues: List<Cue> = [] }
+pub Card is Json
+
+pub data Phrase { key id: Int, cards: List<Card> = [], translation: Text = "" }
+pub Phrase is Json
+
+// The positions from `first` to `last`, with both included.
+pub data Span { first: Size, last: Size } where first <= last
+
+pub fn Span.has(self, position: Int) -> Bool { @first <= position <= @last }
+
+pub fn Phrase.add_card(edit self, id: Int, sign: Int) {
+  claim @cards == old @cards + [Card { id, sign }]
+
+  @cards.push(Card { id, sign })
+}
+
+pub fn Phrase.remove_card(edit self, id: Int) {
+  claim @cards == (old @cards).filter(card => card.id != id)
+
+  @cards.retain(card => card.id != id)
+}
+
+// Puts a cue over the cards in `now`, and takes it off the rest of those in `was`. With no `was`
+// that adds a cue, and with no `now` it removes one.
+pub fn Phrase.stretch_cue(edit self, cue: Cue, was: Span?, now: Span?) {
+  claim @cards.size == old @cards.size
+  claim every i in 0..@cards.size { is_restretched((old @cards)[i], @cards[i], i, cue, was, now) }
+
+  for i in 0..@cards.size {
+    if is_in(now, i) {
+      if not @cards[i].cues.has(cue) { @cards[i].cues.push(cue) }
+    } else if is_in(was, i) {
+      @cards[i].cues.retain(other => other != cue)
+    }
+  }
+}
+
+fn is_in(span: Span?, position: Int) -> Bool { span is some(known) and known.has(position) }
+
+// The card is the same sign, only this cue may differ, and it's there just where it was asked for.
+spec fn is_restretched(from: Card, to: Card, at: Int, cue: Cue, was: Span?, now: Span?) -> Bool {
+  is_asked_for = now is some(span) and span.first <= at <= span.last
+  is_let_go = was is some(span) and span.first <= at <= span.last
+  to.id == from.id
+    and to.sign == from.sign
+    and to.cues.has(cue) == (is_asked_for or (from.cues.has(cue) and not is_let_go))
+    and every other: Cue { other == cue or to.cues.has(other) == from.cues.has(other) }
+}
+
+// Each cue that any of the cards has, once, in the order that they first appear.
+pub fn cues_of(cards: [Card]) -> List<Cue> {
+  claim every card in cards {
+    every cue in card.cues { result.has(cue) }
+  }
+
+  var found = List<Cue>()
+  for card in cards {
+    for cue in card.cues {
+      if not found.has(cue) { found.push(cue) }
+    }
+  }
+
+  found
+}
+
+// Each unbroken run of cards that have this cue.
+pub fn runs_of(cards: [Card], cue: Cue) -> List<Span> {
+  claim every run in result { run.last < cards.size }
+  claim every i in 0..cards.size { cards[i].cues.has(cue) == result.any(run => run.has(i)) }
+
+  var runs = List<Span>()
+  for i, card in cards {
+    if not card.cues.has(cue) { continue }
+    if runs.last() is some(run) and run.last + 1 == i {
+      runs[runs.size - 1] = Span { first: run.first, last: i }
+    } else {
+      runs.push(Span { first: i, last: i })
+    }
+  }
+
+  runs
+}
