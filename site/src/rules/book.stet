@@ -1,0 +1,145 @@
+// All of a family's signs and sheets. Sheets are in the order of the lessons, earliest first.
+//
+// Changes name what they're about by its id. One whose subject has gone does nothing, since
+// another tab may have removed it.
+import json { Json }
+import ./phrase { Phrase }
+import ./sheet { Sheet }
+import ./sign { Sign, labels_in }
+
+pub data Book { signs: Map<Int, Sign> = Map(), sheets: List<Sheet> = [], next_id: Int = 1 }
+pub Book is Json
+
+pub type LabelProblem = blank | has_space | taken
+
+// A book with one empty sheet to start on.
+pub fn Book.blank() -> Book {
+  var book = Book {}
+  _ = book.add_sheet()
+  book
+}
+
+fn Book.new_id(edit self) -> Int {
+  @next_id += 1
+  @next_id - 1
+}
+
+pub fn Book.sign(self, id: Int) -> read Sign {
+  @signs.get(id) else panic("a card names a sign that isn't in the book")
+}
+
+pub fn Book.sign_called(self, label: Str) -> Int? {
+  for id, sign in @signs {
+    if sign.is_called(label) { return id }
+  }
+
+  none
+}
+
+pub fn Book.sheets_showing(self, sign: Int) -> Size { @sheets.count(sheet => sheet.shows(sign)) }
+
+// Returns the new sheet's id.
+pub fn Book.add_sheet(edit self) -> Int {
+  id = @new_id()
+  phrase = Phrase { id: @new_id() }
+  @sheets.push(Sheet { id, phrases: [phrase] })
+  id
+}
+
+// A book always has a sheet to work on, so removing the last one leaves a blank one.
+pub fn Book.remove_sheet(edit self, id: Int) {
+  @sheets.retain(sheet => sheet.id != id)
+  if @sheets.is_empty() { _ = @add_sheet() }
+  @forget_bare_signs()
+}
+
+pub fn Book.change_sheet(edit self, id: Int, change: fn(edit Sheet)) {
+  if edit @sheets.first_where(sheet => sheet.id == id) is some(sheet) { change(edit sheet) }
+}
+
+// Returns the new phrase's id.
+pub fn Book.add_phrase(edit self, sheet_id: Int) -> Int {
+  id = @new_id()
+  @change_sheet(sheet_id, sheet => sheet.phrases.push(Phrase { id }))
+  id
+}
+
+pub fn Book.remove_phrase(edit self, id: Int) {
+  for edit sheet in @sheets { sheet.phrases.retain(phrase => phrase.id != id) }
+  @forget_bare_signs()
+}
+
+pub fn Book.change_phrase(edit self, id: Int, change: fn(edit Phrase)) {
+  for edit sheet in @sheets {
+    if edit sheet.phrases.first_where(phrase => phrase.id == id) is some(phrase) {
+      return change(edit phrase)
+    }
+  }
+}
+
+// Adds a card to the end of a phrase for each label that was typed, in the order typed.
+pub fn Book.add_cards(edit self, phrase_id: Int, typed: Str) {
+  if not @sheets.any(sheet => sheet.phrases.any(phrase => phrase.id == phrase_id)) { return }
+  for label in labels_in(typed) {
+    sign = @sign_called(label) else @add_sign(label)
+    id = @new_id()
+    @change_phrase(phrase_id, phrase => phrase.add_card(id, sign))
+  }
+}
+
+pub fn Book.remove_card(edit self, phrase_id: Int, card_id: Int) {
+  @change_phrase(phrase_id, phrase => phrase.remove_card(card_id))
+  @forget_bare_signs()
+}
+
+fn Book.add_sign(edit self, label: Str) -> Int {
+  id = @new_id()
+  @signs[id] = Sign { id, label }
+  id
+}
+
+pub fn Book.change_sign(edit self, id: Int, change: fn(edit Sign)) {
+  if edit @signs.get(id) is some(sign) { change(edit sign) }
+}
+
+// Why this sign can't be given this label, if it can't.
+pub fn Book.label_problem(self, id: Int, typed: Str) -> LabelProblem? {
+  match labels_in(typed) {
+    [] => :blank
+    [label] => if @sign_called(label) is some(other) and other != id { :taken } else { none }
+    else => :has_space
+  }
+}
+
+pub fn Book.relabel(edit self, id: Int, typed: Str) {
+  if @label_problem(id, typed) is none {
+    @change_sign(id, sign => sign.label = labels_in(typed)[0])
+  }
+}
+
+// A sign that's on a sheet can't be removed.
+pub fn Book.remove_sign(edit self, id: Int) {
+  if @sheets_showing(id) == 0 { @signs.retain((other, _) => other != id) }
+}
+
+// A mistyped label shouldn't be suggested forever. A sign that someone has put any work into stays.
+fn Book.forget_bare_signs(edit self) {
+  used = Set.of(@sheets.flat_map(sheet => sheet.cards()).map(card => card.sign))
+  @signs.retain((id, sign) => used.has(id) or sign != Sign { id, label: sign.label })
+}
+
+// What the rest of the page takes for granted. A book from outside is checked against this.
+pub fn Book.is_sound(self) -> Bool {
+  phrases = @sheets.flat_map(sheet => sheet.phrases)
+  cards = phrases.flat_map(phrase => phrase.cards)
+  ids = @signs.keys()
+    + @sheets.map(sheet => sheet.id)
+    + phrases.map(phrase => phrase.id)
+    + cards.map(card => card.id)
+
+  not @sheets.is_empty()
+    and Set.of(ids).size == ids.size
+    and ids.all(id => id < @next_id)
+    and cards.all(card => @signs.has(card.sign))
+    and @signs.all((id, sign) => sign.id == id and @label_problem(id, sign.label) is none)
+}

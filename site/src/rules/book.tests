@@ -1,0 +1,77 @@
+import ./samples { book_of, labels }
+
+fn first_sheet(book: Book) -> Text { labels(book, book.sheets[0].cards().map(card => card.sign)) }
+
+fn id_of(book: Book, label: Str) -> Int { book.sign_called(label) else panic("no such sign") }
+
+test "cards are added in the order typed, and a label in other capitals is the same sign" {
+  book = book_of(["MILK you WANT milk"])
+  expect first_sheet(book) == "MILK you WANT MILK"
+  expect book.signs.size == 3
+}
+
+test "a label can't be blank, two words or another sign's" {
+  var book = book_of(["MILK MORE"])
+  milk = id_of(book, "MILK")
+  expect book.label_problem(milk, " ") == :blank
+  expect book.label_problem(milk, "OAT MILK") == :has_space
+  expect book.label_problem(milk, " more ") == :taken
+  book.relabel(milk, "more")
+  expect first_sheet(book) == "MILK MORE"
+  book.relabel(milk, " Milk ")
+  expect first_sheet(book) == "Milk MORE"
+}
+
+test "a typo is forgotten with its last card, but a sign with a note is kept" {
+  var book = book_of(["MLIK MORE"])
+  book.change_sign(id_of(book, "MORE"), sign => sign.note = "Tap twice")
+  book.remove_phrase(book.sheets[0].phrases[0].id)
+  expect labels(book, book.signs.keys()) == "MORE"
+}
+
+test "cards typed into a phrase that has gone make no signs" {
+  var book = Book.blank()
+  book.add_cards(99, "MILK")
+  expect book == Book.blank()
+}
+
+type Id = Int where 0 <= it < 12
+type Label = milk | more | eat
+
+type Step =
+  | add_sheet
+  | remove_sheet(Id)
+  | add_phrase(Id)
+  | remove_phrase(Id)
+  | add_card(Id, Label)
+  | remove_card(Id, Id)
+  | relabel(Id, Label)
+  | learn(Id)
+  | remove_sign(Id)
+
+test "no run of changes leaves a book unsound" (steps: List<Step>) {
+  var book = book_of(["MILK MORE,MILK"])
+  for step in steps {
+    match step {
+      :add_sheet => _ = book.add_sheet()
+      :remove_sheet(id) => book.remove_sheet(id)
+      :add_phrase(id) => _ = book.add_phrase(id)
+      :remove_phrase(id) => book.remove_phrase(id)
+      :add_card(id, label) => book.add_cards(id, label.name)
+      :remove_card(phrase, card) => book.remove_card(phrase, card)
+      :relabel(id, label) => book.relabel(id, label.name)
+      :learn(id) => book.change_sign(id, sign => sign.is_learned = true)
+      :remove_sign(id) => book.remove_sign(id)
+    }
+
+    expect book.is_sound()
+  }
+}
+
+test "a damaged book isn't sound" {
+  book = book_of(["MILK MORE"])
+  expect not Book { ..book, signs: Map() }.is_sound()
+  expect not Book { ..book, sheets: [] }.is_sound()
+  expect not Book { ..book, sheets: book.sheets + book.sheets }.is_sound()
+  expect not Book { ..book, next_id: 2 }.is_sound()
+}

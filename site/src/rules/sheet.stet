@@ -1,0 +1,17 @@
+// One sheet for the fridge, as the family has entered it. layout.stet works out how it's printed.
+import json { Json }
+import ./phrase { Card, Phrase }
+
+pub data Sheet { key id: Int, title: Text = "", phrases: List<Phrase> = [] }
+pub Sheet is Json
+
+pub fn Sheet.name(self) -> Str {
+  if @title.is_blank() { "Untitled sheet" } else { @title }
+}
+
+// Every card, in reading order.
+pub fn Sheet.cards(self) -> List<Card> { @phrases.flat_map(phrase => phrase.cards) }
+
+pub fn Sheet.shows(self, sign: Int) -> Bool {
+  @phrases.any(phrase => phrase.cards.any(card => card.sign == sign))
+}
