@@ -36,6 +36,19 @@ pub fn Book.sign_called(self, label: Str) -> Int? {
   none
 }
 
+pub fn Book.learned(self) -> Set<Int> {
+  claim every id: Int {
+    result.has(id) == (@signs.get(id) is some(sign) and sign.is_learned)
+  }
+
+  var ids = Set<Int>()
+  for id, sign in @signs {
+    if sign.is_learned { ids.add(id) }
+  }
+
+  ids
+}
+
 pub fn Book.sheets_showing(self, sign: Int) -> Size { @sheets.count(sheet => sheet.shows(sign)) }
 
 // Returns the new sheet's id.
