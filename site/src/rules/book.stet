@@ -137,7 +137,7 @@ pub fn Book.remove_sign(edit self, id: Int) {
 
 // A mistyped label shouldn't be suggested forever. A sign that someone has put any work into stays.
 fn Book.forget_bare_signs(edit self) {
-  used = Set.of(@sheets.flat_map(sheet => sheet.cards()).map(card => card.sign))
+  used = Set.of(@sheets.flat_map(sheet => sheet.signs()))
   @signs.retain((id, sign) => used.has(id) or sign != Sign { id, label: sign.label })
 }
 

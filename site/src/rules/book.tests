@@ -1,6 +1,6 @@
 import ./samples { book_of, labels }
 
-fn first_sheet(book: Book) -> Text { labels(book, book.sheets[0].cards().map(card => card.sign)) }
+fn first_sheet(book: Book) -> Text { labels(book, book.sheets[0].signs()) }
 
 fn id_of(book: Book, label: Str) -> Int { book.sign_called(label) else panic("no such sign") }
 

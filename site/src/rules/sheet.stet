@@ -2,7 +2,13 @@
 import json { Json }
 import ./phrase { Card, Phrase }
 
-pub data Sheet { key id: Int, title: Text = "", phrases: List<Phrase> = [] }
+pub data Sheet {
+  key id: Int,
+  title: Text = "",
+  phrases: List<Phrase> = [],
+  review_size: Size = 4,  // The most signs that its review strip may have.
+}
+
 pub Sheet is Json
 
 pub fn Sheet.name(self) -> Str {
@@ -11,6 +17,12 @@ pub fn Sheet.name(self) -> Str {
 
 // Every card, in reading order.
 pub fn Sheet.cards(self) -> List<Card> { @phrases.flat_map(phrase => phrase.cards) }
+
+pub fn Sheet.signs(self) -> List<Int> {
+  claim every sign: Int { result.has(sign) == @shows(sign) }
+
+  @cards().map(card => card.sign)
+}
 
 pub fn Sheet.shows(self, sign: Int) -> Bool {
   @phrases.any(phrase => phrase.cards.any(card => card.sign == sign))

@@ -1,0 +1,63 @@
+// Gathers a sheet's review strip from the sheets before it.
+//
+// Signs wait in a queue, and go to its back whenever a sheet shows them, in a phrase or in its own
+// strip. So one week's strip doesn't repeat the last, and old signs all come round again.
+import ./sheet { Sheet }
+
+spec fn has_no_repeats(signs: [Int]) -> Bool {
+  every later in 0..signs.size {
+    every earlier in 0..later { signs[earlier] != signs[later] }
+  }
+}
+
+spec fn is_taught(sign: Int, sheets: [Sheet]) -> Bool { sheets.any(sheet => sheet.shows(sign)) }
+
+pub fn review_for(sheet: Sheet, earlier: [Sheet], learned: Set<Int>) -> List<Int> {
+  claim every sign in result { is_taught(sign, earlier) and not sheet.shows(sign) }
+  claim has_no_repeats(result) and result.size <= sheet.review_size
+
+  // The strip is only short if there's nothing more to review.
+  claim result.size == sheet.review_size or every sign: Int {
+    if is_taught(sign, earlier) and not sheet.shows(sign) { result.has(sign) }
+  }
+
+  var queue = List<Int>()
+  for done, past in earlier {
+    invariant has_no_repeats(queue)
+    invariant every sign: Int { queue.has(sign) == is_taught(sign, earlier[..done]) }
+
+    reviewed = next_in_line(queue, past, learned)
+    send_to_back(edit queue, reviewed)
+    send_to_back(edit queue, past.signs())
+  }
+
+  next_in_line(queue, sheet, learned)
+}
+
+// Signs that aren't learned yet go ahead of the rest.
+fn next_in_line(queue: [Int], sheet: Sheet, learned: Set<Int>) -> List<Int> {
+  proved require has_no_repeats(queue)
+  claim every sign in result { queue.has(sign) and not sheet.shows(sign) }
+  claim has_no_repeats(result) and result.size <= sheet.review_size
+  claim result.size == sheet.review_size
+    or every sign in queue { sheet.shows(sign) or result.has(sign) }
+
+  waiting = queue.filter(sign => not sheet.shows(sign))
+  var strip =
+    waiting.filter(sign => not learned.has(sign)) + waiting.filter(sign => learned.has(sign))
+  strip.truncate(sheet.review_size)
+  strip
+}
+
+fn send_to_back(edit queue: List<Int>, signs: [Int]) {
+  proved require has_no_repeats(queue)
+  claim has_no_repeats(queue)
+  claim every sign: Int {
+    queue.has(sign) == ((old queue).has(sign) or signs.has(sign))
+  }
+
+  for sign in signs {
+    queue.retain(other => other != sign)
+    queue.push(sign)
+  }
+}
