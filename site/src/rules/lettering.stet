@@ -29,7 +29,7 @@ pub fn Font.height_of(self, text: Str, room: Size) -> Size {
   widths = unicode.words(text).map(word => @width_of(word) + space)
 
   // A word that's wider than the room is broken, which may waste a letter's width on each line.
-  lines = wrap(widths, room + space, Fit.of).sum(line => {
+  lines = wrap(widths, widths.map(Fit.of), room + space).sum(line => {
     width = line.sum() - space
     if width <= room { 1 } else { width.ceil_div(max(room - @size, 1)) }
   })

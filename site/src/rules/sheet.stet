@@ -2,11 +2,15 @@
 import json { Json }
 import ./phrase { Card, Phrase }
 
+pub type CardSize = small | medium | large
+pub CardSize is Json
+
 pub data Sheet {
   key id: Int,
   title: Text = "",
   phrases: List<Phrase> = [],
-  review_size: Size = 4,  // The most signs that its review strip may have.
+  card_size: CardSize = :medium,
+  review_size: Size = 6,  // The most signs that its review strip may have.
 }
 
 pub Sheet is Json

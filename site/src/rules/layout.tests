@@ -1,0 +1,53 @@
+import ./cue { Cue }
+import ./phrase { Span }
+import ./samples { book_of, labels }
+
+fn signs_by_line(book: Book, index: Size = 0) -> List<List<Text>> {
+  lay_out(book, index).pages.map(page => {
+    page.map(line => labels(book, line.tiles.map(tile => tile.card.sign)))
+  })
+}
+
+expect lay_out(Book.blank(), 0).pages.is_empty()
+
+test "six cards fit across, and a reminder takes the room of two" {
+  expect signs_by_line(book_of(["A B C D E F G"], learned: "A B C D E F G"))
+    == [["A B C D E F", "G"]]
+  expect signs_by_line(book_of(["A B C D E F G"], learned: "A C D E F G")) == [["A B C D E", "F G"]]
+}
+
+test "each phrase and the review strip begin a line of their own" {
+  book = book_of(["OLD", "A,,B"])
+  expect signs_by_line(book, 1) == [["A", "B", "OLD"]]
+  sections = lay_out(book, 1).pages[0].map(line => line.setting.section)
+  expect sections == [:phrase(1, ""), :phrase(2, ""), :review]
+}
+
+test "a cue that's cut by a line break is left open on both sides of it" {
+  var book = book_of(["A B C D E"])
+  book.sheets[0].phrases[0].stretch_cue(Cue.of(:brows_up), none, Span { first: 1, last: 3 })
+  [[top, bottom]] = lay_out(book, 0).pages else panic("expected two lines on one page")
+  expect top.bars.map(bar => (bar.span, top.is_open_before(bar), top.is_open_after(bar)))
+    == [(Span { first: 1, last: 2 }, false, true)]
+  expect bottom.bars.map(bar => (bar.span, bottom.is_open_before(bar), bottom.is_open_after(bar)))
+    == [(Span { first: 0, last: 0 }, true, false)]
+}
+
+test "a phrase moves to the next page whole" {
+  book = book_of(["A,B,C,D,E F G H"])
+  expect signs_by_line(book) == [["A", "B", "C", "D"], ["E F G", "H"]]
+}
+
+test "a phrase that's longer than a page starts where it is" {
+  pages = signs_by_line(book_of(["A," + "B ".repeat(80)]))
+  expect pages.size == 3 and pages[0][..2] == ["A", "B B B B B"]
+}
+
+test "no line is wider than the page" (size: CardSize, lengths: List<u8>, note: u8) {
+  var book = book_of([lengths.map(length => "W".repeat(length)).join(" ")])
+  book.sheets[0].card_size = size
+  for _, edit sign in book.signs { sign.note = "n".repeat(note) }
+  for line in lay_out(book, 0).pages.flat_map(page => page) {
+    expect line.tiles.sum(tile => line.size_of(tile, book).width() + card_gap) <= line_room
+  }
+}
