@@ -1,0 +1,70 @@
+// One phrase: its translation, its cards and the field that adds more.
+import icons { Icon }
+import extra/sortable { Sortable }
+import ../family
+import ../rules/phrase { Card, Phrase }
+import ./sign_field { SignField }
+
+pub view PhraseEditor(phrase: Phrase, number: Int) {
+  id = phrase.id
+
+  <article class="phrase" aria-label="Phrase {number}">
+    <header>
+      <span class="phrase-number">"{number}"</span>
+      <input
+        aria-label="Translation of phrase {number}"
+        placeholder="What it means, in your own words"
+        maxlength="200"
+        autocomplete="off"
+        value={phrase.translation}
+        on.input={family.change_phrase(id, it => it.translation = copy value)}
+      />
+      <button
+        class="ghost icon"
+        aria-label="Remove phrase {number}"
+        on.click={family.change(book => book.remove_phrase(id))}
+      >
+        <Icon name={icons.trash_2}/>
+      </button>
+    </header>
+    if phrase.cards.is_empty() {
+      <p class="hint">
+        "Type your teacher's labels in the order they're signed, with a space between each."
+      </p>
+    } else {
+      <div class="track"><Cards phrase={phrase} number={number}/></div>
+    }
+    <footer><SignField phrase={id} number={number}/></footer>
+  </article>
+}
+
+view Cards(phrase: Phrase, number: Int) {
+  id = phrase.id
+
+  <Sortable
+    class="cards"
+    label="Signs of phrase {number}"
+    flow={:across}
+    items={phrase.cards}
+    id={card => card.id}
+    name={card => family.book.sign(card.sign).label}
+    on.move={family.change_phrase(id, it => value.apply(edit it.cards, card => card.id))}
+  >
+    view row(card) { <SignCard card={card} phrase={id}/> }
+  </Sortable>
+}
+
+view SignCard(card: Card, phrase: Int) {
+  sign = family.book.sign(card.sign)
+
+  <div class="sign-card">
+    <span class="label">{sign.label}</span>
+    <button
+      class="remove plain"
+      aria-label="Remove {sign.label}"
+      on.click={family.change(book => book.remove_card(phrase, card.id))}
+    >
+      <Icon name={icons.x}/>
+    </button>
+  </div>
+}

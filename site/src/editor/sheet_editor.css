@@ -1,0 +1,49 @@
+.editor {
+  display: grid;
+  grid-template-columns: minmax(0, 1fr);
+  align-content: start;
+  gap: 1rem;
+  padding: 1.25rem 1.25rem 4rem;
+}
+
+.title {
+  width: 100%;
+  height: auto;
+  padding: 0.25rem 0.5rem;
+  border-color: transparent;
+  background: none;
+  box-shadow: none;
+  font: 700 1.6rem var(--font-heading);
+}
+
+.title:hover { border-color: var(--input) }
+
+.phrases {
+  display: grid;
+  grid-template-columns: minmax(0, 1fr);
+  gap: 1rem;
+}
+
+.phrases > :global(.sortable-row) {
+  position: relative;
+  display: block;
+  padding: 0.75rem;
+  border-radius: 14px;
+  box-shadow: 0 1px 3px rgb(60 40 10 / 0.07);
+}
+
+.phrases > :global(.sortable-row) > :global(.sortable-handle) {
+  position: absolute;
+  top: 0.75rem;
+  left: 0.3rem;
+}
+
+.add-phrase {
+  height: 3rem;
+  border: 2px dashed var(--border);
+  border-radius: 14px;
+  background: none;
+  color: var(--primary-text);
+}
+
+.add-phrase:hover { border-color: var(--primary) }

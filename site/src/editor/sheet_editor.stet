@@ -1,0 +1,51 @@
+// The open sheet's title and phrases.
+import icons { Icon }
+import extra/sortable { Sortable }
+import ../family
+import ../rules/phrase { Phrase }
+import ./phrase_editor { PhraseEditor }
+
+pub view SheetEditor() {
+  fn add_phrase() {
+    sheet = family.sheet.id
+    id = family.change(book => book.add_phrase(sheet))
+    Window.focus("add-signs-{id}")
+  }
+
+  fn move_phrase(move: sortable.Move<Int>) {
+    family.change_sheet(sheet => move.apply(edit sheet.phrases, phrase => phrase.id))
+  }
+
+  <section class="editor" aria-label="Sheet editor">
+    <input
+      id="sheet-title"
+      class="title"
+      aria-label="Sheet title"
+      placeholder="Name this sheet, such as Bath time"
+      maxlength="80"
+      autocomplete="off"
+      value={family.sheet.title}
+      on.input={family.change_sheet(sheet => sheet.title = copy value)}
+    />
+    <Sortable
+      class="phrases"
+      label="Phrases"
+      items={family.sheet.phrases}
+      id={phrase => phrase.id}
+      name={phrase => "phrase {number_of(phrase)}"}
+      by_handle_only
+      on.move={move_phrase(value)}
+    >
+      view row(phrase) {
+        <PhraseEditor phrase={phrase} number={number_of(phrase)}/>
+      }
+    </Sortable>
+    <button class="add-phrase" on.click={add_phrase()}>
+      <Icon name={icons.plus}/>"Add a phrase"
+    </button>
+  </section>
+}
+
+fn number_of(phrase: Phrase) -> Int {
+  (family.sheet.phrases.find_where(other => other.id == phrase.id) else 0) + 1
+}

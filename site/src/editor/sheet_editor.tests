@@ -1,0 +1,63 @@
+import test_tabs { css, role }
+import ../steps { add_signs, cards, open_blank }
+
+with test_tabs
+
+test "labels become cards in the order typed, and are still there after a reload" {
+  tab = open_blank()
+  tab.type("Sheet title", "Snack time")
+  add_signs(tab, 1, "MILK YOU")
+  add_signs(tab, 1, " want  milk ")
+  tab.type("Translation of phrase 1", "Do you want milk?")
+  expect tab.value("Signs to add to phrase 1") == ""
+  tab.reload()
+  expect cards(tab) == "MILK YOU want MILK"
+  expect tab.value("Sheet title") == "Snack time"
+  expect tab.value("Translation of phrase 1") == "Do you want milk?"
+}
+
+test "a translation never makes signs, and signs never make a translation" {
+  tab = open_blank()
+  tab.type("Translation of phrase 1", "More milk")
+  tab.click("Add a phrase")
+  expect tab.is_focused("Signs to add to phrase 2")
+  add_signs(tab, 2, "EAT")
+  expect cards(tab) == "EAT"
+  expect tab.value("Translation of phrase 2") == ""
+}
+
+test "only the family's own signs are suggested, and only a pick uses one" {
+  tab = open_blank()
+  add_signs(tab, 1, "MILKSHAKE MORE MILK")
+  tab.type("Signs to add to phrase 1", "YOU mi")
+  expect tab.texts(role(:option)) == ["MILK", "MILKSHAKE"]
+  tab.click(role(:option, "MILK"))
+  add_signs(tab, 1, "MO")
+  expect cards(tab) == "MILKSHAKE MORE MILK YOU MILK MO"
+}
+
+test "cards and phrases can be removed" {
+  tab = open_blank()
+  add_signs(tab, 1, "A B C")
+  tab.click("Add a phrase")
+  add_signs(tab, 2, "D")
+  tab.click("Remove B")
+  expect cards(tab) == "A C D"
+  tab.click("Remove phrase 1")
+  expect cards(tab) == "D"
+  expect tab.texts(css(".phrase-number")) == ["1"]
+}
+
+test "cards and phrases are put in order by their handles" {
+  tab = open_blank()
+  add_signs(tab, 1, "A B C")
+  tab.click("Add a phrase")
+  add_signs(tab, 2, "D")
+  tab.focus("Move A")
+  for key in ["space", "right", "right", "space"] { tab.press(key) }
+  expect cards(tab) == "B C A D"
+  tab.focus("Move phrase 2")
+  for key in ["space", "up", "space"] { tab.press(key) }
+  tab.reload()
+  expect cards(tab) == "D B C A"
+}

@@ -1,0 +1,47 @@
+// The field where labels are typed. It only ever suggests signs that the family has entered.
+import text_search
+import widgets/combobox { Combobox }
+import ../family
+
+const most_suggestions = 8
+
+pub view SignField(phrase: Int, number: Int) {
+  var typed = ""
+
+  // The last word is the one that's still being typed.
+  live unfinished = Text(@typed.cut_last(' ').1 else @typed)
+  live suggestions = labels_like(@unfinished)
+
+  fn add(labels: Text) {
+    id = phrase
+    family.change(book => book.add_cards(id, labels))
+    @typed = ""
+  }
+
+  <form on.submit={add(@typed)}>
+    <Combobox
+      id="add-signs-{phrase}"
+      aria-label="Signs to add to phrase {number}"
+      placeholder="Type sign labels, then Enter"
+      autocapitalize="characters"
+      spellcheck="false"
+      no_options=""
+      text={@typed}
+      options={@suggestions}
+      on.input={@typed = value}
+      on.pick={add("{@typed.strip_suffix(@unfinished) else ""}{value}")}
+    >
+      view row(label) { {label} }
+    </Combobox>
+    <button aria-label="Add to phrase {number}" disabled={@typed.is_blank()}>"Add"</button>
+  </form>
+}
+
+fn labels_like(typed: Str) -> List<Text> {
+  if typed.is_empty() { return [] }
+  var labels = family.book.signs.values().map(sign => sign.label)
+  labels.retain(label => text_search.contains(label, typed))
+  labels.sort_by(label => label.size)
+  labels.truncate(most_suggestions)
+  labels
+}
