@@ -25,3 +25,16 @@ h1 {
   display: grid;
   grid-template-columns: minmax(0, 1fr);
 }
+
+/* With room for both, the editor and the preview sit side by side, and each scrolls by itself. */
+@media screen and (min-width: 60rem) {
+  .workbench {
+    grid-template-columns: repeat(2, minmax(0, 1fr));
+    height: calc(100dvh - 3.5rem);
+  }
+
+  .workbench > :global(*) {
+    position: relative;
+    overflow-y: auto;
+  }
+}

@@ -1,6 +1,7 @@
 // A builder of fridge sheets for families who are learning to sign.
 import icons { Icon }
 import ./editor/sheet_editor { SheetEditor }
+import ./paper/fridge { Fridge }
 
 view Page() {
   <div class="app">
@@ -9,6 +10,7 @@ view Page() {
     </header>
     <main class="workbench">
       <SheetEditor/>
+      <Fridge/>
     </main>
   </div>
 }

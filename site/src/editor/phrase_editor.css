@@ -91,11 +91,9 @@ footer :global(form input) {
 .cards :global(.sortable-handle) {
   position: absolute;
   z-index: 1;
-  top: 2px;
-  left: 2px;
-  width: 24px;
-  height: 24px;
-  min-height: 0;
+  top: -3px;
+  left: -2px;
+  scale: 0.8;
   color: var(--faint-ink);
 }
 

@@ -1,0 +1,43 @@
+.fridge {
+  background: linear-gradient(100deg, light-dark(#d3ebe3, #1d3531), light-dark(#b5dad0, #142724));
+}
+
+.door {
+  display: grid;
+  gap: 2rem;
+  max-width: 54rem;
+  margin-inline: auto;
+  padding: 1.75rem clamp(0.75rem, 2.5vw, 2.5rem) 3rem;
+}
+
+.nothing-yet {
+  display: grid;
+  place-items: center;
+  aspect-ratio: 1;
+  margin: 0;
+  padding: 2rem;
+  border: 2px dashed light-dark(#6fa99b, #3f6b63);
+  border-radius: 6px;
+  font-size: 1.05rem;
+  text-align: center;
+}
+
+@media screen {
+  .door :global(.page) {
+    position: relative;
+    box-shadow: 0 1px 2px rgb(0 40 30 / 0.2), 0 10px 28px rgb(0 40 30 / 0.2);
+  }
+
+  /* This is the magnet. */
+  .door :global(.page)::before {
+    content: "";
+    position: absolute;
+    top: -0.7rem;
+    left: calc(50% - 0.9rem);
+    width: 1.8rem;
+    height: 1.8rem;
+    border-radius: 50%;
+    background: radial-gradient(circle at 35% 30%, #ff9d85, #e4543a 60%, #bd3a24);
+    box-shadow: 0 2px 4px rgb(0 0 0 / 0.35);
+  }
+}

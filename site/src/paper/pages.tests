@@ -1,0 +1,95 @@
+import test_tabs { css }
+import unicode
+import ../rules/book { Book }
+import ../rules/cue { Cue }
+import ../rules/phrase { Span }
+import ../rules/samples { book_of }
+import ../rules/sheet { CardSize }
+import ../steps { add_signs, open_blank, open_with, printed, printed_cues, reminded }
+
+with test_tabs
+
+test "the preview follows what's typed" {
+  tab = open_blank()
+  expect tab.is_visible(css(".nothing-yet"))
+  tab.type("Sheet title", "Snack time")
+  add_signs(tab, 1, "MORE MILK MORE")
+  tab.type("Translation of phrase 1", "More milk!")
+  expect not tab.is_visible(css(".nothing-yet"))
+  expect tab.texts(css(".page h2")) == ["Snack time"]
+  expect tab.texts(css(".translation")) == ["More milk!"]
+  expect printed(tab) == "MORE MILK MORE"
+  expect reminded(tab) == "MORE MILK"
+}
+
+test "an unfamiliar sign has one reminder, across phrases, pages and the review strip" {
+  book = book_of(["OLD KNOWN A", "A B,C A,D,E,F,G,B H A"], learned: "KNOWN C")
+  tab = open_with(book)
+  expect tab.texts(css(".page-number")) == ["Page 1 of 2", "Page 2 of 2"]
+  expect printed(tab) == "A B C A D E F G B H A OLD KNOWN"
+  expect reminded(tab) == "A B D E F G H OLD"
+  expect tab.texts(css(".review .gloss")) == ["OLD", "KNOWN"]
+  expect tab.texts(css(".count")) == ["1", "2", "3", "4", "5", "6", "7"]
+}
+
+test "a bar is drawn over the same signs wherever the line breaks" {
+  var book = book_of(["A B C D E F G H I"], learned: "A B C D E F G H I")
+  book.sheets[0].phrases[0].stretch_cue(Cue.of(:brows_up), none, Span { first: 2, last: 6 })
+  book.sheets[0].phrases[0].stretch_cue(Cue.of(:head_nod), none, Span { first: 6, last: 8 })
+
+  book.sheets[0].card_size = :small
+  expect printed_cues(open_with(book))
+    == ["Eyebrows raised: C D E F G", "Head nod: G H", "Head nod: I"]
+  book.sheets[0].card_size = :medium
+  expect printed_cues(open_with(book))
+    == ["Eyebrows raised: C D E F", "Eyebrows raised: G", "Head nod: G H I"]
+  book.sheets[0].card_size = :large
+  tab = open_with(book)
+  expect printed_cues(tab)
+    == ["Eyebrows raised: C D", "Eyebrows raised: E F G", "Head nod: G H", "Head nod: I"]
+  expect tab.texts(css(".open-after")) == ["Eyebrows raised", "Head nod"]
+  expect tab.count(css(".open-before")) == 2
+}
+
+// Every text is about as long as its field allows.
+fn wordy_book(word: Str, size: CardSize) -> Book {
+  phrase = "A {word}{word}{word} B C D {word} A B C"
+  var book = book_of(["OLD OLDER OLDEST X Y Z", "{phrase},{phrase},B,{phrase},C"], learned: "B C")
+  prose = (word + " ").repeat(30)
+  for _, edit sign in book.signs {
+    sign.note = unicode.first_graphemes(prose, if sign.id % 3 == 0 { 240 } else { 110 })
+    sign.meaning = unicode.first_graphemes(prose, 40)
+  }
+
+  edit sheet = book.sheets[1]
+  sheet.card_size = size
+  sheet.title = unicode.first_graphemes(prose, 80)
+  for edit each in sheet.phrases {
+    each.translation = unicode.first_graphemes(prose, 200)
+    each.stretch_cue(Cue { face: :other, words: unicode.first_graphemes(prose, 40) }, none, Span {
+      first: 0,
+      last: 0,
+    })
+
+    each.stretch_cue(Cue.of(:brows_down), none, Span { first: 0, last: 7 })
+  }
+
+  book
+}
+
+test "however long the words are, nothing runs off a page" {
+  set_time_limit(2m)
+  for word in ["something", "WOMBWOMB", "ありがとうね"] {
+    for size in CardSize.all {
+      tab = open_with(wordy_book(word, size))
+      expect not tab.overflows_horizontally(css(".layers"))
+
+      // A page that held too much would have grown taller than 278 by 210.
+      for page in tab.bounding_boxes(css(".page")) {
+        expect page.height <= page.width * 278.0 / 210.0 + 1.0
+      }
+
+      tab.close()
+    }
+  }
+}
