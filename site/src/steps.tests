@@ -1,6 +1,6 @@
 // What the page tests have in common.
 import json
-import test_tabs { BrowserTab, css, open_tab }
+import test_tabs { BrowserTab, css, open_tab, role }
 import ./rules/book { Book }
 
 pub fn open_blank() -> BrowserTab { open_tab("/") }
@@ -46,4 +46,9 @@ pub fn printed_cues(tab: BrowserTab) -> List<Text> {
 
     "{words[i]}: {beneath.join(" ")}"
   })
+}
+
+pub fn add_cue(tab: BrowserTab, phrase: Int, words: Str) {
+  tab.click("Add a facial cue to phrase {phrase}")
+  tab.click(role(:menuitem, words))
 }

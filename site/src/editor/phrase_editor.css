@@ -42,14 +42,14 @@ header input::placeholder { font-weight: 400 }
 
 footer { flex-wrap: wrap }
 
-footer :global(form) {
+footer > :global(form) {
   display: flex;
   flex: 1 1 14rem;
   flex-direction: row;
   gap: 0.5rem;
 }
 
-footer :global(form input) {
+footer > :global(form input) {
   flex: 1;
   min-width: 0;
 }

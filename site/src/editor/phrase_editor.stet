@@ -3,6 +3,8 @@ import icons { Icon }
 import extra/sortable { Sortable }
 import ../family
 import ../rules/phrase { Card, Phrase }
+import ./cue_lanes { CueLanes }
+import ./cue_menu { CueMenu }
 import ./sign_field { SignField }
 
 pub view PhraseEditor(phrase: Phrase, number: Int) {
@@ -32,9 +34,15 @@ pub view PhraseEditor(phrase: Phrase, number: Int) {
         "Type your teacher's labels in the order they're signed, with a space between each."
       </p>
     } else {
-      <div class="track"><Cards phrase={phrase} number={number}/></div>
+      <div class="track">
+        <CueLanes phrase={phrase}/>
+        <Cards phrase={phrase} number={number}/>
+      </div>
     }
-    <footer><SignField phrase={id} number={number}/></footer>
+    <footer>
+      <SignField phrase={id} number={number}/>
+      <CueMenu phrase={phrase} number={number}/>
+    </footer>
   </article>
 }
 

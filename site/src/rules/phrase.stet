@@ -17,6 +17,27 @@ pub data Span { first: Size, last: Size } where first <= last
 
 pub fn Span.has(self, position: Int) -> Bool { @first <= position <= @last }
 
+pub table End | label: Str {
+  first       | "Start"
+  last        | "End"
+}
+
+pub fn Span.at(self, end: End) -> Size {
+  if end == :first { @first } else { @last }
+}
+
+// Moves one end by some cards. It stops at the phrase's edge, and at the other end.
+pub fn Span.pulled(self, end: End, cards: Int, card_count: Size) -> Span {
+  match end {
+    :first => Span { ..self, first: (@first + cards).clamp(0, @last) }
+    :last => Span { ..self, last: max(min(@last + cards, card_count - 1), @first) }
+  }
+}
+
+pub fn Phrase.whole(self) -> Span? {
+  if @cards.is_empty() { none } else { Span { first: 0, last: @cards.size - 1 } }
+}
+
 pub fn Phrase.add_card(edit self, id: Int, sign: Int) {
   claim @cards == old @cards + [Card { id, sign }]
 

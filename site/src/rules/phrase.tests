@@ -47,3 +47,9 @@ test "a new card doesn't take on the cue before it" {
   phrase.add_card(2, 102)
   expect runs_of(phrase.cards, brows) == [span(0, 1)]
 }
+
+expect span(1, 2).pulled(:last, 1, 5) == span(1, 3)
+expect span(1, 2).pulled(:last, 9, 5) == span(1, 4)
+expect span(1, 2).pulled(:last, -9, 5) == span(1, 1)
+expect span(1, 2).pulled(:first, -9, 5) == span(0, 2)
+expect span(1, 2).pulled(:first, 9, 5) == span(2, 2)

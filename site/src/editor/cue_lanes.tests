@@ -1,0 +1,89 @@
+import test_tabs { BrowserTab, css, role }
+import ../rules/samples { book_of }
+import ../steps { add_cue, open_with, printed_cues }
+
+with test_tabs
+
+const start = "Start of Head nod"
+const end = "End of Head nod"
+
+fn nodding() -> BrowserTab {
+  tab = open_with(book_of(["A B C D E"], learned: "A B C D E"))
+  add_cue(tab, 1, "Head nod")
+  tab
+}
+
+// Presses a grip, and drags it sideways without letting go.
+fn pull(tab: BrowserTab, grip: Str, pixels: F64) {
+  tab.point_at(grip, 6.0, 10.0)
+  tab.pointer_down()
+  tab.point_at(grip, 6.0 + pixels, 10.0)
+}
+
+test "a cue starts over the whole phrase, and its ends are dragged to the nearest sign" {
+  tab = nodding()
+  expect printed_cues(tab) == ["Head nod: A B C D E"]
+  pull(tab, end, -130.0)
+  tab.pointer_up()
+  pull(tab, start, 180.0)
+  tab.pointer_up()
+  tab.reload()
+  expect printed_cues(tab) == ["Head nod: C D"]
+
+  // The editor's bar lines up with the same two cards.
+  bar = tab.bounding_box(css(".cue-bar"))
+  cards = tab.bounding_boxes(css(".sign-card"))
+  expect (bar.x, bar.x + bar.width) == (cards[2].x, cards[3].x + cards[3].width)
+}
+
+test "the arrow keys move an end, which stops at the edge and at the other end" {
+  tab = nodding()
+  for key in ["right", "left", "left"] { tab.press_in(end, key) }
+  expect printed_cues(tab) == ["Head nod: A B C"]
+  for _ in 0..4 { tab.press_in(start, "right") }
+  expect printed_cues(tab) == ["Head nod: C"]
+}
+
+test "Escape gives up a drag" {
+  tab = nodding()
+  pull(tab, end, -224.0)
+  expect tab.is_visible("Head nod over A B C")
+  tab.press("escape")
+  tab.pointer_up()
+  expect tab.is_visible("Head nod over A B C D E")
+  expect printed_cues(tab) == ["Head nod: A B C D E"]
+}
+
+test "a cue can be used twice in a phrase, and one of its bars removed" {
+  tab = nodding()
+  for _ in 0..3 { tab.press_in(end, "left") }
+  tab.click("Add Head nod to E")
+  expect printed_cues(tab) == ["Head nod: A B", "Head nod: E"]
+  tab.click("Head nod over A B")
+  tab.click(role(:menuitem, "Remove this cue"))
+  expect printed_cues(tab) == ["Head nod: E"]
+  tab.click("Head nod over E")
+  tab.click(role(:menuitem, "Cover the whole phrase"))
+  expect printed_cues(tab) == ["Head nod: A B C D E"]
+}
+
+test "a cue stays with its signs when cards are moved or removed" {
+  tab = nodding()
+  for _ in 0..2 { tab.press_in(end, "left") }
+  tab.focus("Move A")
+  for key in ["space", "right", "right", "right", "space"] { tab.press(key) }
+  expect printed_cues(tab) == ["Head nod: B C", "Head nod: A"]
+  tab.click("Remove B")
+  expect printed_cues(tab) == ["Head nod: C", "Head nod: A"]
+}
+
+test "a cue in the teacher's words is offered again for other phrases" {
+  tab = open_with(book_of(["A,B"]))
+  add_cue(tab, 1, "In your teacher's words…")
+  tab.type("What does the face or body do?", "  ")
+  expect tab.is_disabled("Add cue")
+  tab.type("What does the face or body do?", " Lean in ")
+  tab.press("enter")
+  add_cue(tab, 2, "Lean in")
+  expect printed_cues(tab) == ["Lean in: A", "Lean in: B"]
+}
