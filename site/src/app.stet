@@ -2,6 +2,7 @@
 import icons { Icon }
 import ./editor/sheet_editor { SheetEditor }
 import ./paper/fridge { Fridge }
+import ./signs/sign_dialog { SignDialog }
 
 view Page() {
   <div class="app">
@@ -12,5 +13,6 @@ view Page() {
       <SheetEditor/>
       <Fridge/>
     </main>
+    <SignDialog/>
   </div>
 }

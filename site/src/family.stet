@@ -4,6 +4,7 @@ import storage
 import ./rules/book { Book }
 import ./rules/phrase { Phrase }
 import ./rules/sheet { Sheet }
+import ./rules/sign { Sign }
 
 live saved = storage.slot("book", Book.blank(), from_text: read_book, area: :unsent)
 
@@ -26,4 +27,8 @@ pub fn change_sheet(make_change: pure fn(edit Sheet)) {
 
 pub fn change_phrase(id: Int, make_change: pure fn(edit Phrase)) {
   change(it => it.change_phrase(id, make_change))
+}
+
+pub fn change_sign(id: Int, make_change: pure fn(edit Sign)) {
+  change(it => it.change_sign(id, make_change))
 }

@@ -109,14 +109,6 @@ footer > :global(form input) {
   color: var(--ink);
 }
 
-.label {
-  font-size: 13px;
-  font-weight: 700;
-  line-height: 1.2;
-  text-align: center;
-  overflow-wrap: anywhere;
-}
-
 .remove {
   position: absolute;
   top: 2px;

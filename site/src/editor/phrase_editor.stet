@@ -3,6 +3,7 @@ import icons { Icon }
 import extra/sortable { Sortable }
 import ../family
 import ../rules/phrase { Card, Phrase }
+import ../signs/sign_face { SignFace }
 import ./cue_lanes { CueLanes }
 import ./cue_menu { CueMenu }
 import ./sign_field { SignField }
@@ -66,7 +67,7 @@ view SignCard(card: Card, phrase: Int) {
   sign = family.book.sign(card.sign)
 
   <div class="sign-card">
-    <span class="label">{sign.label}</span>
+    <SignFace sign={sign}/>
     <button
       class="remove plain"
       aria-label="Remove {sign.label}"

@@ -1,0 +1,99 @@
+// Where a sign is described. Changes are saved as they're made, so closing it never loses any.
+import widgets/dialog
+import ../family
+import ../rules/book { LabelProblem }
+import ../rules/sign { Sign }
+
+var open_id: Int? = none
+
+pub fn open_sign(id: Int) { @open_id = id }
+
+pub view SignDialog() {
+  if @open_id is some(id) and family.book.signs.get(id) is some(sign) {
+    <SignForm key={id} sign={sign}/>
+  }
+}
+
+view SignForm(sign: Sign) {
+  // The label is only saved once it's finished, since one that's half typed may be another sign's.
+  var label = sign.label
+
+  live problem = family.book.label_problem(sign.id, @label)
+
+  fn save_label() {
+    (id, typed) = (sign.id, @label)
+    family.change(book => book.relabel(id, typed))
+  }
+
+  fn close() {
+    save_label()
+    @open_id = none
+  }
+
+  <dialog.Dialog class="sign-dialog" aria-label="The sign {sign.label}" on.close={close()}>
+    <form on.submit={if @problem is none { close() } else { Window.focus("sign-label") }}>
+      <div class="details">
+        <label>
+          "Teacher's label"
+          <input
+            id="sign-label"
+            autocomplete="off"
+            spellcheck="false"
+            aria-invalid={@problem is not none}
+            value={edit @label}
+            on.change={save_label()}
+          />
+        </label>
+        if @problem is some(problem) {
+          <p class="danger" role="alert">"{explain(problem)} For now it's still {sign.label}."</p>
+        }
+        <Details sign={sign}/>
+        <footer><button class="primary">"Done"</button></footer>
+      </div>
+    </form>
+  </dialog.Dialog>
+}
+
+view Details(sign: Sign) {
+  <label>
+    "Meaning, to print under the card"
+    <input
+      maxlength="40"
+      autocomplete="off"
+      placeholder="Optional"
+      value={sign.meaning}
+      on.input={family.change_sign(sign.id, it => it.meaning = copy value)}
+    />
+  </label>
+  <label>
+    "Reminder of how to sign it"
+    <textarea
+      maxlength="240"
+      placeholder="The hand's shape, where it starts and how it moves"
+      value={sign.note}
+      on.input={family.change_sign(sign.id, it => it.note = copy value)}
+    ></textarea>
+  </label>
+  <label>
+    <input
+      type="checkbox"
+      role="switch"
+      checked={sign.is_learned}
+      on.change={family.change_sign(sign.id, it => it.is_learned = checked)}
+    />
+    "We've learned this sign"
+  </label>
+  <small class="muted">
+    if sign.is_learned {
+      "It prints as a plain card, on every sheet."
+    } else {
+      "Each sheet gives it a reminder box, the first time it's used."
+    }
+  </small>
+}
+
+table explain(problem: LabelProblem) -> Str {
+  :blank     => "A sign needs a label."
+  :has_space => "Join a label's words with hyphens, as in THANK-YOU."
+  :taken     => "Another sign has that label."
+}

@@ -1,0 +1,19 @@
+// A sign's card on the screen. Pressing it opens the sign, and its foot says whether it's learned.
+import icons { Icon }
+import ../family
+import ../rules/sign { Sign }
+import ./sign_dialog { open_sign }
+
+pub view SignFace(sign: Sign) {
+  <button class="open plain" aria-label="Sketch and describe {sign.label}" on.click={open_sign(sign.id)}>
+    <span class="label">{sign.label}</span>
+  </button>
+  <button
+    class="learned plain"
+    aria-label="{sign.label} is learned"
+    aria-pressed={sign.is_learned}
+    on.click={family.change_sign(sign.id, it => it.is_learned = not it.is_learned)}
+  >
+    if sign.is_learned { <Icon name={icons.check}/> "Learned" } else { <Icon name={icons.sparkles}/> "New" }
+  </button>
+}
