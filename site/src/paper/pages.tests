@@ -93,3 +93,11 @@ test "however long the words are, nothing runs off a page" {
     }
   }
 }
+
+test "a sign's sketch is on each of its cards, and on no other's" {
+  var book = book_of(["A B A"])
+  book.change_sign(book.sheets[0].signs()[0], sign => sign.sketch.draw(:pen, [(10, 20), (30, 40)]))
+  tab = open_with(book)
+  expect tab.count(css(".tile .pen")) == 2
+  expect tab.attribute(css(".reminder .pen"), "d") == "M10 20L10 20L30 40"
+}

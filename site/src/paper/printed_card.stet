@@ -2,6 +2,7 @@
 import ../rules/measures { TileSize }
 import ../rules/sign { Sign }
 import ../rules/tiles { Tile }
+import ../sketch/drawing { Drawing }
 
 pub view PrintedCard(sign: Sign, tile: Tile, size: TileSize) {
   <div
@@ -15,7 +16,7 @@ pub view PrintedCard(sign: Sign, tile: Tile, size: TileSize) {
     style.--note-size={size.note_font.size}
   >
     <div class="front">
-      <div class="picture"></div>
+      <div class="picture"><Drawing sketch={sign.sketch}/></div>
       <b class="gloss">{sign.label}</b>
     </div>
     if tile.has_reminder {

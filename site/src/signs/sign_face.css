@@ -12,6 +12,23 @@
 
 .open:hover { background: #f3efe8 }
 
+.picture {
+  width: 88%;
+  aspect-ratio: 1;
+}
+
+.unsketched {
+  display: flex;
+  flex-direction: column;
+  align-items: center;
+  justify-content: center;
+  gap: 4px;
+  border: 1px dashed var(--rule);
+  border-radius: 8px;
+  color: var(--faint-ink);
+  font-size: 12px;
+}
+
 .label {
   font-size: 13px;
   font-weight: 700;

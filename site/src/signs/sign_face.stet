@@ -2,10 +2,16 @@
 import icons { Icon }
 import ../family
 import ../rules/sign { Sign }
+import ../sketch/drawing { Drawing }
 import ./sign_dialog { open_sign }
 
 pub view SignFace(sign: Sign) {
   <button class="open plain" aria-label="Sketch and describe {sign.label}" on.click={open_sign(sign.id)}>
+    if sign.sketch.is_blank() {
+      <span class="picture unsketched"><Icon name={icons.pencil}/>"Sketch it"</span>
+    } else {
+      <span class="picture"><Drawing sketch={sign.sketch}/></span>
+    }
     <span class="label">{sign.label}</span>
   </button>
   <button
