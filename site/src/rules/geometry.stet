@@ -31,6 +31,26 @@ pub fn passes_near(path: [Point], point: Point, reach: F64) -> Bool {
   false
 }
 
+// Whether two lines cross, or come within `reach` of each other.
+pub fn paths_meet(a: [Point], b: [Point], reach: F64) -> Bool {
+  for i in 1..a.size {
+    for j in 1..b.size {
+      if divides(a[i - 1], a[i], b[j - 1], b[j]) and divides(b[j - 1], b[j], a[i - 1], a[i]) { return true }
+    }
+  }
+
+  a.any(point => passes_near(b, point, reach)) or b.any(point => passes_near(a, point, reach))
+}
+
+// Whether two points are on opposite sides of the line through `from` and `to`.
+fn divides(from: Point, to: Point, one: Point, other: Point) -> Bool {
+  side_of(from, to, one) * side_of(from, to, other) < 0
+}
+
+fn side_of(from: Point, to: Point, point: Point) -> Int {
+  (to.0 - from.0) * (point.1 - from.1) - (to.1 - from.1) * (point.0 - from.0)
+}
+
 // Drops the points that a line can do without, and strays no more than one unit from any of them.
 pub fn simplified(path: [Point]) -> List<Point> {
   var kept = List<Point>(), anchor = 0

@@ -1,6 +1,6 @@
 // The family's own drawing of a sign, and what each tool does to it.
 import json { Json }
-import ./geometry { Point, bearing, distance, passes_near, simplified }
+import ./geometry { Point, bearing, distance, passes_near, paths_meet, simplified }
 
 // A faint outline to draw over, for a sign that's made at the face or the chest.
 pub table Backdrop | label: Str {
@@ -69,9 +69,6 @@ pub fn arrowhead(path: [Point]) -> (Point, Int)? {
 fn Mark.is_touched_by(self, eraser: [Point]) -> Bool {
   match self {
     :hand(hand) => passes_near(eraser, hand.at, palm_radius)
-    :line(path) | :arrow(path) => {
-      eraser.any(point => passes_near(path, point, eraser_reach))
-        or path.any(point => passes_near(eraser, point, eraser_reach))
-    }
+    :line(path) | :arrow(path) => paths_meet(eraser, path, eraser_reach)
   }
 }

@@ -28,3 +28,11 @@ test "the eraser takes only what it touches, even between a line's points" {
   sketch.draw(:eraser, [(100, 210), (300, 210)])
   expect sketch.marks == [:line([(0, 300), (400, 300)])]
 }
+
+test "one quick swipe across a straight line erases it" {
+  var sketch = Sketch { marks: [:line([(0, 100), (400, 100)])] }
+  sketch.draw(:eraser, [(200, 0), (200, 50)])
+  expect sketch.marks.size == 1
+  sketch.draw(:eraser, [(200, 0), (200, 200)])
+  expect sketch.is_blank()
+}

@@ -1,3 +1,16 @@
+.sign-dialog { width: min(47rem, 100vw - 1rem); max-width: none }
+
+form {
+  display: grid;
+  grid-template-columns: minmax(0, 1fr);
+  gap: 1.5rem;
+  max-width: none;
+}
+
+@media (min-width: 44rem) {
+  form { grid-template-columns: 400px minmax(0, 1fr) }
+}
+
 .details {
   display: flex;
   flex-direction: column;

@@ -3,6 +3,7 @@ import widgets/dialog
 import ../family
 import ../rules/book { LabelProblem }
 import ../rules/sign { Sign }
+import ../sketch/pad { SketchPad }
 
 var open_id: Int? = none
 
@@ -32,6 +33,7 @@ view SignForm(sign: Sign) {
 
   <dialog.Dialog class="sign-dialog" aria-label="The sign {sign.label}" on.close={close()}>
     <form on.submit={if @problem is none { close() } else { Window.focus("sign-label") }}>
+      <SketchPad sketch={sign.sketch} on.change={family.change_sign(sign.id, it => it.sketch = copy value)}/>
       <div class="details">
         <label>
           "Teacher's label"

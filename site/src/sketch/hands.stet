@@ -28,13 +28,11 @@ fn outline_of(shape: Handshape) -> Outline {
     :two => Outline { palm, fingers: "M-26-10L-38-66M-8-10L-2-72", folded: "M10-20V2M28-16V0", thumb: thumb_across }
     :curved => Outline {
       palm: side_of_palm,
-      fingers: "M22-26Q4-64-36-46M8 28Q-18 36-38 18",
-      folded: "M10-22Q-8-48-42-32",
+      fingers: "M24-26Q4-70-36-52M8-18Q-8-46-42-32M8 28Q-18 36-38 18",
     }
     :pinch => Outline {
       palm: side_of_palm,
-      fingers: "M22-26L-6-44L-48-24M8 28L-22 22L-48 4",
-      folded: "M10-18L-10-29L-52-11",
+      fingers: "M24-26L-6-49L-48-30M8-16L-10-29L-52-11M8 28L-22 22L-50 5",
     }
   }
 }

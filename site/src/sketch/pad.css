@@ -1,0 +1,52 @@
+.sketch-pad {
+  display: grid;
+  grid-template-columns: minmax(0, 1fr);
+  gap: 0.5rem;
+}
+
+.tools {
+  display: flex;
+  align-items: center;
+  gap: 0.5rem;
+}
+
+.end { margin-left: auto }
+
+.stamps {
+  display: grid;
+  grid-template-columns: repeat(auto-fit, minmax(2.1rem, 1fr));
+  gap: 3px;
+}
+
+.stamps button {
+  min-width: 0;
+  height: auto;
+  aspect-ratio: 1;
+  padding: 2px;
+  background: #f1ece4;
+  color: var(--ink);
+}
+
+.stamps button[aria-pressed="true"] {
+  background: #bfe5db;
+  box-shadow: inset 0 0 0 2px var(--paper-accent);
+}
+
+.stamps svg {
+  width: 100%;
+  height: 100%;
+}
+
+.mirrored svg { scale: -1 1 }
+
+.surface {
+  aspect-ratio: 1;
+  border-radius: var(--radius);
+  outline: 1px solid var(--rule);
+  background: white;
+  cursor: crosshair;
+  touch-action: none;
+  user-select: none;
+}
+
+.surface :global(*) { pointer-events: none }
