@@ -7,9 +7,13 @@ import ./rules/sheet { Sheet }
 import ./rules/sign { Sign }
 
 live saved = storage.slot("book", Book.blank(), from_text: read_book, area: :unsent)
+live chosen_sheet = storage.slot("chosen-sheet", 0, area: :tab)
 
 pub live book = @saved.value
-pub live sheet_index: Size = @book.sheets.size - 1
+
+// Until a sheet has been chosen, or once it has gone, the latest one is open.
+pub live sheet_index: Size =
+  @book.sheets.find_where(sheet => sheet.id == @chosen_sheet.value) else (@book.sheets.size - 1)
 pub live sheet = @book.sheets[@sheet_index]
 
 pub fn read_book(text: Str) -> Book? {
@@ -17,8 +21,14 @@ pub fn read_book(text: Str) -> Book? {
   if found.is_sound() { found } else { none }
 }
 
+pub fn open_sheet(id: Int) { @chosen_sheet.set(id) }
+
 // Every change to the book goes through here.
-pub fn change<R: Owned>(make_change: pure fn(edit Book) -> R) -> R { @saved.change(make_change) }
+pub fn change<R: Owned>(make_change: pure fn(edit Book) -> R) -> R {
+  // The sheet that's in view has to stay there, even if it stops being the latest.
+  if @chosen_sheet.value != @sheet.id { open_sheet(@sheet.id) }
+  @saved.change(make_change)
+}
 
 pub fn change_sheet(make_change: pure fn(edit Sheet)) {
   id = @sheet.id

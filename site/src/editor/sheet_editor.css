@@ -6,8 +6,16 @@
   padding: 1.25rem 1.25rem 4rem;
 }
 
+header {
+  display: flex;
+  align-items: center;
+  gap: 0.5rem;
+  padding-right: 0.8rem;
+}
+
 .title {
-  width: 100%;
+  flex: 1;
+  min-width: 0;
   height: auto;
   padding: 0.25rem 0.5rem;
   border-color: transparent;

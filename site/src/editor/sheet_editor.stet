@@ -4,6 +4,7 @@ import extra/sortable { Sortable }
 import ../family
 import ../rules/phrase { Phrase }
 import ./phrase_editor { PhraseEditor }
+import ./sheet_list { SheetList }
 
 pub view SheetEditor() {
   fn add_phrase() {
@@ -17,16 +18,8 @@ pub view SheetEditor() {
   }
 
   <section class="editor" aria-label="Sheet editor">
-    <input
-      id="sheet-title"
-      class="title"
-      aria-label="Sheet title"
-      placeholder="Name this sheet, such as Bath time"
-      maxlength="80"
-      autocomplete="off"
-      value={family.sheet.title}
-      on.input={family.change_sheet(sheet => sheet.title = copy value)}
-    />
+    <SheetList/>
+    <Title/>
     <Sortable
       class="phrases"
       label="Phrases"
@@ -44,6 +37,26 @@ pub view SheetEditor() {
       <Icon name={icons.plus}/>"Add a phrase"
     </button>
   </section>
+}
+
+view Title() {
+  id = family.sheet.id
+
+  <header>
+    <input
+      id="sheet-title"
+      class="title"
+      aria-label="Sheet title"
+      placeholder="Name this sheet"
+      maxlength="80"
+      autocomplete="off"
+      value={family.sheet.title}
+      on.input={family.change_sheet(sheet => sheet.title = copy value)}
+    />
+    <button class="ghost icon" aria-label="Delete this sheet" on.click={family.change(book => book.remove_sheet(id))}>
+      <Icon name={icons.trash_2}/>
+    </button>
+  </header>
 }
 
 fn number_of(phrase: Phrase) -> Int {

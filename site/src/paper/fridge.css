@@ -2,6 +2,15 @@
   background: linear-gradient(100deg, light-dark(#d3ebe3, #1d3531), light-dark(#b5dad0, #142724));
 }
 
+.controls {
+  display: flex;
+  flex-wrap: wrap;
+  align-items: end;
+  gap: 0.6rem 1rem;
+  padding: 0.75rem clamp(0.75rem, 2.5vw, 2.5rem);
+  background: light-dark(rgb(255 255 255 / 0.5), rgb(0 0 0 / 0.25));
+}
+
 .door {
   display: grid;
   gap: 2rem;

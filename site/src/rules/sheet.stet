@@ -2,7 +2,12 @@
 import json { Json }
 import ./phrase { Card, Phrase }
 
-pub type CardSize = small | medium | large
+pub table CardSize | label: Str {
+  small | "Small"
+  medium | "Medium"
+  large | "Large"
+}
+
 pub CardSize is Json
 
 pub data Sheet {

@@ -1,0 +1,11 @@
+.options {
+  display: flex;
+  flex-wrap: wrap;
+  gap: 0.5rem 0.75rem;
+}
+
+label {
+  flex: 1 1 auto;
+  gap: 0.15rem;
+  font-size: 0.8rem;
+}
