@@ -18,7 +18,11 @@
   --desk: light-dark(#faf6ef, #181614);
 }
 
-body { background: var(--desk) }
+@media screen {
+  body { background: var(--desk) }
+}
+
+@page { margin: 12mm }
 
 /* A cue has the same color wherever it's shown. Its face and its words tell it apart in gray. */
 [data-face] {

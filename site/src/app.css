@@ -38,3 +38,9 @@ h1 {
     overflow-y: auto;
   }
 }
+
+@media print {
+  .top { display: none }
+
+  .workbench { display: block }
+}

@@ -55,3 +55,7 @@ header {
 }
 
 .add-phrase:hover { border-color: var(--primary) }
+
+@media print {
+  .editor { display: none }
+}

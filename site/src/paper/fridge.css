@@ -5,7 +5,8 @@
 .controls {
   display: flex;
   flex-wrap: wrap;
-  align-items: end;
+  align-items: center;
+  justify-content: space-between;
   gap: 0.6rem 1rem;
   padding: 0.75rem clamp(0.75rem, 2.5vw, 2.5rem);
   background: light-dark(rgb(255 255 255 / 0.5), rgb(0 0 0 / 0.25));
@@ -48,5 +49,18 @@
     border-radius: 50%;
     background: radial-gradient(circle at 35% 30%, #ff9d85, #e4543a 60%, #bd3a24);
     box-shadow: 0 2px 4px rgb(0 0 0 / 0.35);
+  }
+}
+
+@media print {
+  .fridge { background: none }
+
+  .controls { display: none }
+
+  .door {
+    display: block;
+    max-width: none;
+    margin: 0;
+    padding: 0;
   }
 }

@@ -1,19 +1,48 @@
 // The preview, which shows the open sheet just as it will be printed.
+import icons { Icon }
+import widgets/tabs
 import ../family
 import ../rules/layout { lay_out }
 import ./pages { Pages }
 import ./print_options { PrintOptions }
 
+table Printout | label: Str {
+  full         | "Full sheet"
+  practice     | "Practice"
+  both         | "Both"
+}
+
+var printout = Printout.full
+
 live layout = lay_out(family.book, family.sheet_index)
+live page_count = @layout.pages.size * if @printout == :both { 2 } else { 1 }
 
 pub view Fridge() {
   <section class="fridge" aria-label="Preview">
-    <div class="controls"><PrintOptions/></div>
-    <div class="door">
+    <div class="controls">
+      <tabs.Tabs
+        id="printout"
+        aria-label="What to print"
+        items={Printout.all}
+        selected={@printout}
+        on.select={@printout = value}
+      >
+        view label(choice) { {choice.label} }
+      </tabs.Tabs>
+      <button class="primary" disabled={@page_count == 0} on.click={Window.print()}>
+        <Icon name={icons.printer}/>
+        if @page_count == 0 { "Print" } else { "Print {@page_count.with_noun("page", "pages")}" }
+      </button>
+      <PrintOptions has_gaps={@printout != :full}/>
+    </div>
+    <tabs.Panel id="printout" class="door">
       if @layout.pages.is_empty() {
         <p class="nothing-yet">"Your sheet will appear here once a phrase has a sign in it."</p>
       }
-      <Pages layout={@layout}/>
-    </div>
+      if @printout != :practice { <Pages layout={@layout} version={:full}/> }
+      if @printout != :full {
+        <Pages layout={@layout} version={:practice(family.sheet.gaps)}/>
+      }
+    </tabs.Panel>
   </section>
 }

@@ -39,10 +39,33 @@ h2 {
   text-wrap: wrap;
 }
 
+.practice { --paper-accent: #5b48b0 }
+
+.version {
+  color: var(--paper-accent);
+  font-weight: 700;
+  letter-spacing: 0.08em;
+  text-transform: uppercase;
+  white-space: nowrap;
+}
+
 footer {
   display: flex;
   justify-content: space-between;
   margin-top: auto;
   padding-top: calc(36 * var(--u));
   color: var(--faint-ink);
+}
+
+@media print {
+  .page { container-type: normal }
+
+  .page + .page { break-before: page }
+
+  .printed {
+    --u: 0.1mm;
+
+    margin-inline: auto;
+    padding: 0;
+  }
 }

@@ -3,20 +3,24 @@ import ../family
 import ../rules/layout { Layout }
 import ../rules/line { Line }
 import ./printed_line { PrintedLine }
+import ./version { Version }
 
-pub view Pages(layout: Layout) {
+pub view Pages(layout: Layout, version: Version) {
   for i, lines in layout.pages key i {
-    <PrintedPage lines={lines} number={i + 1} count={layout.pages.size}/>
+    <PrintedPage lines={lines} version={version} number={i + 1} count={layout.pages.size}/>
   }
 }
 
-view PrintedPage(lines: [Line], number: Int, count: Int) {
-  <article class="page" aria-label="Full sheet, page {number}">
+view PrintedPage(lines: [Line], version: Version, number: Int, count: Int) {
+  <article class="page" class.practice={version != :full} aria-label="{version.title()}, page {number}">
     <div class="printed">
-      <header><h2>{family.sheet.name()}</h2></header>
-      for i, line in lines key i { <PrintedLine line={line}/> }
+      <header>
+        <h2>{family.sheet.name()}</h2>
+        <span class="version">{version.title()}</span>
+      </header>
+      for i, line in lines key i { <PrintedLine line={line} version={version}/> }
       <footer>
-        <span>"Read each line of signs from left to right."</span>
+        <span>{version.instructions()}</span>
         <span class="page-number">"Page {number} of {count}"</span>
       </footer>
     </div>

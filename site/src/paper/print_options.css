@@ -1,5 +1,6 @@
 .options {
   display: flex;
+  flex-basis: 100%;
   flex-wrap: wrap;
   gap: 0.5rem 0.75rem;
 }
@@ -9,3 +10,5 @@ label {
   gap: 0.15rem;
   font-size: 0.8rem;
 }
+
+small { flex-basis: 100% }

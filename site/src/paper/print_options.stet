@@ -1,10 +1,11 @@
 // How the open sheet is laid out. Each sheet keeps its own choices.
 import ../family
+import ../rules/gaps { Gaps, Pattern }
 import ../rules/sheet { CardSize }
 
 const review_sizes: List<Size> = [0, 3, 6, 9]
 
-pub view PrintOptions() {
+pub view PrintOptions(has_gaps: Bool) {
   <div class="options">
     <label>
       "Cards"
@@ -20,5 +21,14 @@ pub view PrintOptions() {
         }
       </select>
     </label>
+    if has_gaps {
+      <label>
+        "Leave gaps for"
+        <select value={family.sheet.gaps.pattern} on.change={family.change_sheet(it => it.gaps = Gaps { pattern: value })}>
+          for pattern in Pattern.all { <option value={pattern.name}>{pattern.label}</option> }
+        </select>
+      </label>
+      <small>"Press any card on the practice sheet to blank it, or to fill it in."</small>
+    }
   </div>
 }

@@ -27,6 +27,15 @@
   text-align: center;
 }
 
+.gap {
+  position: relative;
+  width: 90%;
+  height: calc((var(--label-size) + 6) * var(--u));
+  border-bottom: 1px solid var(--ink);
+}
+
+.empty-card { outline: max(1px, 4 * var(--u)) dashed var(--paper-accent) }
+
 .reminder {
   outline: max(1px, 6 * var(--u)) solid var(--new-edge);
   outline-offset: min(-1px, -6 * var(--u));

@@ -1,13 +1,14 @@
 // One card on paper, which opens out into a reminder box at an unfamiliar sign's first use.
+import ../rules/gaps { Gap }
 import ../rules/measures { TileSize }
 import ../rules/sign { Sign }
-import ../rules/tiles { Tile }
 import ../sketch/drawing { Drawing }
 
-pub view PrintedCard(sign: Sign, tile: Tile, size: TileSize) {
+pub view PrintedCard(sign: Sign, has_reminder: Bool, gap: Gap, size: TileSize) {
   <div
     class="tile"
-    class.reminder={tile.has_reminder}
+    class.reminder={has_reminder}
+    class.empty-card={gap == :whole}
     style.--face={size.face}
     style.--note={size.note}
     style.--picture={size.picture}
@@ -16,10 +17,14 @@ pub view PrintedCard(sign: Sign, tile: Tile, size: TileSize) {
     style.--note-size={size.note_font.size}
   >
     <div class="front">
-      <div class="picture"><Drawing sketch={sign.sketch}/></div>
-      <b class="gloss">{sign.label}</b>
+      <div class="picture">if gap != :whole { <Drawing sketch={sign.sketch}/> }</div>
+      if gap == :nothing {
+        <b class="gloss">{sign.label}</b>
+      } else {
+        <b class="gloss gap"><span class="sr-only">"gap"</span></b>
+      }
     </div>
-    if tile.has_reminder {
+    if has_reminder {
       <div class="help">
         <b class="tag">"New sign"</b>
 

@@ -47,7 +47,30 @@ h3 small {
   column-gap: calc(20 * var(--u));
 }
 
-.slot { display: flex }
+.slot {
+  position: relative;
+  display: flex;
+}
+
+.gap {
+  position: relative;
+  flex: 1;
+  height: calc(48 * var(--u));
+  border-bottom: 1px solid var(--ink);
+}
+
+.gap-switch {
+  position: absolute;
+  inset: 0;
+  height: auto;
+  border-radius: calc(22 * var(--u));
+}
+
+.gap-switch:hover { background: rgb(91 72 176 / 0.1) }
+
+@media print {
+  .gap-switch { display: none }
+}
 
 /* Only the cards decide how wide the columns are. */
 .bar,
@@ -91,6 +114,21 @@ h3 small {
     var(--left-point) 100%,
     0 50%
   );
+}
+
+.bar:not([data-face]) {
+  --cue-fill: white;
+  --cue-edge: var(--paper-accent);
+}
+
+.bar .gap { height: calc(36 * var(--u)) }
+
+.blank-face {
+  width: calc(44 * var(--u));
+  height: calc(44 * var(--u));
+  margin-inline: calc(6 * var(--u));
+  border: 1px solid var(--ink);
+  border-radius: 50%;
 }
 
 /* An end where the cue carries on is an arrowhead. */

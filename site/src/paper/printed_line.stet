@@ -4,39 +4,34 @@ import ../face { FaceIcon }
 import ../family
 import ../rules/bars { Bar }
 import ../rules/line { Line, Section }
+import ../rules/tiles { Tile }
 import ./printed_card { PrintedCard }
+import ./version { Version }
 
-pub view PrintedLine(line: Line) {
-  lanes = line.lane_count()
-
-  <section
-    class="line"
-    class.review={line.setting.section == :review}
-    class.goes-on={not line.has_heading()}
-  >
-    if line.has_heading() { <Heading section={line.setting.section}/> }
+pub view PrintedLine(line: Line, version: Version) {
+  <section class="line" class.review={line.is_review()} class.goes-on={not line.has_heading()}>
+    if line.has_heading() {
+      <Heading section={line.setting.section} is_blank={version.blanks(:translations)}/>
+    }
     <div class="layers">
-      for i, bar in line.bars key i { <CueBar bar={bar} line={line} row={lanes - bar.lane}/> }
+      for i, bar in line.bars key i { <CueBar bar={bar} line={line} is_blank={version.blanks(:cues)}/> }
       for i, tile in line.tiles key tile.card.id {
-        sign = family.book.sign(tile.card.sign)
-
-        <div class="slot" style.grid-column={i + 1} style.grid-row={lanes + 1}>
-          <PrintedCard sign={sign} tile={tile} size={line.size_of(tile, family.book)}/>
-        </div>
-        if not sign.meaning.is_blank() {
-          <p class="meaning" style.grid-column={i + 1} style.grid-row={lanes + 2}>{sign.meaning}</p>
-        }
+        <Column tile={tile} column={i + 1} line={line} version={version}/>
       }
     </div>
   </section>
 }
 
-view Heading(section: Section) {
+view Heading(section: Section, is_blank: Bool) {
   <h3>
     match section {
       :phrase(number, translation) => {
         <span class="count">"{number}"</span>
-        <span class="translation" dir="auto">{translation}</span>
+        if is_blank {
+          <span class="translation gap"><span class="sr-only">"gap"</span></span>
+        } else {
+          <span class="translation" dir="auto">{translation}</span>
+        }
       }
       :review => {
         "Review"
@@ -46,17 +41,50 @@ view Heading(section: Section) {
   </h3>
 }
 
-view CueBar(bar: Bar, line: Line, row: Int) {
+view CueBar(bar: Bar, line: Line, is_blank: Bool) {
   <div
     class="bar"
     class.open-before={line.is_open_before(bar)}
     class.open-after={line.is_open_after(bar)}
-    data-face={bar.cue.face}
-    style.grid-row={row}
+    data-face={if not is_blank { bar.cue.face }}
+    style.grid-row={line.lane_count() - bar.lane}
     style.grid-column-start={bar.span.first + 1}
     style.grid-column-end={bar.span.last + 2}
   >
-    <FaceIcon face={bar.cue.face}/>
-    <span>{bar.cue.words}</span>
+    if is_blank {
+      <span class="blank-face"></span>
+      <span class="gap"><span class="sr-only">"gap"</span></span>
+    } else {
+      <FaceIcon face={bar.cue.face}/>
+      <span>{bar.cue.words}</span>
+    }
   </div>
+}
+
+// A card, and its meaning beneath it.
+view Column(tile: Tile, column: Int, line: Line, version: Version) {
+  sign = family.book.sign(tile.card.sign)
+  gap = version.gap_at(tile, sign, line.is_review())
+  row = line.lane_count() + 1
+
+  <div class="slot" style.grid-column={column} style.grid-row={row}>
+    <PrintedCard sign={sign} has_reminder={tile.has_reminder} gap={gap} size={line.size_of(tile, family.book)}/>
+    if version is :practice(_) {
+      <button
+        class="gap-switch plain"
+        aria-label="Leave a gap for {sign.label}"
+        aria-pressed={gap != :nothing}
+        on.click={choose_gap(tile.card.id, gap == :nothing)}
+      ></button>
+    }
+  </div>
+
+  // A meaning is the clue for an empty card, but would give away a label or a translation.
+  if not sign.meaning.is_blank() and gap != :label and not version.blanks(:translations) {
+    <p class="meaning" style.grid-column={column} style.grid-row={row + 1}>{sign.meaning}</p>
+  }
+}
+
+fn choose_gap(card: Int, is_gap: Bool) {
+  family.change_sheet(sheet => sheet.gaps.chosen[card] = is_gap)
 }

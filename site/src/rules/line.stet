@@ -34,6 +34,8 @@ pub fn Line.new(take tiles: List<Tile>, take setting: Setting) -> Line {
 
 pub fn Line.has_heading(self) -> Bool { @tiles.first()?.position == 0 }
 
+pub fn Line.is_review(self) -> Bool { @setting.section == :review }
+
 pub fn Line.lane_count(self) -> Int { @bars.map(bar => bar.lane + 1).max() else 0 }
 
 pub fn Line.is_open_before(self, bar: Bar) -> Bool {

@@ -1,5 +1,6 @@
 // One sheet for the fridge, as the family has entered it. layout.stet works out how it's printed.
 import json { Json }
+import ./gaps { Gaps }
 import ./phrase { Card, Phrase }
 
 pub table CardSize | label: Str {
@@ -15,6 +16,7 @@ pub data Sheet {
   title: Text = "",
   phrases: List<Phrase> = [],
   card_size: CardSize = :medium,
+  gaps: Gaps = Gaps {},
   review_size: Size = 6,  // The most signs that its review strip may have.
 }
 

@@ -1,0 +1,41 @@
+// What the practice sheet leaves out. It only blanks things, and never moves them.
+import json { Json }
+import ./sign { Sign }
+import ./tiles { Tile }
+
+pub table Pattern | label: Str {
+  every_other | "Every other sign"
+  learned | "Signs we've learned"
+  every_sign | "Every sign"
+  cues | "Facial cues"
+  translations | "Translations"
+}
+
+// `chosen` has the cards that someone has blanked or filled in by hand, by their ids.
+pub data Gaps { pattern: Pattern = :every_other, chosen: Map<Int, Bool> = Map() }
+
+pub Pattern is Json
+pub Gaps is Json
+
+// How much of a card is blank.
+pub type Gap = nothing | label | whole
+
+pub fn Gaps.gap_at(self, tile: Tile, sign: Sign, is_review: Bool) -> Gap {
+  // Practice never takes away the only help that an unfamiliar sign has.
+  claim if tile.has_reminder { result != :whole }
+
+  // A sign in the review strip has no phrase to be guessed from, so it needs its sketch as a clue.
+  has_clue = not is_review or not sign.sketch.marks.is_empty()
+  is_gap = @chosen.get(tile.card.id) else (has_clue and @pattern.blanks(tile, sign))
+  if not is_gap { return :nothing }
+  if tile.has_reminder or is_review { :label } else { :whole }
+}
+
+fn Pattern.blanks(self, tile: Tile, sign: Sign) -> Bool {
+  match self {
+    :every_other => tile.position % 2 == 0
+    :learned => sign.is_learned
+    :every_sign => true
+    :cues | :translations => false
+  }
+}
