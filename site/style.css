@@ -22,6 +22,11 @@
   body { background: var(--desk) }
 }
 
+@media print {
+  .toasts,
+  .floating-panel { display: none !important }
+}
+
 @page { margin: 12mm }
 
 /* A cue has the same color wherever it's shown. Its face and its words tell it apart in gray. */

@@ -21,6 +21,12 @@ h1 {
   white-space: nowrap;
 }
 
+.actions {
+  display: flex;
+  gap: 0.15rem;
+  margin-left: auto;
+}
+
 .workbench {
   display: grid;
   grid-template-columns: minmax(0, 1fr);

@@ -1,19 +1,36 @@
 // The family's book, which is saved in the browser, and the sheet that's open.
 import json
 import storage
+import extra/undo
 import ./rules/book { Book }
 import ./rules/phrase { Phrase }
 import ./rules/sheet { Sheet }
 import ./rules/sign { Sign }
 
-live saved = storage.slot("book", Book.blank(), from_text: read_book, area: :unsent)
+// Undo goes back to the sheet where the change was made, so that it can be seen.
+data Snapshot { book: Book, sheet: Int }
+
+live saved = storage.slot(
+  "book",
+  Book.blank(),
+  from_text: read_book,
+  area: :unsent,
+  on.outside_change: forget_history(),
+)
+
 live chosen_sheet = storage.slot("chosen-sheet", 0, area: :tab)
 
+var history = undo.History<Snapshot>.new(max_steps: 100)
+var last_field = ""
+
 pub live book = @saved.value
+pub live can_undo = @history.can_undo()
+pub live can_redo = @history.can_redo()
 
 // Until a sheet has been chosen, or once it has gone, the latest one is open.
 pub live sheet_index: Size =
   @book.sheets.find_where(sheet => sheet.id == @chosen_sheet.value) else (@book.sheets.size - 1)
+
 pub live sheet = @book.sheets[@sheet_index]
 
 pub fn read_book(text: Str) -> Book? {
@@ -23,22 +40,59 @@ pub fn read_book(text: Str) -> Book? {
 
 pub fn open_sheet(id: Int) { @chosen_sheet.set(id) }
 
-// Every change to the book goes through here.
-pub fn change<R: Owned>(make_change: pure fn(edit Book) -> R) -> R {
+// Every change to the book goes through here. Changes that follow each other in the same `field`,
+// such as the letters of a title, are undone together.
+pub fn change<R: Owned>(make_change: pure fn(edit Book) -> R, field: Str = "") -> R {
+  before = snapshot()
+
   // The sheet that's in view has to stay there, even if it stops being the latest.
-  if @chosen_sheet.value != @sheet.id { open_sheet(@sheet.id) }
-  @saved.change(make_change)
+  if @chosen_sheet.value != before.sheet { open_sheet(before.sheet) }
+  answer = @saved.change(make_change)
+  if @book != before.book {
+    if field.is_empty() or field != @last_field { @history.record(before) }
+    @last_field = field
+  }
+
+  answer
 }
 
-pub fn change_sheet(make_change: pure fn(edit Sheet)) {
+pub fn change_sheet(make_change: pure fn(edit Sheet), field: Str = "") {
   id = @sheet.id
-  change(it => it.change_sheet(id, make_change))
+  change(it => it.change_sheet(id, make_change), field: field_of(id, field))
 }
 
-pub fn change_phrase(id: Int, make_change: pure fn(edit Phrase)) {
-  change(it => it.change_phrase(id, make_change))
+pub fn change_phrase(id: Int, make_change: pure fn(edit Phrase), field: Str = "") {
+  change(it => it.change_phrase(id, make_change), field: field_of(id, field))
 }
 
-pub fn change_sign(id: Int, make_change: pure fn(edit Sign)) {
-  change(it => it.change_sign(id, make_change))
+pub fn change_sign(id: Int, make_change: pure fn(edit Sign), field: Str = "") {
+  change(it => it.change_sign(id, make_change), field: field_of(id, field))
+}
+
+fn field_of(id: Int, field: Str) -> Text {
+  if field.is_empty() { "" } else { "{field} of {id}" }
+}
+
+pub fn step_back() {
+  var now = snapshot()
+  if @history.undo(edit now) { go_to(now) }
+}
+
+pub fn step_forward() {
+  var now = snapshot()
+  if @history.redo(edit now) { go_to(now) }
+}
+
+fn snapshot() -> Snapshot { Snapshot { book: @book, sheet: @sheet.id } }
+
+fn go_to(moment: Snapshot) {
+  @saved.set(moment.book)
+  open_sheet(moment.sheet)
+  @last_field = ""
+}
+
+// Undoing past another tab's change would erase it.
+fn forget_history() {
+  @history.clear()
+  @last_field = ""
 }

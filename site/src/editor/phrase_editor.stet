@@ -20,11 +20,12 @@ pub view PhraseEditor(phrase: Phrase, number: Int) {
         maxlength="200"
         autocomplete="off"
         value={phrase.translation}
-        on.input={family.change_phrase(id, it => it.translation = copy value)}
+        on.input={family.change_phrase(id, it => it.translation = copy value, field: "translation")}
       />
       <button
         class="ghost icon"
         aria-label="Remove phrase {number}"
+        data-tip="Remove this phrase"
         on.click={family.change(book => book.remove_phrase(id))}
       >
         <Icon name={icons.trash_2}/>

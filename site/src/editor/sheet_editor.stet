@@ -1,5 +1,6 @@
 // The open sheet's title and phrases.
 import icons { Icon }
+import widgets/toasts
 import extra/sortable { Sortable }
 import ../family
 import ../rules/phrase { Phrase }
@@ -40,7 +41,11 @@ pub view SheetEditor() {
 }
 
 view Title() {
-  id = family.sheet.id
+  fn delete_sheet() {
+    (id, name) = (family.sheet.id, Text(family.sheet.name()))
+    family.change(book => book.remove_sheet(id))
+    toasts.show("Deleted “{name}”. Undo brings it back.")
+  }
 
   <header>
     <input
@@ -51,9 +56,9 @@ view Title() {
       maxlength="80"
       autocomplete="off"
       value={family.sheet.title}
-      on.input={family.change_sheet(sheet => sheet.title = copy value)}
+      on.input={family.change_sheet(sheet => sheet.title = copy value, field: "title")}
     />
-    <button class="ghost icon" aria-label="Delete this sheet" on.click={family.change(book => book.remove_sheet(id))}>
+    <button class="ghost icon" aria-label="Delete this sheet" data-tip="Delete this sheet" on.click={delete_sheet()}>
       <Icon name={icons.trash_2}/>
     </button>
   </header>

@@ -64,7 +64,7 @@ view Details(sign: Sign) {
       autocomplete="off"
       placeholder="Optional"
       value={sign.meaning}
-      on.input={family.change_sign(sign.id, it => it.meaning = copy value)}
+      on.input={family.change_sign(sign.id, it => it.meaning = copy value, field: "meaning")}
     />
   </label>
   <label>
@@ -73,7 +73,7 @@ view Details(sign: Sign) {
       maxlength="240"
       placeholder="The hand's shape, where it starts and how it moves"
       value={sign.note}
-      on.input={family.change_sign(sign.id, it => it.note = copy value)}
+      on.input={family.change_sign(sign.id, it => it.note = copy value, field: "note")}
     ></textarea>
   </label>
   <label>

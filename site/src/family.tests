@@ -1,0 +1,57 @@
+import test_tabs { css, open_tab }
+import ./rules/samples { book_of }
+import ./steps { add_cue, add_signs, cards, open_blank, open_with, printed_cues }
+
+with test_tabs
+
+test "a removed card comes back with its cue, and a typed title goes in one step" {
+  tab = open_with(book_of(["A B"]))
+  expect tab.is_disabled("Undo")
+  tab.type("Sheet title", "Meals")
+  tab.type("Translation of phrase 1", "Hello")
+  add_cue(tab, 1, "Head nod")
+  tab.click("Remove A")
+  tab.press("ctrl+z")
+  expect printed_cues(tab) == ["Head nod: A B"]
+  tab.click("Undo")
+  tab.click("Undo")
+  expect (tab.value("Sheet title"), tab.value("Translation of phrase 1")) == ("Meals", "")
+  tab.click("Undo")
+  expect tab.value("Sheet title") == "" and tab.is_disabled("Undo")
+  tab.click("Redo")
+  tab.reload()
+  expect tab.value("Sheet title") == "Meals"
+}
+
+test "undo brings back a deleted sheet, and opens it" {
+  tab = open_with(book_of(["A", "B"]))
+  tab.click("Delete this sheet")
+  expect cards(tab) == "A"
+  tab.click("Undo")
+  expect cards(tab) == "B"
+}
+
+test "opening a sign and closing it again is nothing to undo" {
+  tab = open_with(book_of(["A"]))
+  tab.click("Sketch and describe A")
+  tab.click("Done")
+  expect tab.is_disabled("Undo")
+}
+
+test "two tabs share one book, and neither can undo the other's work" {
+  one = open_blank()
+  other = open_tab("/")
+  add_signs(one, 1, "A")
+  add_signs(other, 1, "B")
+  expect cards(one) == "A B" and cards(other) == "A B"
+  expect one.is_disabled("Undo") and other.is_enabled("Undo")
+}
+
+test "a sign's dialog closes if another tab removes the sign" {
+  one = open_with(book_of(["A B"]))
+  other = open_tab("/")
+  one.click("Sketch and describe A")
+  expect one.is_visible(css("dialog"))
+  other.click("Remove A")
+  expect not one.is_visible(css("dialog")) and cards(one) == "B"
+}
