@@ -21,6 +21,18 @@ h1 {
   white-space: nowrap;
 }
 
+.screens {
+  align-self: stretch;
+  border: 0;
+  box-shadow: none;
+}
+
+@media (max-width: 36rem) {
+  .top { gap: 0.75rem; padding: 0 0.75rem }
+
+  h1 span { position: absolute; clip-path: inset(50%) }
+}
+
 .actions {
   display: flex;
   gap: 0.15rem;
@@ -29,6 +41,8 @@ h1 {
 
 .workbench {
   display: grid;
+  margin: 0;
+  padding: 0;
   grid-template-columns: minmax(0, 1fr);
 }
 

@@ -1,12 +1,19 @@
 // A builder of fridge sheets for families who are learning to sign.
 import icons { Icon }
 import widgets/shortcuts
+import widgets/tabs
 import widgets/toasts
 import widgets/tooltips
 import ./family
 import ./editor/sheet_editor { SheetEditor }
 import ./paper/fridge { Fridge }
+import ./signs/library { Library }
 import ./signs/sign_dialog { SignDialog }
+
+table Screen | label: Str {
+  sheets | "Sheets"
+  signs | "Our signs"
+}
 
 type Command = undo | redo
 
@@ -15,6 +22,7 @@ const commands = [
   shortcuts.Command { id: Command.redo, label: "Redo", keys: "mod+shift+z" },
 ]
 
+var screen = Screen.sheets
 var keys = shortcuts.Listener()
 
 fn run(command: Command) {
@@ -28,6 +36,9 @@ view Page() {
   <div class="app" on.keydown={if @keys.press(event, commands) is some(command) { run(command) }}>
     <header class="top">
       <h1><Icon name={icons.hand}/><span>"Family Sign Sheets"</span></h1>
+      <tabs.Tabs id="screens" class="screens" aria-label="Screens" items={Screen.all} selected={@screen} on.select={@screen = value}>
+        view label(choice) { {choice.label} }
+      </tabs.Tabs>
       <div class="actions">
         <button class="ghost icon" aria-label="Undo" data-tip="Undo" disabled={not family.can_undo} on.click={run(:undo)}>
           <Icon name={icons.undo_2}/>
@@ -37,9 +48,16 @@ view Page() {
         </button>
       </div>
     </header>
-    <main class="workbench">
-      <SheetEditor/>
-      <Fridge/>
+    <main>
+      <tabs.Panel id="screens" class="workbench">
+        match @screen {
+          :sheets => {
+            <SheetEditor/>
+            <Fridge/>
+          }
+          :signs => <Library/>
+        }
+      </tabs.Panel>
     </main>
     <SignDialog/>
     <toasts.ToastList/>

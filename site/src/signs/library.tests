@@ -1,0 +1,40 @@
+import test_tabs { css, role }
+import ../rules/samples { book_of }
+import ../steps { open_blank, open_with, reminded }
+
+with test_tabs
+
+test "signs are listed by name, with how many sheets use each" {
+  tab = open_with(book_of(["MORE eat MORE", "MORE BATH"], learned: "eat"))
+  tab.click(role(:tab, "Our signs"))
+  expect tab.texts(css(".library .label")) == ["BATH", "eat", "MORE"]
+  expect tab.texts(css(".library small")) == ["On 1 sheet", "On 1 sheet", "On 2 sheets"]
+  expect tab.texts(css(".tally")) == ["1 of 3 learned"]
+
+  tab.click("MORE is learned")
+  expect tab.texts(css(".tally")) == ["2 of 3 learned"]
+  tab.click("Learned")
+  expect tab.texts(css(".library .label")) == ["eat", "MORE"]
+  tab.type("Find a sign", "mo ")
+  expect tab.texts(css(".library .label")) == ["MORE"]
+  tab.click("New")
+  expect tab.is_visible("None of your signs match.")
+
+  tab.click(role(:tab, "Sheets"))
+  expect reminded(tab) == "BATH"
+}
+
+test "only a sign that's on no sheet can be deleted" {
+  tab = open_with(book_of(["A B"], learned: "A B"))
+  tab.click("Remove A")
+  tab.click(role(:tab, "Our signs"))
+  expect tab.is_visible("Delete A") and not tab.is_visible("Delete B")
+  tab.click("Delete A")
+  expect tab.texts(css(".library .label")) == ["B"]
+}
+
+test "an empty book says where signs come from" {
+  tab = open_blank()
+  tab.click(role(:tab, "Our signs"))
+  expect tab.is_visible("The signs that you put on your sheets will gather here.")
+}
