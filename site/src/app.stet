@@ -1,5 +1,6 @@
 // A builder of fridge sheets for families who are learning to sign.
 import icons { Icon }
+import widgets/dialog
 import widgets/shortcuts
 import widgets/tabs
 import widgets/toasts
@@ -60,6 +61,7 @@ view Page() {
       </tabs.Panel>
     </main>
     <SignDialog/>
+    <dialog.ConfirmDialog/>
     <toasts.ToastList/>
     <tooltips.Tooltips/>
   </div>

@@ -2,6 +2,7 @@
 import json
 import storage
 import extra/undo
+import ./example/lessons { example_book }
 import ./rules/book { Book }
 import ./rules/phrase { Phrase }
 import ./rules/sheet { Sheet }
@@ -12,7 +13,7 @@ data Snapshot { book: Book, sheet: Int }
 
 live saved = storage.slot(
   "book",
-  Book.blank(),
+  example_book(),
   from_text: read_book,
   area: :unsent,
   on.outside_change: forget_history(),
@@ -54,6 +55,11 @@ pub fn change<R: Owned>(make_change: pure fn(edit Book) -> R, field: Str = "") -
   }
 
   answer
+}
+
+pub fn replace_book(other: Book) {
+  change(it => it = copy other)
+  open_sheet(other.sheets.last()?.id else 0)
 }
 
 pub fn change_sheet(make_change: pure fn(edit Sheet), field: Str = "") {

@@ -3,7 +3,7 @@ import json
 import test_tabs { BrowserTab, css, open_tab, role }
 import ./rules/book { Book }
 
-pub fn open_blank() -> BrowserTab { open_tab("/") }
+pub fn open_blank() -> BrowserTab { open_with(Book.blank()) }
 
 pub fn add_signs(tab: BrowserTab, phrase: Int, labels: Str) {
   tab.type("Signs to add to phrase {phrase}", labels)

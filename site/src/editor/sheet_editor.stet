@@ -2,6 +2,7 @@
 import icons { Icon }
 import widgets/toasts
 import extra/sortable { Sortable }
+import ../example/welcome { Welcome }
 import ../family
 import ../rules/phrase { Phrase }
 import ./phrase_editor { PhraseEditor }
@@ -19,6 +20,7 @@ pub view SheetEditor() {
   }
 
   <section class="editor" aria-label="Sheet editor">
+    if family.book.is_example { <Welcome/> }
     <SheetList/>
     <Title/>
     <Sortable

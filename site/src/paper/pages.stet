@@ -20,7 +20,7 @@ view PrintedPage(lines: [Line], version: Version, number: Int, count: Int) {
       </header>
       for i, line in lines key i { <PrintedLine line={line} version={version}/> }
       <footer>
-        <span>{version.instructions()}</span>
+        <span>if family.book.is_example { "This is an example. " } {version.instructions()}</span>
         <span class="page-number">"Page {number} of {count}"</span>
       </footer>
     </div>

@@ -1,0 +1,36 @@
+// Says that the example is only an example, for as long as it's the book that's open.
+import widgets/dialog
+import ../family
+import ../rules/book { Book }
+import ./lessons { example_book }
+
+pub view Welcome() {
+  fn start_afresh() {
+    if family.book != example_book() {
+      is_sure = await dialog.confirm(
+        "Start with an empty book?",
+        detail: "The example goes, along with the changes you've made to it.",
+        accept: "Start empty",
+      )
+      if not is_sure { return }
+    }
+
+    family.replace_book(Book.blank())
+    Window.focus("sheet-title")
+  }
+
+  <aside class="welcome">
+    <h2>"Put this week's signs on the fridge"</h2>
+    <p>
+      "Here's an example to play with. Drag the ends of a facial cue, press a card to sketch it, "
+      "or mark a new sign as learned and watch its reminder fold away. "
+      "The real signs should come from your Deaf teacher."
+    </p>
+    <div class="row">
+      <button class="primary" on.click={await start_afresh()}>"Start our own book"</button>
+      <button class="ghost" on.click={family.change(book => book.is_example = false)}>
+        "Keep this one as ours"
+      </button>
+    </div>
+  </aside>
+}
