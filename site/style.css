@@ -11,6 +11,7 @@
   --faint-ink: #6b6259;
   --rule: #b9b0a5;
   --paper-accent: #17756b;
+  --motion: #d8401f;
   --new-ink: #8a5200;
   --new-edge: #e0a020;
   --new-paper: #fff6dc;
@@ -23,6 +24,9 @@
 }
 
 @media print {
+  html,
+  body { background: white }
+
   .toasts,
   .floating-panel { display: none !important }
 }

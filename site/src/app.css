@@ -28,9 +28,15 @@ h1 {
 }
 
 @media (max-width: 36rem) {
-  .top { gap: 0.75rem; padding: 0 0.75rem }
+  .top {
+    gap: 0.75rem;
+    padding: 0 0.75rem;
+  }
 
-  h1 span { position: absolute; clip-path: inset(50%) }
+  h1 span {
+    position: absolute;
+    clip-path: inset(50%);
+  }
 }
 
 .actions {

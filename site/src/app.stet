@@ -12,8 +12,8 @@ import ./signs/library { Library }
 import ./signs/sign_dialog { SignDialog }
 
 table Screen | label: Str {
-  sheets | "Sheets"
-  signs | "Our signs"
+  sheets     | "Sheets"
+  signs      | "Our signs"
 }
 
 type Command = undo | redo
@@ -37,14 +37,33 @@ view Page() {
   <div class="app" on.keydown={if @keys.press(event, commands) is some(command) { run(command) }}>
     <header class="top">
       <h1><Icon name={icons.hand}/><span>"Family Sign Sheets"</span></h1>
-      <tabs.Tabs id="screens" class="screens" aria-label="Screens" items={Screen.all} selected={@screen} on.select={@screen = value}>
+      <tabs.Tabs
+        id="screens"
+        class="screens"
+        aria-label="Screens"
+        items={Screen.all}
+        selected={@screen}
+        on.select={@screen = value}
+      >
         view label(choice) { {choice.label} }
       </tabs.Tabs>
       <div class="actions">
-        <button class="ghost icon" aria-label="Undo" data-tip="Undo" disabled={not family.can_undo} on.click={run(:undo)}>
+        <button
+          class="ghost icon"
+          aria-label="Undo"
+          data-tip="Undo"
+          disabled={not family.can_undo}
+          on.click={run(:undo)}
+        >
           <Icon name={icons.undo_2}/>
         </button>
-        <button class="ghost icon" aria-label="Redo" data-tip="Redo" disabled={not family.can_redo} on.click={run(:redo)}>
+        <button
+          class="ghost icon"
+          aria-label="Redo"
+          data-tip="Redo"
+          disabled={not family.can_redo}
+          on.click={run(:redo)}
+        >
           <Icon name={icons.redo_2}/>
         </button>
       </div>

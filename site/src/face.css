@@ -10,3 +10,8 @@
 }
 
 circle { fill: white }
+
+.motion {
+  stroke: var(--motion);
+  stroke-width: 1.8;
+}

@@ -5,16 +5,16 @@ data Features {
   brows: Str = "M10 11.5h3.5M18.5 11.5h3.5",
   eyes: Str = "M11.8 15v.8M20.2 15v.8",
   mouth: Str = "M13.5 21.5h5",
-  extra: Str = "",
+  motion: Str = "",
 }
 
 fn features_of(face: Face) -> Features {
   match face {
     :brows_up => Features { brows: "M9.5 11q2.3-3.6 4.6 0M17.9 11q2.3-3.6 4.6 0" }
     :brows_down => Features { brows: "M9.5 11l4.5 2.2M22.5 11L18 13.2" }
-    :head_shake => Features { extra: "M2.8 13L.9 16l1.9 3M29.2 13l1.9 3-1.9 3" }
-    :head_nod => Features { extra: "M13 2.8L16 .9l3 1.9M13 29.2l3 1.9 3-1.9" }
-    :head_tilt => Features { extra: "M22 2q6 2 8 8" }
+    :head_shake => Features { motion: "M2.8 13L.9 16l1.9 3M29.2 13l1.9 3-1.9 3" }
+    :head_nod => Features { motion: "M13 2.8L16 .9l3 1.9M13 29.2l3 1.9 3-1.9" }
+    :head_tilt => Features { motion: "M22 2q6 2 8 8" }
     :eyes_wide => Features {
       brows: "",
       eyes: "M9.2 14a2.6 2.8 0 1 0 0-.1M17.6 14a2.6 2.8 0 1 0 0-.1M11.8 14v.1M20.2 14v.1",
@@ -27,13 +27,13 @@ fn features_of(face: Face) -> Features {
 }
 
 pub view FaceIcon(face: Face) {
-  Features { brows, eyes, mouth, extra } = features_of(face)
+  Features { brows, eyes, mouth, motion } = features_of(face)
 
   <svg class="face" viewBox="0 0 32 32" aria-hidden="true">
     <g transform={if face == :head_tilt { "rotate(22 16 16)" }}>
       <circle cx="16" cy="16" r="11.5"/>
       <path d="{brows}{eyes}{mouth}"/>
     </g>
-    <path d={extra}/>
+    <path class="motion" d={motion}/>
   </svg>
 }

@@ -67,7 +67,7 @@ view Cards(phrase: Phrase, number: Int) {
 view SignCard(card: Card, phrase: Int) {
   sign = family.book.sign(card.sign)
 
-  <div class="sign-card">
+  <div id="card-{card.id}" class="sign-card">
     <SignFace sign={sign}/>
     <button
       class="remove plain"

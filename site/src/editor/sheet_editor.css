@@ -1,9 +1,9 @@
 .editor {
   display: grid;
   grid-template-columns: minmax(0, 1fr);
-  align-content: start;
+  grid-auto-rows: max-content;
   gap: 1rem;
-  padding: 1.25rem 1.25rem 4rem;
+  padding: 1.25rem clamp(0.6rem, 2vw, 1.25rem) 2.5rem;
 }
 
 header {

@@ -1,7 +1,7 @@
 // The open sheet's title and phrases.
 import icons { Icon }
-import widgets/toasts
 import extra/sortable { Sortable }
+import widgets/toasts
 import ../example/welcome { Welcome }
 import ../family
 import ../rules/phrase { Phrase }
@@ -60,7 +60,12 @@ view Title() {
       value={family.sheet.title}
       on.input={family.change_sheet(sheet => sheet.title = copy value, field: "title")}
     />
-    <button class="ghost icon" aria-label="Delete this sheet" data-tip="Delete this sheet" on.click={delete_sheet()}>
+    <button
+      class="ghost icon"
+      aria-label="Delete this sheet"
+      data-tip="Delete this sheet"
+      on.click={delete_sheet()}
+    >
       <Icon name={icons.trash_2}/>
     </button>
   </header>

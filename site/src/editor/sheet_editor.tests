@@ -30,7 +30,7 @@ test "only the family's own signs are suggested, and only a pick uses one" {
   tab = open_blank()
   add_signs(tab, 1, "MILKSHAKE MORE MILK")
   tab.type("Signs to add to phrase 1", "YOU mi")
-  expect tab.texts(role(:option)) == ["MILK", "MILKSHAKE"]
+  expect tab.texts(css("[role=listbox] [role=option]")) == ["MILK", "MILKSHAKE"]
   tab.click(role(:option, "MILK"))
   add_signs(tab, 1, "MO")
   expect cards(tab) == "MILKSHAKE MORE MILK YOU MILK MO"
@@ -60,4 +60,18 @@ test "cards and phrases are put in order by their handles" {
   for key in ["space", "up", "space"] { tab.press(key) }
   tab.reload()
   expect cards(tab) == "D B C A"
+}
+
+test "a card that's added to a long phrase is scrolled into sight" {
+  tab = open_blank()
+  add_signs(tab, 1, "A B C D E F G H I")
+  (card, track) = (tab.bounding_box("Remove I"), tab.bounding_box(css(".track")))
+  expect card.x + card.width <= track.x + track.width
+}
+
+test "a card is moved by dragging it, and that doesn't open it" {
+  tab = open_blank()
+  add_signs(tab, 1, "A B C")
+  tab.drag("Sketch and describe C", "Move A")
+  expect cards(tab) == "C A B" and tab.count(css("dialog")) == 0
 }

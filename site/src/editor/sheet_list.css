@@ -27,6 +27,7 @@
 }
 
 .sheets :global(.sortable-handle) {
+  margin-block: -0.4rem;
   color: inherit;
   opacity: 0.65;
   scale: 0.8;
@@ -42,4 +43,9 @@
   font-weight: 600;
   text-overflow: ellipsis;
   white-space: nowrap;
+}
+
+.sheet-list > button {
+  height: 2.75rem;
+  border-radius: 999px;
 }

@@ -16,6 +16,10 @@ pub view SignField(phrase: Int, number: Int) {
     id = phrase
     family.change(book => book.add_cards(id, labels))
     @typed = ""
+
+    // In a long phrase, the new cards may be out of sight.
+    last_card = family.sheet.phrases.first_where(each => each.id == id)?.cards.last()
+    if last_card is some(card) { Window.scroll_into_view("card-{card.id}") }
   }
 
   <form on.submit={add(@typed)}>

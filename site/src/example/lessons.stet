@@ -16,7 +16,9 @@ pub fn example_book() -> Book {
 
   snack = add_sheet(edit book, "Snack time")
   add_phrase(edit book, snack, "YOU WANT MORE MILK", "Do you want more milk?", [(:brows_up, 0, 3)])
-  add_phrase(edit book, snack, "YOUR MILK WHERE", "Where's your milk?", [(:brows_up, 0, 1), (:brows_down, 2, 2)])
+  add_phrase(edit book, snack, "YOUR MILK WHERE", "Where's your milk?", [
+    (:brows_up, 0, 1), (:brows_down, 2, 2),
+  ])
   add_phrase(edit book, snack, "EAT FINISH YOU", "Are you all done eating?", [(:brows_up, 0, 2)])
 
   for example in example_signs() {
@@ -37,7 +39,13 @@ fn add_sheet(edit book: Book, title: Str) -> Int {
 }
 
 // Each cue comes with the positions of its first and last signs.
-fn add_phrase(edit book: Book, sheet: Int, labels: Str, translation: Str, cues: [(Face, Size, Size)]) {
+fn add_phrase(
+  edit book: Book,
+  sheet: Int,
+  labels: Str,
+  translation: Str,
+  cues: [(Face, Size, Size)],
+) {
   id = book.add_phrase(sheet)
   book.add_cards(id, labels)
   book.change_phrase(id, phrase => {

@@ -24,7 +24,9 @@ fn rounded(path: [Point]) -> List<Point> {
   points + [path[path.size - 1]]
 }
 
-fn quarter_way(from: Point, to: Point) -> Point { ((3 * from.0 + to.0) / 4, (3 * from.1 + to.1) / 4) }
+fn quarter_way(from: Point, to: Point) -> Point {
+  ((3 * from.0 + to.0) / 4, (3 * from.1 + to.1) / 4)
+}
 
 fn sketch(backdrop: Backdrop, marks: List<Mark>) -> Sketch { Sketch { backdrop, marks } }
 
@@ -118,7 +120,10 @@ pub fn example_signs() -> List<ExampleSign> {
       note: "Rub a flat hand in a circle on your chest.",
       sketch: sketch(:body, [
         other_hand(:flat, (205, 290), angle: -75),
-        arrow([(150, 212), (200, 198), (256, 214), (290, 258), (292, 316), (256, 362), (200, 378), (145, 362)]),
+        arrow([
+          (150, 212), (200, 198), (256, 214), (290, 258), (292, 316), (256, 362), (200, 378),
+          (145, 362),
+        ]),
       ]),
     },
     ExampleSign {

@@ -12,7 +12,11 @@ pub view Pages(layout: Layout, version: Version) {
 }
 
 view PrintedPage(lines: [Line], version: Version, number: Int, count: Int) {
-  <article class="page" class.practice={version != :full} aria-label="{version.title()}, page {number}">
+  <article
+    class="page"
+    class.practice={version != :full}
+    aria-label="{version.title()}, page {number}"
+  >
     <div class="printed">
       <header>
         <h2>{family.sheet.name()}</h2>
@@ -20,7 +24,9 @@ view PrintedPage(lines: [Line], version: Version, number: Int, count: Int) {
       </header>
       for i, line in lines key i { <PrintedLine line={line} version={version}/> }
       <footer>
-        <span>if family.book.is_example { "This is an example. " } {version.instructions()}</span>
+        <span>
+          if family.book.is_example { "This is an example. " } {version.instructions()}
+        </span>
         <span class="page-number">"Page {number} of {count}"</span>
       </footer>
     </div>

@@ -9,22 +9,33 @@ pub view PrintOptions(has_gaps: Bool) {
   <div class="options">
     <label>
       "Cards"
-      <select value={family.sheet.card_size} on.change={family.change_sheet(it => it.card_size = value)}>
+      <select
+        value={family.sheet.card_size}
+        on.change={family.change_sheet(it => it.card_size = value)}
+      >
         for size in CardSize.all { <option value={size.name}>{size.label}</option> }
       </select>
     </label>
     <label>
       "Review strip"
-      <select value={family.sheet.review_size} on.change={family.change_sheet(it => it.review_size = value)}>
+      <select
+        value={family.sheet.review_size}
+        on.change={family.change_sheet(it => it.review_size = value)}
+      >
         for size in review_sizes {
-          <option value={size}>if size == 0 { "None" } else { "Up to {size} signs" }</option>
+          <option value={size}>
+            if size == 0 { "None" } else { "Up to {size} signs" }
+          </option>
         }
       </select>
     </label>
     if has_gaps {
       <label>
         "Leave gaps for"
-        <select value={family.sheet.gaps.pattern} on.change={family.change_sheet(it => it.gaps = Gaps { pattern: value })}>
+        <select
+          value={family.sheet.gaps.pattern}
+          on.change={family.change_sheet(it => it.gaps = Gaps { pattern: value })}
+        >
           for pattern in Pattern.all { <option value={pattern.name}>{pattern.label}</option> }
         </select>
       </label>

@@ -17,7 +17,9 @@ pub view PrintedCard(sign: Sign, has_reminder: Bool, gap: Gap, size: TileSize) {
     style.--note-size={size.note_font.size}
   >
     <div class="front">
-      <div class="picture">if gap != :whole { <Drawing sketch={sign.sketch}/> }</div>
+      <div class="picture">
+        if gap != :whole { <Drawing sketch={sign.sketch}/> }
+      </div>
       if gap == :nothing {
         <b class="gloss">{sign.label}</b>
       } else {

@@ -72,11 +72,8 @@ h3 small {
   .gap-switch { display: none }
 }
 
-/* Only the cards decide how wide the columns are. */
-.bar,
-.meaning { contain: inline-size }
-
 .meaning {
+  width: calc(var(--face) * var(--u));
   margin: 0;
   padding-top: calc(8 * var(--u));
   color: var(--faint-ink);
@@ -94,6 +91,7 @@ h3 small {
   align-items: center;
   justify-content: center;
   gap: calc(4 * var(--u));
+  contain: inline-size; /* Only the cards decide how wide the columns are. */
   min-height: calc(64 * var(--u));
   margin-bottom: calc(10 * var(--u));
   padding: calc(4 * var(--u)) calc(14 * var(--u));

@@ -14,7 +14,9 @@ pub view PrintedLine(line: Line, version: Version) {
       <Heading section={line.setting.section} is_blank={version.blanks(:translations)}/>
     }
     <div class="layers">
-      for i, bar in line.bars key i { <CueBar bar={bar} line={line} is_blank={version.blanks(:cues)}/> }
+      for i, bar in line.bars key i {
+        <CueBar bar={bar} line={line} is_blank={version.blanks(:cues)}/>
+      }
       for i, tile in line.tiles key tile.card.id {
         <Column tile={tile} column={i + 1} line={line} version={version}/>
       }
@@ -65,10 +67,11 @@ view CueBar(bar: Bar, line: Line, is_blank: Bool) {
 view Column(tile: Tile, column: Int, line: Line, version: Version) {
   sign = family.book.sign(tile.card.sign)
   gap = version.gap_at(tile, sign, line.is_review())
+  size = line.size_of(tile, family.book)
   row = line.lane_count() + 1
 
   <div class="slot" style.grid-column={column} style.grid-row={row}>
-    <PrintedCard sign={sign} has_reminder={tile.has_reminder} gap={gap} size={line.size_of(tile, family.book)}/>
+    <PrintedCard sign={sign} has_reminder={tile.has_reminder} gap={gap} size={size}/>
     if version is :practice(_) {
       <button
         class="gap-switch plain"
@@ -81,7 +84,9 @@ view Column(tile: Tile, column: Int, line: Line, version: Version) {
 
   // A meaning is the clue for an empty card, but would give away a label or a translation.
   if not sign.meaning.is_blank() and gap != :label and not version.blanks(:translations) {
-    <p class="meaning" style.grid-column={column} style.grid-row={row + 1}>{sign.meaning}</p>
+    <p class="meaning" style.--face={size.face} style.grid-column={column} style.grid-row={row + 1}>
+      {sign.meaning}
+    </p>
   }
 }
 

@@ -7,7 +7,13 @@ import ./phrase { Phrase }
 import ./sheet { Sheet }
 import ./sign { Sign, labels_in }
 
-pub data Book { signs: Map<Int, Sign> = Map(), sheets: List<Sheet> = [], next_id: Int = 1, is_example: Bool = false }
+pub data Book {
+  signs: Map<Int, Sign> = Map(),
+  sheets: List<Sheet> = [],
+  next_id: Int = 1,
+  is_example: Bool = false,
+}
+
 pub Book is Json
 
 pub type LabelProblem = blank | has_space | taken

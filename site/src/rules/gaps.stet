@@ -4,11 +4,11 @@ import ./sign { Sign }
 import ./tiles { Tile }
 
 pub table Pattern | label: Str {
-  every_other | "Every other sign"
-  learned | "Signs we've learned"
-  every_sign | "Every sign"
-  cues | "Facial cues"
-  translations | "Translations"
+  every_other     | "Every other sign"
+  learned         | "Signs we've learned"
+  every_sign      | "Every sign"
+  cues            | "Facial cues"
+  translations    | "Translations"
 }
 
 // `chosen` has the cards that someone has blanked or filled in by hand, by their ids.

@@ -35,7 +35,9 @@ pub fn passes_near(path: [Point], point: Point, reach: F64) -> Bool {
 pub fn paths_meet(a: [Point], b: [Point], reach: F64) -> Bool {
   for i in 1..a.size {
     for j in 1..b.size {
-      if divides(a[i - 1], a[i], b[j - 1], b[j]) and divides(b[j - 1], b[j], a[i - 1], a[i]) { return true }
+      if divides(a[i - 1], a[i], b[j - 1], b[j]) and divides(b[j - 1], b[j], a[i - 1], a[i]) {
+        return true
+      }
     }
   }
 

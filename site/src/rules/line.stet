@@ -54,7 +54,7 @@ pub fn Line.height(self, book: Book) -> Size {
   sizes = @tiles.map(tile => @size_of(tile, book))
   widths = sizes.map(size => size.width())
   meanings = List.filled_by(@tiles.size, i => {
-    measures.meaning_height(book.sign(@tiles[i].card.sign), widths[i])
+    measures.meaning_height(book.sign(@tiles[i].card.sign), sizes[i].face)
   })
 
   @heading_height()

@@ -4,9 +4,9 @@ import ./gaps { Gaps }
 import ./phrase { Card, Phrase }
 
 pub table CardSize | label: Str {
-  small | "Small"
-  medium | "Medium"
-  large | "Large"
+  small            | "Small"
+  medium           | "Medium"
+  large            | "Large"
 }
 
 pub CardSize is Json

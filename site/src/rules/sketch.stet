@@ -1,6 +1,6 @@
 // The family's own drawing of a sign, and what each tool does to it.
 import json { Json }
-import ./geometry { Point, bearing, distance, passes_near, paths_meet, simplified }
+import ./geometry { Point, bearing, distance, pad_size, passes_near, paths_meet, simplified }
 
 // A faint outline to draw over, for a sign that's made at the face or the chest.
 pub table Backdrop | label: Str {
@@ -41,7 +41,40 @@ const shortest_drag = 18.0
 const eraser_reach = 12.0
 const palm_radius = 45.0
 
+// How far ink goes from a hand's center, and from a line or its arrowhead.
+const hand_reach = 88
+const line_reach = 25
+
 pub fn Sketch.is_blank(self) -> Bool { self == Sketch {} }
+
+// A square part of the pad.
+pub data Frame { left: Int, top: Int, size: Int }
+
+pub const whole_pad = Frame { left: 0, top: 0, size: pad_size }
+
+// The part that a card shows, so that a small drawing fills it. Nothing is more than doubled.
+pub fn Sketch.frame(self) -> Frame {
+  corners = @marks.flat_map(mark => mark.corners())
+  if @backdrop != :blank or corners.is_empty() { return whole_pad }
+  (left, right) = extent(corners.map(corner => corner.0))
+  (top, bottom) = extent(corners.map(corner => corner.1))
+  size = max(max(right - left, bottom - top), pad_size / 2)
+  Frame { left: (left + right - size) / 2, top: (top + bottom - size) / 2, size }
+}
+
+// The corners of boxes that hold all of a mark's ink.
+fn Mark.corners(self) -> List<(Int, Int)> {
+  match self {
+    :hand(hand) => box_around(hand.at, hand_reach)
+    :line(path) | :arrow(path) => path.flat_map(point => box_around(point, line_reach))
+  }
+}
+
+fn box_around(point: Point, reach: Int) -> List<(Int, Int)> {
+  [(point.0 - reach, point.1 - reach), (point.0 + reach, point.1 + reach)]
+}
+
+fn extent(numbers: [Int]) -> (Int, Int) { (numbers.min() else 0, numbers.max() else 0) }
 
 // Applies one press of a tool, which followed `path`.
 pub fn Sketch.draw(edit self, tool: Tool, path: [Point]) {

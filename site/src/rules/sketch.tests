@@ -36,3 +36,10 @@ test "one quick swipe across a straight line erases it" {
   sketch.draw(:eraser, [(200, 0), (200, 200)])
   expect sketch.is_blank()
 }
+
+test "a card closes in on a small drawing, unless it's drawn over an outline" {
+  wide = Sketch { marks: [:line([(50, 100), (300, 120)])] }
+  expect wide.frame() == Frame { left: 25, top: -40, size: 300 }
+  expect Sketch { marks: [:line([(100, 100)])] }.frame() == Frame { left: 0, top: 0, size: 200 }
+  expect Sketch { ..wide, backdrop: :body }.frame() == whole_pad
+}

@@ -1,4 +1,7 @@
-.sign-dialog { width: min(47rem, 100vw - 1rem); max-width: none }
+.sign-dialog {
+  width: min(47rem, 100vw - 1rem);
+  max-width: none;
+}
 
 form {
   display: grid;
@@ -9,6 +12,8 @@ form {
 
 @media (min-width: 44rem) {
   form { grid-template-columns: 400px minmax(0, 1fr) }
+
+  form > :global(.sketch-pad) { grid-row: span 2 }
 }
 
 .details {
@@ -23,8 +28,14 @@ form {
 
 textarea { min-height: 6rem }
 
+/* On a phone the form is taller than the screen, and Done has to stay in reach. */
 footer {
+  position: sticky;
+  bottom: 0;
   display: flex;
   justify-content: end;
   margin-top: auto;
+  pointer-events: none;
 }
+
+footer button { pointer-events: auto }

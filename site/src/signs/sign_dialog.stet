@@ -33,7 +33,10 @@ view SignForm(sign: Sign) {
 
   <dialog.Dialog class="sign-dialog" aria-label="The sign {sign.label}" on.close={close()}>
     <form on.submit={if @problem is none { close() } else { Window.focus("sign-label") }}>
-      <SketchPad sketch={sign.sketch} on.change={family.change_sign(sign.id, it => it.sketch = copy value)}/>
+      <SketchPad
+        sketch={sign.sketch}
+        on.change={family.change_sign(sign.id, it => it.sketch = copy value)}
+      />
       <div class="details">
         <label>
           "Teacher's label"
@@ -50,8 +53,8 @@ view SignForm(sign: Sign) {
           <p class="danger" role="alert">"{explain(problem)} For now it's still {sign.label}."</p>
         }
         <Details sign={sign}/>
-        <footer><button class="primary">"Done"</button></footer>
       </div>
+      <footer><button class="primary">"Done"</button></footer>
     </form>
   </dialog.Dialog>
 }

@@ -6,7 +6,11 @@ import ../sketch/drawing { Drawing }
 import ./sign_dialog { open_sign }
 
 pub view SignFace(sign: Sign) {
-  <button class="open plain" aria-label="Sketch and describe {sign.label}" on.click={open_sign(sign.id)}>
+  <button
+    class="open plain"
+    aria-label="Sketch and describe {sign.label}"
+    on.click={open_sign(sign.id)}
+  >
     if sign.sketch.is_blank() {
       <span class="picture unsketched"><Icon name={icons.pencil}/>"Sketch it"</span>
     } else {
@@ -20,6 +24,10 @@ pub view SignFace(sign: Sign) {
     aria-pressed={sign.is_learned}
     on.click={family.change_sign(sign.id, it => it.is_learned = not it.is_learned)}
   >
-    if sign.is_learned { <Icon name={icons.check}/> "Learned" } else { <Icon name={icons.sparkles}/> "New" }
+    if sign.is_learned {
+      <Icon name={icons.check}/> "Learned"
+    } else {
+      <Icon name={icons.sparkles}/> "New"
+    }
   </button>
 }

@@ -18,8 +18,8 @@
 }
 
 .arrow {
-  stroke: #d8401f;
+  stroke: var(--motion);
   stroke-width: 9;
 }
 
-.head { fill: #d8401f }
+.head { fill: var(--motion) }

@@ -1,10 +1,16 @@
 // A sketch, at whatever size there's room for.
-import ../rules/geometry { Point, pad_size }
-import ../rules/sketch { Backdrop, Hand, Mark, Sketch, arrowhead }
+import ../rules/geometry { Point }
+import ../rules/sketch { Backdrop, Hand, Mark, Sketch, arrowhead, whole_pad }
 import ./hands { HandOutline }
 
-pub view Drawing(sketch: Sketch) {
-  <svg class="drawing" viewBox="0 0 {pad_size} {pad_size}" aria-hidden="true">
+pub view Drawing(sketch: Sketch, shows_whole_pad: Bool = false) {
+  frame = if shows_whole_pad { whole_pad } else { sketch.frame() }
+
+  <svg
+    class="drawing"
+    viewBox="{frame.left} {frame.top} {frame.size} {frame.size}"
+    aria-hidden="true"
+  >
     if sketch.backdrop != :blank { <path class="backdrop" d={outline_of(sketch.backdrop)}/> }
     for i, mark in sketch.marks key i { <DrawnMark mark={mark}/> }
   </svg>
@@ -19,7 +25,9 @@ view DrawnMark(mark: Mark) {
         <path class="head" d="M-13 15L0-7L13 15Z" transform="translate({x} {y}) rotate({angle})"/>
       }
     </g>
-    :hand(hand) => <g class="hand" transform={placement_of(hand)}><HandOutline shape={hand.shape}/></g>
+    :hand(hand) => <g class="hand" transform={placement_of(hand)}>
+      <HandOutline shape={hand.shape}/>
+    </g>
   }
 }
 

@@ -12,7 +12,10 @@ const thumb_across = "M-26 26L-22 15L4 13"
 
 fn outline_of(shape: Handshape) -> Outline {
   match shape {
-    :flat => Outline { palm, fingers: "M-27-10V-62M-9-10V-70M9-10V-64M27-10V-48M-24 24L-46 8L-53-10" }
+    :flat => Outline {
+      palm,
+      fingers: "M-27-10V-62M-9-10V-70M9-10V-64M27-10V-48M-24 24L-46 8L-53-10",
+    }
     :spread => Outline {
       palm,
       fingers: "M-25-10L-42-60M-8-10L-13-70M9-10L17-66M26-8L44-46M-24 24L-48 12L-62-2",
@@ -24,8 +27,18 @@ fn outline_of(shape: Handshape) -> Outline {
     }
     :fist => Outline { palm, fingers: "", folded: four_folded, thumb: thumb_across }
     :thumb => Outline { palm, fingers: "M-24 24L-48 14L-66 10", folded: four_folded }
-    :point => Outline { palm, fingers: "M-27-10V-68", folded: "M-9-22V2M9-22V2M27-18V0", thumb: thumb_across }
-    :two => Outline { palm, fingers: "M-26-10L-38-66M-8-10L-2-72", folded: "M10-20V2M28-16V0", thumb: thumb_across }
+    :point => Outline {
+      palm,
+      fingers: "M-27-10V-68",
+      folded: "M-9-22V2M9-22V2M27-18V0",
+      thumb: thumb_across,
+    }
+    :two => Outline {
+      palm,
+      fingers: "M-26-10L-38-66M-8-10L-2-72",
+      folded: "M10-20V2M28-16V0",
+      thumb: thumb_across,
+    }
     :curved => Outline {
       palm: side_of_palm,
       fingers: "M24-26Q4-70-36-52M8-18Q-8-46-42-32M8 28Q-18 36-38 18",

@@ -14,12 +14,13 @@
 
 .stamps {
   display: grid;
-  grid-template-columns: repeat(auto-fit, minmax(2.1rem, 1fr));
+  grid-template-columns: repeat(10, minmax(0, 1fr));
   gap: 3px;
 }
 
 .stamps button {
   min-width: 0;
+  min-height: 0;
   height: auto;
   aspect-ratio: 1;
   padding: 2px;

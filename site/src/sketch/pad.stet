@@ -38,7 +38,8 @@ pub view SketchPad(sketch: Sketch, on.change: Sketch) {
       <button
         type="button"
         class="ghost icon end"
-        aria-label="Undo the last mark" data-tip="Undo the last mark"
+        aria-label="Undo the last mark"
+        data-tip="Undo the last mark"
         disabled={not @history.can_undo()}
         on.click={take_back()}
       >
@@ -47,7 +48,8 @@ pub view SketchPad(sketch: Sketch, on.change: Sketch) {
       <button
         type="button"
         class="ghost icon"
-        aria-label="Clear the sketch" data-tip="Clear the sketch"
+        aria-label="Clear the sketch"
+        data-tip="Clear the sketch"
         disabled={sketch.is_blank()}
         on.click={replace_with(Sketch {})}
       >
@@ -90,7 +92,8 @@ view Stamps(edit tool: Tool) {
     for shape in Handshape.all {
       <button
         type="button"
-        aria-label={shape.label} data-tip={shape.label}
+        aria-label={shape.label}
+        data-tip={shape.label}
         aria-pressed={@tool == :stamp(shape, @is_mirrored)}
         on.click={@tool = :stamp(shape, @is_mirrored)}
       >
@@ -100,7 +103,8 @@ view Stamps(edit tool: Tool) {
     <button
       type="button"
       class="mirror"
-      aria-label="Other hand" data-tip="Other hand"
+      aria-label="Other hand"
+      data-tip="Other hand"
       aria-pressed={@is_mirrored}
       on.click={mirror()}
     >
@@ -140,7 +144,7 @@ view Surface(sketch: Sketch, tool: Tool, on.draw: Sketch) {
     on.pointerup={end(event, true)}
     on.pointercancel={end(event, false)}
   >
-    <Drawing sketch={@shown}/>
+    <Drawing sketch={@shown} shows_whole_pad/>
   </div>
 }
 
