@@ -45,6 +45,17 @@ h1 {
   margin-left: auto;
 }
 
+.trouble {
+  position: fixed;
+  inset: auto 0 0;
+  z-index: 10;
+  margin: 0;
+  padding: 0.75rem 1.25rem;
+  background: #a3261c;
+  color: white;
+  text-align: center;
+}
+
 .workbench {
   display: grid;
   margin: 0;
@@ -66,7 +77,8 @@ h1 {
 }
 
 @media print {
-  .top { display: none }
+  .top,
+  .trouble { display: none }
 
   .workbench { display: block }
 }

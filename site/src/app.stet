@@ -6,6 +6,7 @@ import widgets/tabs
 import widgets/toasts
 import widgets/tooltips
 import ./family
+import ./backup { BackupButton }
 import ./editor/sheet_editor { SheetEditor }
 import ./paper/fridge { Fridge }
 import ./signs/library { Library }
@@ -66,9 +67,11 @@ view Page() {
         >
           <Icon name={icons.redo_2}/>
         </button>
+        <BackupButton/>
       </div>
     </header>
     <main>
+      <Trouble/>
       <tabs.Panel id="screens" class="workbench">
         match @screen {
           :sheets => {
@@ -84,4 +87,12 @@ view Page() {
     <toasts.ToastList/>
     <tooltips.Tooltips/>
   </div>
+}
+
+view Trouble() {
+  if family.has_save_failed {
+    <p class="trouble" role="alert">"This browser couldn't save your changes. Download a backup before you leave."</p>
+  } else if family.is_unreadable {
+    <p class="trouble" role="alert">"The book that was saved here couldn't be read. If you have a backup, open it."</p>
+  }
 }

@@ -16,6 +16,7 @@ live saved = storage.slot(
   example_book(),
   from_text: read_book,
   area: :unsent,
+  shows_notice: false,
   on.outside_change: forget_history(),
 )
 
@@ -25,6 +26,8 @@ var history = undo.History<Snapshot>.new(max_steps: 100)
 var last_field = ""
 
 pub live book = @saved.value
+pub live is_unreadable = @saved.is_unreadable
+pub live has_save_failed = @saved.has_failed
 pub live can_undo = @history.can_undo()
 pub live can_redo = @history.can_redo()
 

@@ -55,3 +55,21 @@ test "a sign's dialog closes if another tab removes the sign" {
   other.click("Remove A")
   expect not one.is_visible(css("dialog")) and cards(one) == "B"
 }
+
+test "the family is told when a save fails" {
+  tab = open_blank()
+  expect tab.count(css(".trouble")) == 0
+  tab.set_storage_full(true)
+  add_signs(tab, 1, "A")
+  expect tab.has_text(css(".trouble"), "couldn't save")
+  expect cards(tab) == "A"
+}
+
+test "the family is told when the saved book can't be read, and its text isn't lost" {
+  tab = open_tab("/")
+  tab.store(:unsent, "book", "damaged")
+  tab.reload()
+  expect tab.has_text(css(".trouble"), "couldn't be read")
+  tab.click("Start our own book")
+  expect tab.stored(:unsent, "book.unread") == "damaged"
+}

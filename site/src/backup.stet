@@ -1,0 +1,57 @@
+// The book lives in one browser. A file is how it's kept safe, or passed to the other parent.
+import browser
+import icons { Icon }
+import json
+import uploads
+import widgets/dialog
+import widgets/menus
+import widgets/toasts
+import ./family
+import ./rules/book { Book }
+
+pub view BackupButton() {
+  <menus.Popover class="ghost" aria-label="Backup" popup_label="Backup">
+    view label() {
+      <Icon name={icons.save}/>
+      <span class="wide-only">"Backup"</span>
+    }
+    <div class="stack">
+      <p>
+        "Your book is kept only in this browser. A backup keeps it safe, and carries it to another device."
+      </p>
+      <button on.click={download()}><Icon name={icons.download}/>"Download a backup"</button>
+      <uploads.FileButton
+        accept=".json,application/json"
+        multiple={false}
+        on.files={for file in value { restore(file) }}
+      >
+        <Icon name={icons.upload}/>"Open a backup"
+      </uploads.FileButton>
+    </div>
+  </menus.Popover>
+}
+
+fn download() {
+  Files.download(File([json.encode(family.book)], "family-sign-book.json"))
+}
+
+action restore(file: File) {
+  skip if running
+
+  menus.close_popover()
+  text = await Files.read_text(file)
+  book = family.read_book(text else "") else return toasts.show(
+    "That file isn't a backup from this page. Nothing was changed.",
+    kind: :error,
+  )
+
+  detail =
+    "The backup has {contents_of(book)}. It takes the place of the {contents_of(family.book)} here."
+  if await dialog.confirm("Open this backup?", detail: detail, accept: "Replace our book") {
+    family.replace_book(book)
+  }
+}
+
+fn contents_of(book: Book) -> Text {
+  "{book.sheets.size.with_noun("sheet", "sheets")} and {book.signs.size.with_noun("sign", "signs")}"
+}

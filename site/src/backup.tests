@@ -1,0 +1,44 @@
+import test_tabs { BrowserTab, css, open_tab, role }
+import ./example/lessons { example_book }
+import ./rules/samples { book_of }
+import ./steps { cards, open_with }
+
+with test_tabs
+
+fn open_backup(tab: BrowserTab, contents: [u8]) {
+  tab.add_file("backup.json", "application/json", contents)
+  tab.click("Backup")
+  tab.type(css("input[type=file]"), "backup.json")
+}
+
+test "a backup carries the whole book to another device, where opening it can be undone" {
+  home = open_with(book_of(["A B"]))
+  phone = open_tab("/", browser: "phone")
+  phone.click("Backup")
+  phone.click("Download a backup")
+  backup = phone.downloads()[0]
+  expect family.read_book(backup.text()) == example_book()
+
+  open_backup(home, backup.body)
+  expect home.is_visible(
+    "The backup has 2 sheets and 11 signs. It takes the place of the 1 sheet and 2 signs here."
+  )
+  home.click("Replace our book")
+  expect home.value("Sheet title") == "Snack time"
+  home.click("Undo")
+  expect cards(home) == "A B"
+}
+
+test "a file that isn't a sound book, or that's declined, changes nothing" {
+  tab = open_with(book_of(["A B"]))
+  for text in ["", `{}`, json.encode(Book { ..book_of(["C"]), signs: Map() })] {
+    open_backup(tab, text.bytes)
+    expect tab.has_text(css(".toasts"), "That file isn't a backup from this page.")
+    expect cards(tab) == "A B" and tab.count(css("dialog")) == 0
+    tab.reload()
+  }
+
+  open_backup(tab, json.encode(book_of(["C"])).bytes)
+  tab.click(role(:button, "Cancel"))
+  expect cards(tab) == "A B"
+}
