@@ -91,8 +91,12 @@ view Page() {
 
 view Trouble() {
   if family.has_save_failed {
-    <p class="trouble" role="alert">"This browser couldn't save your changes. Download a backup before you leave."</p>
+    <p class="trouble" role="alert">
+      "This browser couldn't save your changes. Download a backup before you leave."
+    </p>
   } else if family.is_unreadable {
-    <p class="trouble" role="alert">"The book that was saved here couldn't be read. If you have a backup, open it."</p>
+    <p class="trouble" role="alert">
+      "The book that was saved here couldn't be read. If you have a backup, open it."
+    </p>
   }
 }

@@ -1,4 +1,7 @@
 import test_tabs { css, open_tab, role }
+import ./rules/book { Book }
+import ./rules/samples { book_of }
+import ./steps { open_with }
 
 with test_tabs
 
@@ -22,4 +25,29 @@ test "every screen fits a phone" {
 test "the page stands up to being used at random" {
   set_time_limit(3m)
   open_tab("/").run_random_steps(80)
+}
+
+// Two years of weekly lessons, with a busy sketch for every sign.
+fn large_book() -> Book {
+  lessons = List.filled_by(100, week => {
+    List.filled_by(5, i => "YOU S{week * 5 + i} WANT S{(week * 3 + i) / 2}").join(",")
+  })
+
+  var book = book_of(lessons.map(lesson => lesson[..]), learned: "YOU WANT")
+  for _, edit sign in book.signs {
+    sign.note = "Tap the fingertips of both hands together twice, in front of the chest."
+    for line in 0..8 {
+      sign.sketch.marks.push(:line(List.filled_by(20, i => (100 + 10 * i, 100 + line * i))))
+    }
+  }
+
+  book
+}
+
+test "a book of 100 sheets and 500 signs can still be typed in" {
+  set_time_limit(2m)
+  tab = open_with(large_book())
+  tab.type("Sheet title", "Week one hundred")
+  expect tab.texts(css(".page h2"))[0] == "Week one hundred"
+  expect tab.count(css(".review .tile")) == 6
 }
