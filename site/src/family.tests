@@ -73,3 +73,14 @@ test "the family is told when the saved book can't be read, and its text isn't l
   tab.click("Start our own book")
   expect tab.stored(:unsent, "book.unread") == "damaged"
 }
+
+test "closing a sign's dialog doesn't put back a label that another tab has changed" {
+  one = open_with(book_of(["MLIK"]))
+  other = open_tab("/")
+  one.click("Sketch and describe MLIK")
+  other.click("Sketch and describe MLIK")
+  other.type("Teacher's label", "MILK")
+  other.click("Done")
+  one.click("Done")
+  expect cards(one) == "MILK"
+}

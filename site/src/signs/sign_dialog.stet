@@ -17,12 +17,13 @@ pub view SignDialog() {
 
 view SignForm(sign: Sign) {
   // The label is only saved once it's finished, since one that's half typed may be another sign's.
-  var label = sign.label
+  var draft: Text? = none
 
+  live label = @draft else sign.label
   live problem = family.book.label_problem(sign.id, @label)
 
   fn save_label() {
-    (id, typed) = (sign.id, @label)
+    (id, typed) = (sign.id, @draft else return)
     family.change(book => book.relabel(id, typed))
   }
 
@@ -45,7 +46,8 @@ view SignForm(sign: Sign) {
             autocomplete="off"
             spellcheck="false"
             aria-invalid={@problem is not none}
-            value={edit @label}
+            value={@label}
+            on.input={@draft = value}
             on.change={save_label()}
           />
         </label>
