@@ -27,7 +27,7 @@ h1 {
   box-shadow: none;
 }
 
-@media (max-width: 36rem) {
+@media (max-width: 46rem) {
   .top {
     gap: 0.75rem;
     padding: 0 0.75rem;

@@ -1,5 +1,6 @@
 // A builder of fridge sheets for families who are learning to sign.
 import icons { Icon }
+import site
 import widgets/dialog
 import widgets/shortcuts
 import widgets/tabs
@@ -11,6 +12,9 @@ import ./editor/sheet_editor { SheetEditor }
 import ./paper/fridge { Fridge }
 import ./signs/library { Library }
 import ./signs/sign_dialog { SignDialog }
+
+// With this, the built site works in any folder.
+const config = site.Config { base: "./" }
 
 table Screen | label: Str {
   sheets     | "Sheets"
@@ -37,7 +41,7 @@ fn run(command: Command) {
 view Page() {
   <div class="app" on.keydown={if @keys.press(event, commands) is some(command) { run(command) }}>
     <header class="top">
-      <h1><Icon name={icons.hand}/><span>"Family Sign Sheets"</span></h1>
+      <h1><Icon name={icons.hand}/><span>"Family Sign Practice Sheets"</span></h1>
       <tabs.Tabs
         id="screens"
         class="screens"
