@@ -1,4 +1,4 @@
-import test_tabs { css }
+import test_tabs { css, role }
 import unicode
 import ../rules/book { Book }
 import ../rules/cue { Cue }
@@ -100,4 +100,31 @@ test "a sign's sketch is on each of its cards, and on no other's" {
   tab = open_with(book)
   expect tab.count(css(".tile .pen")) == 2
   expect tab.attribute(css(".reminder .pen"), "d") == "M10 20L10 20L30 40"
+}
+
+test "pages that are filled to the foot still fit their paper, in both versions" {
+  set_time_limit(2m)
+  phrases = List.filled_by(30, i => "S{i % 7} " + "A ".repeat(i * 5 % 11))
+  var book = book_of(["OLD", phrases.join(",")], learned: "A")
+  for _, edit sign in book.signs { sign.meaning = "meaning" }
+  for i, edit phrase in book.sheets[1].phrases {
+    if i % 2 == 0 {
+      phrase.stretch_cue(Cue.of(:brows_down), none, phrase.whole())
+    }
+
+    if i % 3 == 0 {
+      phrase.stretch_cue(Cue.of(:cheeks_puffed), none, Span { first: 0, last: 0 })
+    }
+  }
+
+  tab = open_with(book)
+  tab.click(role(:tab, "Both"))
+  for size in CardSize.all {
+    tab.type("Cards", size.label)
+    tab.set_printing(true)
+
+    // 254 mm is 960 pixels.
+    for page in tab.bounding_boxes(css(".printed")) { expect page.height.round() == 960.0 }
+    tab.set_printing(false)
+  }
 }

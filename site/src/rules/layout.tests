@@ -51,3 +51,16 @@ test "no line is wider than the page" (size: CardSize, lengths: List<u8>, note: 
     expect line.tiles.sum(tile => line.size_of(tile, book).width() + card_gap) <= line_room
   }
 }
+
+type Few = Int where 0 <= it <= 12
+
+test "every line has one phrase's cards, under that phrase's translation" (lengths: List<Few>) {
+  var book = book_of([lengths.map(length => "A ".repeat(length)).join(",")])
+  for edit phrase in book.sheets[0].phrases { phrase.translation = "{phrase.id}" }
+  for line in lay_out(book, 0).pages.flat_map(page => page) {
+    :phrase(_, translation) = line.setting.section else panic("the first sheet has no review")
+    phrase = book.sheets[0].phrases.first_where(each => each.translation == translation)
+    expect line.tiles.all(tile => phrase?.cards.has(tile.card) == true)
+    expect line.has_heading() == (phrase?.cards.first() == line.tiles[0].card)
+  }
+}
