@@ -87,3 +87,22 @@ test "a cue in the teacher's words is offered again for other phrases" {
   add_cue(tab, 2, "Lean in")
   expect printed_cues(tab) == ["Lean in: A", "Lean in: B"]
 }
+
+test "stretching one bar leaves the cue's other bar alone" {
+  tab = nodding()
+  for _ in 0..3 { tab.press_in(end, "left") }
+  tab.click("Add Head nod to E")
+  tab.press_in(css(`.grip[data-end=last][aria-valuenow="2"]`), "right")
+  expect printed_cues(tab) == ["Head nod: A B C", "Head nod: E"]
+}
+
+test "two cues over the same signs are printed apart, each with its own face" {
+  tab = nodding()
+  add_cue(tab, 1, "Big smile")
+  bars = tab.bounding_boxes(css(".page .bar"))
+  expect bars.size == 2 and not bars[0].overlaps(bars[1])
+  expect tab.attribute(css(".page [data-face=head_nod] .motion"), "d")
+    == tab.attribute(css(".lane[data-face=head_nod] .motion"), "d")
+  expect tab.attribute(css(".page [data-face=smile] g path"), "d")
+    != tab.attribute(css(".page [data-face=head_nod] g path"), "d")
+}
