@@ -42,13 +42,7 @@ pub fn bars_over(cards: [Card]) -> List<Bar> {
   claim are_apart(result)
 
   var bars = List<Bar>()
-  cues = cues_of(cards)
-  for done, cue in cues {
-    invariant cover_no_more(bars, cards) and are_apart(bars)
-    invariant every i in 0..done { show_all_of(bars, cards, cues[i]) }
-
-    add_bars(edit bars, cards, cue)
-  }
+  for cue in cues_of(cards) { add_bars(edit bars, cards, cue) }
 
   bars
 }
@@ -60,8 +54,6 @@ fn add_bars(edit bars: List<Bar>, cards: [Card], cue: Cue) {
 
   runs = runs_of(cards, cue)
   for done, span in runs {
-    invariant cover_no_more(bars, cards) and are_apart(bars)
-    invariant every bar in old bars { bars.has(bar) }
     invariant every i in 0..done { bars.any(bar => bar.cue == cue and bar.span == runs[i]) }
 
     bars.push(Bar { cue, span, lane: lane_above(bars, span) })

@@ -12,6 +12,7 @@ import ./wrap { Fit, wrap }
 // Each card is measured with the gap after it, and the last on a line needs none.
 const line_room = page_width + card_gap
 
+// `strip` is the review strip's cards, which are also the last lines of `pages`.
 pub data Layout { pages: List<List<Line>>, strip: List<Card> }
 
 // Everything that's printed, in reading order.

@@ -23,7 +23,6 @@ pub fn review_for(sheet: Sheet, earlier: [Sheet], learned: Set<Int>) -> List<Int
 
   var queue = List<Int>()
   for done, past in earlier {
-    invariant has_no_repeats(queue)
     invariant every sign: Int { queue.has(sign) == is_taught(sign, earlier[..done]) }
 
     reviewed = next_in_line(queue, past, learned)

@@ -30,9 +30,6 @@ pub fn tiles_of(phrases: [Phrase], learned: Set<Int>) -> List<Tile> {
 
   var tiles = List<Tile>()
   for index, phrase in phrases {
-    invariant tiles.map(tile => tile.card) == phrases[..index].flat_map(each => each.cards)
-    invariant reminds_at_first_use(tiles, learned) and reminds_once(tiles, learned)
-
     spec before = tiles.map(tile => tile.card)
     for position, card in phrase.cards {
       invariant tiles.map(tile => tile.card) == before + phrase.cards[..position]
