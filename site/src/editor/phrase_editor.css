@@ -16,15 +16,15 @@ header { padding-left: 1.6rem }
 header input {
   flex: 1;
   min-width: 0;
-  border-color: transparent;
-  background: none;
-  box-shadow: none;
   font-size: 1.05rem;
   font-weight: 600;
 }
 
-header input:hover,
-header input:placeholder-shown { border-color: var(--border) }
+header input:not(:focus, :hover, :placeholder-shown) {
+  border-color: transparent;
+  background: none;
+  box-shadow: none;
+}
 
 header input::placeholder { font-weight: 400 }
 

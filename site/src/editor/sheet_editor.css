@@ -18,13 +18,14 @@ header {
   min-width: 0;
   height: auto;
   padding: 0.25rem 0.5rem;
-  border-color: transparent;
-  background: none;
-  box-shadow: none;
   font: 700 1.6rem var(--font-heading);
 }
 
-.title:hover { border-color: var(--input) }
+.title:not(:focus, :hover) {
+  border-color: transparent;
+  background: none;
+  box-shadow: none;
+}
 
 .phrases {
   display: grid;
