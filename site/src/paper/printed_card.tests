@@ -1,0 +1,92 @@
+import test_tabs { BrowserTab, css, role }
+import ../steps { add_signs, open_blank, printed, reminded }
+
+with test_tabs
+
+const why_labels_stay = "A reminder box keeps its label while it has nothing else to show, so add a sketch or a note to make it a gap."
+
+fn practicing(labels: Str) -> BrowserTab {
+  tab = open_blank()
+  add_signs(tab, 1, labels)
+  tab.click(role(:tab, "Practice"))
+  tab
+}
+
+fn write_note(tab: BrowserTab, label: Str, note: Str) {
+  tab.click("Sketch and describe {label}")
+  tab.type("Reminder of how to sign it", note)
+  tab.click("Done")
+}
+
+// This goes by where the card is, so it presses whatever lies over it.
+fn press_card(tab: BrowserTab, column: Int) {
+  tab.point_at(css(".slot:nth-child({column})"), 20.0, 20.0)
+  tab.pointer_down()
+  tab.pointer_up()
+}
+
+test "boxes with no sketch or note keep their labels, and only the practice preview says why" {
+  tab = practicing("BATH TIME NOW")
+  expect reminded(tab) == "BATH TIME NOW"
+  expect tab.is_visible(why_labels_stay)
+  tab.click(role(:tab, "Full sheet"))
+  expect not tab.is_visible(why_labels_stay)
+  tab.click(role(:tab, "Both"))
+  expect tab.is_visible(why_labels_stay)
+  tab.set_printing(true)
+  expect reminded(tab) == "BATH TIME NOW BATH TIME NOW"
+  expect not tab.is_visible(why_labels_stay)
+}
+
+test "a note or a line lets a label be a gap, but a meaning or an outline doesn't" {
+  tab = practicing("BATH TIME NOW")
+  tab.click("Sketch and describe BATH")
+  tab.type("Meaning, to print under the card", "bath")
+  tab.click("Body")
+  tab.click("Done")
+  write_note(tab, "NOW", "Drop both hands")
+  expect reminded(tab) == "BATH TIME gap"
+  expect tab.count(css(".reminder .backdrop")) == 1
+  expect tab.texts(css(".meaning")) == ["bath"] and tab.texts(css(".help p")) == ["Drop both hands"]
+  expect tab.is_visible(why_labels_stay)
+
+  tab.click("Sketch and describe BATH")
+  tab.point_at(role(:img, "Sketch pad"), 40.0, 80.0)
+  tab.pointer_down()
+  tab.point_at(role(:img, "Sketch pad"), 200.0, 120.0)
+  tab.pointer_up()
+  tab.click("Done")
+  expect reminded(tab) == "gap TIME gap"
+  expect not tab.is_visible(why_labels_stay)
+}
+
+test "pressing a box that needs its label changes nothing, and a later card is still a gap" {
+  tab = practicing("BED TIME BED")
+  tab.type("Leave gaps for", "Every sign")
+
+  // A reload forgets what there was to undo.
+  tab.reload()
+  tab.click(role(:tab, "Practice"))
+  expect printed(tab) == "BED TIME gap" and reminded(tab) == "BED TIME"
+  expect tab.count(css(".empty-card")) == 1
+  press_card(tab, 1)
+  expect printed(tab) == "BED TIME gap" and tab.is_disabled("Undo")
+  press_card(tab, 3)
+  expect printed(tab) == "BED TIME BED" and tab.is_enabled("Undo")
+}
+
+test "a review box that was blanked by hand has its label back while its note is only spaces" {
+  tab = practicing("NOW")
+  write_note(tab, "NOW", "Drop both hands")
+  tab.click("New sheet")
+  add_signs(tab, 1, "BED")
+  tab.click("Leave a gap for NOW")
+  expect reminded(tab) == "BED gap"
+
+  for (note, boxes) in [("  ", "BED NOW"), ("Drop both hands", "BED gap")] {
+    tab.click(role(:tab, "Our signs"))
+    write_note(tab, "NOW", note)
+    tab.click(role(:tab, "Sheets"))
+    expect reminded(tab) == boxes
+  }
+}
