@@ -1,5 +1,7 @@
 import test_tabs { BrowserTab, css, role }
-import ../steps { add_signs, open_blank, printed, reminded }
+import ../rules/gaps { Gaps, Pattern }
+import ../rules/samples { book_of }
+import ../steps { add_signs, open_blank, open_with, printed, reminded }
 
 with test_tabs
 
@@ -88,5 +90,39 @@ test "a review box that was blanked by hand has its label back while its note is
     write_note(tab, "NOW", note)
     tab.click(role(:tab, "Sheets"))
     expect reminded(tab) == boxes
+  }
+}
+
+// There's a sign for each thing that a family can have entered. The first two give no help.
+test "under any gaps, each box shows its label, a drawing or a note" {
+  labels = "BARE OUTLINED NOTED DRAWN"
+  var book = book_of([labels, ""])
+  for _, edit sign in book.signs {
+    sign.meaning = "meaning"
+    if sign.label == "OUTLINED" { (sign.sketch.backdrop, sign.note) = (:face, " \n\u{a0}") }
+    if sign.label == "NOTED" { sign.note = "Tap twice" }
+    if sign.label == "DRAWN" { sign.sketch.draw(:pen, [(1, 1)]) }
+  }
+
+  // The first sheet has them in a phrase, and the second in its review strip.
+  by_hand = each(
+    Map<Int, Bool>(),
+    Map.of(book.sheets[0].cards().map(card => card.id) + book.signs.keys(), id => (id, true)),
+  )
+  pattern = each(Pattern.all)
+  for i, edit sheet in book.sheets {
+    sheet.title = "Week {i}"
+    sheet.gaps = Gaps { pattern, chosen: by_hand }
+  }
+
+  tab = open_with(book)
+  tab.click(role(:tab, "Practice"))
+  for sheet in book.sheets {
+    tab.click(role(:button, sheet.title))
+    boxes = tab.texts(css(".reminder .gloss"))
+    expect boxes.size == 4 and boxes[..2] == ["BARE", "OUTLINED"]
+    expect tab.texts(css(".reminder .help p")) == ["Tap twice"]
+    expect tab.count(css(".reminder .pen")) == 1
+    if not by_hand.is_empty() { expect boxes[2..] == ["gap", "gap"] }
   }
 }

@@ -20,9 +20,15 @@ pub Gaps is Json
 // How much of a card is blank.
 pub type Gap = nothing | label | whole
 
+// Whether a reminder box with this gap shows its sign's label, a drawing or a note.
+spec fn shows_something(sign: Sign, gap: Gap) -> Bool {
+  is_drawn = sign.sketch.marks.any(mark => mark != :line([]) and mark != :arrow([]))
+  gap == :nothing or (gap == :label and (is_drawn or not sign.note.is_blank()))
+}
+
 pub fn Gaps.gap_at(self, tile: Tile, sign: Sign, is_review: Bool) -> Gap {
   // Practice never takes away the only help that an unfamiliar sign has.
-  claim if tile.has_reminder { result != :whole }
+  claim if tile.has_reminder { shows_something(sign, result) }
 
   // A sign in the review strip has no phrase to be guessed from, so it needs its sketch as a clue.
   has_clue = not is_review or not sign.sketch.marks.is_empty()
