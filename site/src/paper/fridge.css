@@ -12,6 +12,11 @@
   background: light-dark(rgb(255 255 255 / 0.5), rgb(0 0 0 / 0.25));
 }
 
+.kept-labels {
+  flex-basis: 100%;
+  font-weight: 600;
+}
+
 .door {
   display: grid;
   gap: 2rem;

@@ -34,6 +34,11 @@ pub view Fridge() {
         if @page_count == 0 { "Print" } else { "Print {@page_count.with_noun("page", "pages")}" }
       </button>
       <PrintOptions has_gaps={@printout != :full}/>
+      if @printout != :full and @layout.keeps_a_label(family.sheet.gaps, family.book) {
+        <small class="kept-labels">
+          "A reminder box keeps its label while it has nothing else to show, so add a sketch or a note to make it a gap."
+        </small>
+      }
     </div>
     <tabs.Panel id="printout" class="door">
       if @layout.pages.is_empty() {

@@ -39,7 +39,7 @@ pub view PrintOptions(has_gaps: Bool) {
           for pattern in Pattern.all { <option value={pattern.name}>{pattern.label}</option> }
         </select>
       </label>
-      <small>"Press any card on the practice sheet to blank it, or to fill it in."</small>
+      <small>"Press a card on the practice sheet to blank it, or to fill it in."</small>
     }
   </div>
 }

@@ -3,6 +3,7 @@
 import ../face { FaceIcon }
 import ../family
 import ../rules/bars { Bar }
+import ../rules/gaps { needs_label }
 import ../rules/line { Line, Section }
 import ../rules/tiles { Tile }
 import ./printed_card { PrintedCard }
@@ -72,7 +73,7 @@ view Column(tile: Tile, column: Int, line: Line, version: Version) {
 
   <div class="slot" style.grid-column={column} style.grid-row={row}>
     <PrintedCard sign={sign} has_reminder={tile.has_reminder} gap={gap} size={size}/>
-    if version is :practice(_) {
+    if version is :practice(_) and not needs_label(tile, sign) {
       <button
         class="gap-switch plain"
         aria-label="Leave a gap for {sign.label}"

@@ -1,6 +1,7 @@
 // Lays a sheet out on pages. The full sheet and the practice sheet are drawn from one layout, so
 // either can be checked against the other card for card.
 import ./book { Book }
+import ./gaps { Gaps }
 import ./line { Line, Section, Setting }
 import ./measures { card_gap, page_width }
 import ./phrase { Card, Phrase }
@@ -18,6 +19,13 @@ pub data Layout { pages: List<List<Line>>, strip: List<Card> }
 // Everything that's printed, in reading order.
 pub fn Layout.tiles(self) -> List<Tile> {
   @pages.flat_map(page => page).flat_map(line => line.tiles)
+}
+
+// Whether the practice sheet keeps any label because its box would be empty without it.
+pub fn Layout.keeps_a_label(self, gaps: Gaps, book: Book) -> Bool {
+  @pages.any(page => page.any(line => {
+    line.tiles.any(tile => gaps.refuses_gap(tile, book.sign(tile.card.sign), line.is_review()))
+  }))
 }
 
 pub fn lay_out(book: Book, index: Size) -> Layout {

@@ -47,6 +47,14 @@ const line_reach = 25
 
 pub fn Sketch.is_blank(self) -> Bool { self == Sketch {} }
 
+// A backdrop isn't a drawing. Nor is a line with no points, which a backup could hold.
+pub fn Sketch.has_drawing(self) -> Bool {
+  @marks.any(mark => match mark {
+    :line(path) | :arrow(path) => not path.is_empty()
+    :hand(_) => true
+  })
+}
+
 // A square part of the pad.
 pub data Frame { left: Int, top: Int, size: Int }
 
