@@ -1,7 +1,7 @@
 import test_tabs { BrowserTab, css, open_tab, role }
 import ./example/lessons { example_book }
 import ./rules/samples { book_of }
-import ./steps { cards, open_with }
+import ./steps { add_signs, cards, open_blank, open_with, saved_labels }
 
 with test_tabs
 
@@ -41,4 +41,25 @@ test "a file that isn't a sound book, or that's declined, changes nothing" {
   open_backup(tab, json.encode(book_of(["C"])).bytes)
   tab.click(role(:button, "Cancel"))
   expect cards(tab) == "A B"
+}
+
+// The page wrote this when typing `YOU YOU?` still made two signs.
+const older_backup = `{"signs":[`
+  + `[4,{"id":4,"label":"YOU","meaning":"","note":"",`
+  + `"sketch":{"backdrop":"blank","marks":[]},"is_learned":false}],`
+  + `[6,{"id":6,"label":"YOU?","meaning":"","note":"",`
+  + `"sketch":{"backdrop":"blank","marks":[]},"is_learned":false}]],`
+  + `"sheets":[{"id":1,"title":"","phrases":[{"id":3,`
+  + `"cards":[{"id":5,"sign":4,"cues":[]},{"id":7,"sign":6,"cues":[]}],"translation":""}],`
+  + `"card_size":"medium","gaps":{"pattern":"every_other","chosen":[]},"review_size":6}],`
+  + `"next_id":8,"is_example":false}`
+
+test "a backup keeps a sign whose label ends in punctuation, and typing that label means it" {
+  tab = open_blank()
+  open_backup(tab, older_backup.bytes)
+  tab.click("Replace our book")
+  tab.reload()
+  expect cards(tab) == "YOU YOU?"
+  add_signs(tab, 1, "you? YOU!")
+  expect cards(tab) == "YOU YOU? YOU? YOU" and saved_labels(tab) == ["YOU", "YOU?"]
 }

@@ -21,6 +21,12 @@ pub fn open_with(book: Book) -> BrowserTab {
   tab
 }
 
+// The label of each sign in the saved book.
+pub fn saved_labels(tab: BrowserTab) -> List<Text> {
+  book = json.try_decode<Book>(tab.stored(:unsent, "book") else "") else panic("no book is saved")
+  book.signs.values().map(sign => sign.label)
+}
+
 // The labels on the printed cards.
 pub fn printed(tab: BrowserTab) -> Text { tab.texts(css(".gloss")).join(" ") }
 

@@ -1,5 +1,5 @@
 import test_tabs { css, role }
-import ../steps { add_signs, cards, open_blank }
+import ../steps { add_signs, cards, open_blank, reminded, saved_labels }
 
 with test_tabs
 
@@ -14,6 +14,34 @@ test "labels become cards in the order typed, and are still there after a reload
   expect cards(tab) == "MILK YOU want MILK"
   expect tab.value("Sheet title") == "Snack time"
   expect tab.value("Translation of phrase 1") == "Do you want milk?"
+}
+
+test "a question mark makes no second sign, and no facial cue" {
+  tab = open_blank()
+  add_signs(tab, 1, "YOU TIRED YOU?")
+  expect cards(tab) == "YOU TIRED YOU" and reminded(tab) == "YOU TIRED"
+  expect tab.count(css(".page .bar")) == 0
+  expect saved_labels(tab) == ["YOU", "TIRED"]
+}
+
+test "a learned sign gets no reminder for its punctuation, and other marks stay" {
+  tab = open_blank()
+  add_signs(tab, 1, "MILK")
+  tab.click("MILK is learned")
+  tab.click("Add a phrase")
+  add_signs(tab, 2, "WANT milk?! , CL:3 AGAIN++ fs-A.J.")
+  expect cards(tab) == "MILK WANT MILK CL:3 AGAIN++ fs-A.J"
+  expect reminded(tab) == "WANT CL:3 AGAIN++ fs-A.J"
+}
+
+test "a label that ends in a period is given in its own field, and can then be typed" {
+  tab = open_blank()
+  add_signs(tab, 1, "A.M.")
+  tab.click("Sketch and describe A.M")
+  tab.type("Teacher's label", "A.M.")
+  tab.click("Done")
+  add_signs(tab, 1, "a.m.")
+  expect cards(tab) == "A.M. A.M." and saved_labels(tab) == ["A.M."]
 }
 
 test "a translation never makes signs, and signs never make a translation" {
