@@ -98,6 +98,12 @@ pub fn Book.change_phrase(edit self, id: Int, change: fn(edit Phrase)) {
 
 // Adds a card to the end of a phrase for each label that was typed, in the order typed.
 pub fn Book.add_cards(edit self, phrase_id: Int, typed: Str) {
+  // Typing never makes a sign that has no label, or one that ends in a sentence's punctuation.
+  claim every id, sign in @signs {
+    (old @signs).has(id)
+      or (sign.label.bytes.last() is some(last) and last is not ',' | '.' | '?' | '!')
+  }
+
   if not @sheets.any(sheet => sheet.phrases.any(phrase => phrase.id == phrase_id)) { return }
   for label in labels_in(typed) {
     sign = @sign_called(label) else @add_sign(label)

@@ -35,6 +35,69 @@ test "cards typed into a phrase that has gone make no signs" {
   expect book == Book.blank()
 }
 
+// A word is drawn in its parts, so the test knows its label without having to take it apart.
+table Stem | spelling: Str {
+  nothing  | ""
+  upper    | "YOU"
+  lower    | "you"
+  dotted   | "A.M"
+  repeated | "AGAIN++"
+  opened   | "?WHO"
+  joined   | "YES,NO"
+  colon    | "CL:"
+  quoted   | "\"OH!\""
+  accented | "CAFÉ…"
+}
+
+table Ending  | spelling: Str {
+  nothing     | ""
+  comma       | ","
+  period      | "."
+  question    | "?"
+  exclamation | "!"
+  run         | "..?!,"
+}
+
+type Typing = phrase(List<(Stem, Ending)>) | label_field(card: u8, word: (Stem, Ending))
+
+fn spelled(word: (Stem, Ending)) -> Text { word.0.spelling + word.1.spelling }
+
+fn place_of(label: Str, known: [Text]) -> Size? {
+  known.find_where(other => other.upper_ascii() == label.upper_ascii())
+}
+
+test "each word means the sign of that label, or else of its stem" (steps: List<Typing>) {
+  var book = Book.blank(), known = List<Text>(), cards = List<Size>()
+  for step in steps {
+    match step {
+      :phrase(words) => {
+        book.add_cards(book.sheets[0].phrases[0].id, words.map(spelled).join(" "))
+        for word in words {
+          stem = word.0.spelling
+          if place_of(spelled(word), known) is some(place) {
+            cards.push(place)
+          } else if place_of(stem, known) is some(place) {
+            cards.push(place)
+          } else if stem != "" {
+            cards.push(known.size)
+            known.push(stem)
+          }
+        }
+      }
+      :label_field(card, word) => {
+        place = cards.get(card) else continue
+        label = spelled(word)
+        book.relabel(book.sheets[0].signs()[card], label)
+        if label != "" and (place_of(label, known) else place) == place { known[place] = label }
+      }
+    }
+
+    expect book.signs.values().map(sign => sign.label) == known
+    expect first_sheet(book) == cards.map(place => known[place]).join(" ")
+    expect book.is_sound()
+  }
+}
+
 type Id = Int where 0 <= it < 12
 type Label = milk | more | eat
 
