@@ -7,6 +7,8 @@ import ./phrase { Phrase }
 import ./sheet { Sheet }
 import ./sign { Sign, labels_in }
 
+const sentence_punctuation = ascii_set(",.?!")
+
 pub data Book {
   signs: Map<Int, Sign> = Map(),
   sheets: List<Sheet> = [],
@@ -96,7 +98,7 @@ pub fn Book.change_phrase(edit self, id: Int, change: fn(edit Phrase)) {
   }
 }
 
-// Adds a card to the end of a phrase for each label that was typed, in the order typed.
+// Adds a card to the end of a phrase for each sign that was typed, in the order typed.
 pub fn Book.add_cards(edit self, phrase_id: Int, typed: Str) {
   // Typing never makes a sign that has no label, or one that ends in a sentence's punctuation.
   claim every id, sign in @signs {
@@ -105,11 +107,20 @@ pub fn Book.add_cards(edit self, phrase_id: Int, typed: Str) {
   }
 
   if not @sheets.any(sheet => sheet.phrases.any(phrase => phrase.id == phrase_id)) { return }
-  for label in labels_in(typed) {
-    sign = @sign_called(label) else @add_sign(label)
+  for word in labels_in(typed) {
+    sign = @sign_for(word) else continue
     id = @new_id()
     @change_phrase(phrase_id, phrase => phrase.add_card(id, sign))
   }
+}
+
+// The sign that a word in a phrase means, which is added if it's new. A word that's already a label
+// is taken whole, so that A.M. can be one. Punctuation alone means no sign.
+fn Book.sign_for(edit self, word: Str) -> Int? {
+  if @sign_called(word) is some(sign) { return sign }
+  label = word.trim_end_chars(sentence_punctuation)
+  if label.is_empty() { return none }
+  @sign_called(label) else @add_sign(label)
 }
 
 pub fn Book.remove_card(edit self, phrase_id: Int, card_id: Int) {
