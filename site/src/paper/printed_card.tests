@@ -95,8 +95,8 @@ test "a review box that was blanked by hand has its label back while its note is
 
 // There's a sign for each thing that a family can have entered. The first two give no help.
 test "under any gaps, each box shows its label, a drawing or a note" {
-  labels = "BARE OUTLINED NOTED DRAWN"
-  var book = book_of([labels, ""])
+  set_time_limit(2m)
+  var book = book_of(["BARE OUTLINED NOTED DRAWN", ""])
   for _, edit sign in book.signs {
     sign.meaning = "meaning"
     if sign.label == "OUTLINED" { (sign.sketch.backdrop, sign.note) = (:face, " \n\u{a0}") }
