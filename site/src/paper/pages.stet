@@ -3,7 +3,7 @@ import ../family
 import ../rules/layout { Layout }
 import ../rules/line { Line }
 import ./printed_line { PrintedLine }
-import ./version { Version }
+import ../rules/version { Version }
 
 pub view Pages(layout: Layout, version: Version) {
   for i, lines in layout.pages key i {

@@ -7,7 +7,7 @@ import ../rules/gaps { needs_label }
 import ../rules/line { Line, Section }
 import ../rules/tiles { Tile }
 import ./printed_card { PrintedCard }
-import ./version { Version }
+import ../rules/version { Version }
 
 pub view PrintedLine(line: Line, version: Version) {
   <section class="line" class.review={line.is_review()} class.goes-on={not line.has_heading()}>

@@ -20,10 +20,27 @@ pub Gaps is Json
 // How much of a card is blank.
 pub type Gap = nothing | label | whole
 
+pub spec fn is_drawn(sign: Sign) -> Bool {
+  sign.sketch.marks.any(mark => mark != :line([]) and mark != :arrow([]))
+}
+
 // Whether a reminder box with this gap shows its sign's label, a drawing or a note.
-spec fn shows_something(sign: Sign, gap: Gap) -> Bool {
-  is_drawn = sign.sketch.marks.any(mark => mark != :line([]) and mark != :arrow([]))
-  gap == :nothing or (gap == :label and (is_drawn or not sign.note.is_blank()))
+pub spec fn shows_something(sign: Sign, gap: Gap) -> Bool {
+  gap == :nothing or (gap == :label and (is_drawn(sign) or not sign.note.is_blank()))
+}
+
+// Whether the family wants this card blank. A choice by hand beats the pattern, and no pattern
+// takes a review card that has no drawing.
+pub spec fn is_gap_wanted(gaps: Gaps, tile: Tile, sign: Sign, is_review: Bool) -> Bool {
+  if gaps.chosen.has(tile.card.id) { return gaps.chosen[tile.card.id] }
+  if is_review and not is_drawn(sign) { return false }
+  gaps.pattern == :every_sign
+    or (gaps.pattern == :learned and sign.is_learned)
+    or (gaps.pattern == :every_other and (tile.position + 1) % 2 == 1)
+}
+
+pub spec fn would_be_empty(tile: Tile, sign: Sign) -> Bool {
+  tile.has_reminder and not shows_something(sign, :label)
 }
 
 pub fn Gaps.gap_at(self, tile: Tile, sign: Sign, is_review: Bool) -> Gap {
@@ -31,8 +48,8 @@ pub fn Gaps.gap_at(self, tile: Tile, sign: Sign, is_review: Bool) -> Gap {
   claim if tile.has_reminder { shows_something(sign, result) }
 
   // That's the only reason for refusing a gap.
-  spec would_be_empty = tile.has_reminder and not shows_something(sign, :label)
-  claim (result != :nothing) == (@asks_for_gap(tile, sign, is_review) and not would_be_empty)
+  claim (result != :nothing)
+    == (is_gap_wanted(self, tile, sign, is_review) and not would_be_empty(tile, sign))
 
   if needs_label(tile, sign) or not @asks_for_gap(tile, sign, is_review) { return :nothing }
   if tile.has_reminder or is_review { :label } else { :whole }
@@ -40,11 +57,15 @@ pub fn Gaps.gap_at(self, tile: Tile, sign: Sign, is_review: Bool) -> Gap {
 
 // Whether this is a reminder box that has only its label to show.
 pub fn needs_label(tile: Tile, sign: Sign) -> Bool {
+  claim result == would_be_empty(tile, sign)
+
   tile.has_reminder and not sign.sketch.has_drawing() and sign.note.is_blank()
 }
 
 // Whether the card would be a gap, if it didn't need its label.
 pub fn Gaps.refuses_gap(self, tile: Tile, sign: Sign, is_review: Bool) -> Bool {
+  claim result == (is_gap_wanted(self, tile, sign, is_review) and would_be_empty(tile, sign))
+
   needs_label(tile, sign) and @asks_for_gap(tile, sign, is_review)
 }
 
