@@ -5,7 +5,7 @@ import ./gaps { Gaps }
 import ./line { Line, Section, Setting }
 import ./measures { card_gap, page_width }
 import ./phrase { Card, Phrase }
-import ./review { review_for }
+import ./review { has_no_repeats, review_for }
 import ./sheet { CardSize, Sheet }
 import ./tiles { Tile, reminds_at_first_use, reminds_once, tiles_of }
 import ./wrap { Fit, wrap }
@@ -28,14 +28,39 @@ pub fn Layout.keeps_a_label(self, gaps: Gaps, book: Book) -> Bool {
   }))
 }
 
+// Whether a sign is on a sheet that's earlier in the list, and isn't on this one.
+spec fn is_due(sign: Int, book: Book, index: Size) -> Bool {
+  require index < book.sheets.size
+
+  not book.sheets[index].shows(sign)
+    and any earlier in 0..index { book.sheets[earlier].shows(sign) }
+}
+
 pub fn lay_out(book: Book, index: Size) -> Layout {
   require index < book.sheets.size
 
   // The sheet's own cards come in the order entered, then its review strip, and nothing else.
   claim result.tiles().map(tile => tile.card) == book.sheets[index].cards() + result.strip
-  claim result.strip == strip_of(book, index)
   claim reminds_at_first_use(result.tiles(), book.learned())
   claim reminds_once(result.tiles(), book.learned())
+
+  // The strip has signs that are due, once each and with no cues. It's only short if it has them
+  // all.
+  spec reviewed = result.strip.map(card => card.sign)
+  claim every card in result.strip { is_due(card.sign, book, index) and card.cues.is_empty() }
+  claim has_no_repeats(reviewed) and reviewed.size <= book.sheets[index].review_size
+  claim reviewed.size == book.sheets[index].review_size or every sign: Int {
+    if is_due(sign, book, index) { reviewed.has(sign) }
+  }
+
+  // A learned sign never goes ahead of one that's due and still unfamiliar, or takes its place.
+  claim every at in 0..reviewed.size {
+    if book.learned().has(reviewed[at]) {
+      every sign: Int {
+        if is_due(sign, book, index) and not book.learned().has(sign) { reviewed[..at].has(sign) }
+      }
+    }
+  }
 
   sheet = book.sheets[index]
   strip = strip_of(book, index)

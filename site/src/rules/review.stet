@@ -4,7 +4,7 @@
 // strip. So one week's strip doesn't repeat the last, and old signs all come round again.
 import ./sheet { Sheet }
 
-spec fn has_no_repeats(signs: [Int]) -> Bool {
+pub spec fn has_no_repeats(signs: [Int]) -> Bool {
   every later in 0..signs.size {
     every earlier in 0..later { signs[earlier] != signs[later] }
   }
@@ -19,6 +19,17 @@ pub fn review_for(sheet: Sheet, earlier: [Sheet], learned: Set<Int>) -> List<Int
   // The strip is only short if there's nothing more to review.
   claim result.size == sheet.review_size or every sign: Int {
     if is_taught(sign, earlier) and not sheet.shows(sign) { result.has(sign) }
+  }
+
+  // Every unfamiliar sign goes ahead of every learned one.
+  claim every at in 0..result.size {
+    if learned.has(result[at]) {
+      every sign: Int {
+        if is_taught(sign, earlier) and not sheet.shows(sign) and not learned.has(sign) {
+          result[..at].has(sign)
+        }
+      }
+    }
   }
 
   var queue = List<Int>()
@@ -40,6 +51,13 @@ fn next_in_line(queue: [Int], sheet: Sheet, learned: Set<Int>) -> List<Int> {
   claim has_no_repeats(result) and result.size <= sheet.review_size
   claim result.size == sheet.review_size
     or every sign in queue { sheet.shows(sign) or result.has(sign) }
+  claim every at in 0..result.size {
+    if learned.has(result[at]) {
+      every sign in queue {
+        sheet.shows(sign) or learned.has(sign) or result[..at].has(sign)
+      }
+    }
+  }
 
   waiting = queue.filter(sign => not sheet.shows(sign))
   var strip =

@@ -1,3 +1,4 @@
+import ./layout { lay_out }
 import ./samples { book_of, labels }
 
 // The strip of each sheet in turn, with room for two signs.
@@ -17,4 +18,43 @@ test "strips take turns through the old signs" {
 
 test "signs that aren't learned come first" {
   expect strips(["A B C", "X"], learned: "A B") == ["", "C A"]
+}
+
+test "a sign that's on a later sheet again waits from then" {
+  expect strips(["A B C D E", "A", "X"]) == ["", "B C", "D E"]
+}
+
+type Word = a | b | c | d | e | f | g | h
+type StripSize = Size where it <= 4
+type Words = List<Word> where it.size <= 6
+data Lesson { phrases: (Words, Words), strip_size: StripSize }
+
+// The model has no queue. It keeps all that was ever shown, and looks back for each sign's last
+// time.
+fn modeled_strips(lessons: [Lesson], learned: [Word]) -> List<List<Word>> {
+  var shown = List<Word>(), found = List<List<Word>>()
+  for lesson in lessons {
+    own = lesson.phrases.0 + lesson.phrases.1
+    var strip = Word.all.filter(word => shown.has(word) and not own.has(word))
+    strip.sort_by(word => (learned.has(word), shown.find_last_where(other => other == word) else 0))
+    strip.truncate(lesson.strip_size)
+    shown += strip + own
+    found.push(strip)
+  }
+
+  found
+}
+
+fn spelled(words: [Word]) -> Text { words.map(word => word.name).join(" ") }
+
+test "a strip takes unfamiliar signs first, and then those that have waited longest" (
+  lessons: List<Lesson>,
+  learned: Words,
+) {
+  typed = lessons.map(lesson => "{spelled(lesson.phrases.0)},{spelled(lesson.phrases.1)}")
+  var book = book_of(typed.map(sheet => sheet[..]), learned: spelled(learned))
+  for i, edit sheet in book.sheets { sheet.review_size = lessons[i].strip_size }
+  for i, strip in modeled_strips(lessons, learned) {
+    expect labels(book, lay_out(book, i).strip.map(card => card.sign)) == spelled(strip)
+  }
 }
