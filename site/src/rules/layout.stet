@@ -1,14 +1,18 @@
 // Lays a sheet out on pages. The full sheet and the practice sheet are drawn from one layout, so
 // either can be checked against the other card for card.
 import ./book { Book }
+import ./cue { Cue }
 import ./gaps { Gaps }
 import ./line { Line, Section, Setting }
 import ./measures { card_gap, page_width }
 import ./phrase { Card, Phrase }
+import ./reading {
+  heads_a_new_phrase, holds_one_phrase, is_a_run, is_joined_up, opens_only_cut_ends,
+}
 import ./review { has_no_repeats, review_for }
 import ./sheet { CardSize, Sheet }
-import ./tiles { Tile, reminds_at_first_use, reminds_once, tiles_of }
-import ./wrap { Fit, wrap }
+import ./tiles { Tile, are_in_order, follows, reminds_at_first_use, reminds_once, tiles_of }
+import ./wrap { Fit, start_of, wrap }
 
 // Each card is measured with the gap after it, and the last on a line needs none.
 const line_room = page_width + card_gap
@@ -16,10 +20,10 @@ const line_room = page_width + card_gap
 // `strip` is the review strip's cards, which are also the last lines of `pages`.
 pub data Layout { pages: List<List<Line>>, strip: List<Card> }
 
+pub fn Layout.lines(self) -> List<Line> { @pages.flat_map(page => page) }
+
 // Everything that's printed, in reading order.
-pub fn Layout.tiles(self) -> List<Tile> {
-  @pages.flat_map(page => page).flat_map(line => line.tiles)
-}
+pub fn Layout.tiles(self) -> List<Tile> { @lines().flat_map(line => line.tiles) }
 
 // Whether the practice sheet keeps any label because its box would be empty without it.
 pub fn Layout.keeps_a_label(self, gaps: Gaps, book: Book) -> Bool {
@@ -44,6 +48,19 @@ pub fn lay_out(book: Book, index: Size) -> Layout {
   claim reminds_at_first_use(result.tiles(), book.learned())
   claim reminds_once(result.tiles(), book.learned())
 
+  // A line holds one phrase, and is under that phrase's heading.
+  spec lines = result.lines()
+  spec sections = book.sheets[index].phrases + [Phrase { id: 0, cards: result.strip }]
+  claim every line in lines { holds_one_phrase(line, sections) }
+  claim lines.is_empty() or lines[0].has_heading()
+  claim every i in 1..lines.size { heads_a_new_phrase(lines[i - 1], lines[i]) }
+
+  // A cue that's cut by a break is open on both sides of it, and no other end is open.
+  claim every line in lines { opens_only_cut_ends(line, sections) }
+  claim every i in 1..lines.size {
+    every cue: Cue { is_joined_up(lines[i - 1], lines[i], cue) }
+  }
+
   // The strip has signs that are due, once each and with no cues. It's only short if it has them
   // all.
   spec reviewed = result.strip.map(card => card.sign)
@@ -66,17 +83,52 @@ pub fn lay_out(book: Book, index: Size) -> Layout {
   strip = strip_of(book, index)
 
   // The strip goes last, as if it were a phrase, so its unfamiliar signs get their reminders too.
-  tiles = tiles_of(sheet.phrases + [Phrase { id: 0, cards: strip }], book.learned())
-  Layout { pages: pages_of(lines_of(tiles, sheet, book), sheet, book), strip }
+  phrases = sheet.phrases + [Phrase { id: 0, cards: strip }]
+  tiles = tiles_of(phrases, book.learned())
+  Layout { pages: pages_of(lines_of(tiles, phrases, sheet, book), sheet, book), strip }
 }
 
-fn lines_of(tiles: [Tile], sheet: Sheet, book: Book) -> List<Line> {
+fn lines_of(tiles: [Tile], phrases: [Phrase], sheet: Sheet, book: Book) -> List<Line> {
+  proved require are_in_order(tiles, phrases)
   claim identical(result.flat_map(line => line.tiles), tiles)
+  claim every line in result {
+    holds_one_phrase(line, phrases) and opens_only_cut_ends(line, phrases)
+  }
+
+  claim result.is_empty() or result[0].has_heading()
+  claim every i in 1..result.size { heads_a_new_phrase(result[i - 1], result[i]) }
+  claim every i in 1..result.size {
+    every cue: Cue { is_joined_up(result[i - 1], result[i], cue) }
+  }
+
+  rows = rows_of(tiles, phrases, sheet, book)
+  var lines = List<Line>()
+  for row in rows { lines.push(line_of(row, phrases, sheet)) }
+  proof flat_map_same(lines, line => line.tiles, rows, row => row)
+  prove every i in 1..lines.size {
+    every cue: Cue { is_joined_up(lines[i - 1], lines[i], cue) }
+  } by {
+    reading.neighbors_join_up(lines[i - 1], lines[i], phrases, cue)
+  }
+
+  lines
+}
+
+fn rows_of(tiles: [Tile], phrases: [Phrase], sheet: Sheet, book: Book) -> List<List<Tile>> {
+  proved require are_in_order(tiles, phrases)
+  claim identical(result.flat_map(row => row), tiles)
+  claim every row in result { is_a_run(row, phrases) }
+  claim result.is_empty() or result[0][0].position == 0
+  claim every i in 1..result.size {
+    follows(result[i - 1][result[i - 1].size - 1], result[i][0], phrases)
+  }
 
   rows = wrap(tiles, tiles.map(tile => fit_across(tile, sheet, book)), line_room)
-  var lines = List<Line>()
-  for row in rows { lines.push(Line(row, setting_of(row, sheet))) }
-  lines
+  prove every r in 0..rows.size { is_a_run(rows[r], phrases) } by {
+    reading.row_is_a_run(rows[r], start_of(rows, r), tiles, phrases)
+  }
+
+  rows
 }
 
 fn pages_of(lines: [Line], sheet: Sheet, book: Book) -> List<List<Line>> {
@@ -98,6 +150,8 @@ fn card_size_of(tile: Tile, sheet: Sheet) -> CardSize {
 
 // A phrase always begins a new line.
 fn fit_across(tile: Tile, sheet: Sheet, book: Book) -> Fit {
+  claim if tile.position == 0 { result.needs > line_room }
+
   sign = book.sign(tile.card.sign)
   size = measures.tile_size(sign, tile.has_reminder, card_size_of(tile, sheet)).width() + card_gap
   Fit { size, needs: if tile.position == 0 { size + line_room } else { size } }
@@ -113,18 +167,24 @@ fn fit_down(line: Line, lines: [Line], room: Int, book: Book) -> Fit {
   Fit { size, needs: if whole <= room { max(size, whole) } else { size } }
 }
 
-fn setting_of(row: [Tile], sheet: Sheet) -> Setting {
+fn line_of(row: [Tile], phrases: [Phrase], sheet: Sheet) -> Line {
+  proved require is_a_run(row, phrases)
+  claim identical(result.tiles, row)
+  claim holds_one_phrase(result, phrases) and opens_only_cut_ends(result, phrases)
+
   first = row[0]
-  card_size = card_size_of(first, sheet)
-  phrase = sheet.phrases.get(first.phrase)
-    else return Setting { section: :review, card_size, cues_before: [], cues_after: [] }
+  phrase = phrases[first.phrase]
 
   // A phrase that has no cards yet isn't printed, so it doesn't take a number.
-  number = sheet.phrases[..first.phrase].count(each => not each.cards.is_empty()) + 1
-  Setting {
-    section: :phrase(number, phrase.translation),
-    card_size,
+  number = phrases[..first.phrase].count(each => not each.cards.is_empty()) + 1
+  Line(row, Setting {
+    section: if first.phrase == phrases.size - 1 {
+      :review
+    } else {
+      :phrase(number, phrase.translation)
+    },
+    card_size: card_size_of(first, sheet),
     cues_before: phrase.cards.get(first.position - 1)?.cues else [],
     cues_after: phrase.cards.get(first.position + row.size)?.cues else [],
-  }
+  })
 }

@@ -27,7 +27,7 @@ pub type Line {
   claim cover_exactly(@bars, @tiles.map(tile => tile.card)) and are_apart(@bars)
 
 pub fn Line.new(take tiles: List<Tile>, take setting: Setting) -> Line {
-  claim result.tiles == tiles
+  claim result.tiles == tiles and result.setting == setting
 
   Line { bars: bars_over(tiles.map(tile => tile.card)), tiles, setting }
 }
