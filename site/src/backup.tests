@@ -63,3 +63,15 @@ test "a backup keeps a sign whose label ends in punctuation, and typing that lab
   add_signs(tab, 1, "you? YOU!")
   expect cards(tab) == "YOU YOU? YOU? YOU" and saved_labels(tab) == ["YOU", "YOU?"]
 }
+
+test "a backup that has spaces around a label still opens after that label has been typed" {
+  var book = book_of(["MILK"])
+  for _, edit sign in book.signs { sign.label = " MILK\u{a0}" }
+  tab = open_blank()
+  open_backup(tab, json.encode(book).bytes)
+  tab.click("Replace our book")
+  add_signs(tab, 1, "MILK")
+  tab.reload()
+  expect tab.count(css(".trouble")) == 0
+  expect cards(tab) == "MILK MILK" and saved_labels(tab) == ["MILK"]
+}

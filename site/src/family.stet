@@ -1,6 +1,7 @@
 // The family's book, which is saved in the browser, and the sheet that's open.
 import json
 import storage
+import unicode
 import extra/undo
 import ./example/lessons { example_book }
 import ./rules/book { Book }
@@ -38,7 +39,10 @@ pub live sheet_index: Size =
 pub live sheet = @book.sheets[@sheet_index]
 
 pub fn read_book(text: Str) -> Book? {
-  found = try json.try_decode<Book>(text)
+  var found = try json.try_decode<Book>(text)
+
+  // A backup that was edited by hand may have spaces around a label.
+  for _, edit sign in found.signs { sign.label = Text(unicode.trim(sign.label)) }
   if found.is_sound() { found } else { none }
 }
 

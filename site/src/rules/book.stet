@@ -3,9 +3,10 @@
 // Changes name what they're about by its id. One whose subject has gone does nothing, since
 // another tab may have removed it.
 import json { Json }
+import unicode
 import ./phrase { Phrase }
 import ./sheet { Sheet }
-import ./sign { Sign, labels_in }
+import ./sign { Sign, is_one_word, labels_in }
 
 const sentence_punctuation = ascii_set(",.?!")
 
@@ -172,10 +173,12 @@ pub fn Book.is_sound(self) -> Bool {
     + @sheets.map(sheet => sheet.id)
     + phrases.map(phrase => phrase.id)
     + cards.map(card => card.id)
+  labels = @signs.values().map(sign => unicode.fold_simple(sign.label))
 
   not @sheets.is_empty()
     and Set.of(ids).size == ids.size
     and ids.all(id => id < @next_id)
     and cards.all(card => @signs.has(card.sign))
-    and @signs.all((id, sign) => sign.id == id and @label_problem(id, sign.label) is none)
+    and @signs.all((id, sign) => sign.id == id and is_one_word(sign.label))
+    and Set.of(labels).size == labels.size
 }

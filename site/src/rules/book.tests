@@ -138,3 +138,10 @@ test "a damaged book isn't sound" {
   expect not Book { ..book, sheets: book.sheets + book.sheets }.is_sound()
   expect not Book { ..book, next_id: 2 }.is_sound()
 }
+
+test "a book isn't sound unless each label is one word, and no other sign's" {
+  var book = book_of(["MILK MORE"])
+  book.signs[id_of(book, "MORE")].label =
+    each("", " ", "OAT MILK", " MORE", "MORE\u{a0}", "MILK", "milk")
+  expect not book.is_sound()
+}

@@ -22,3 +22,6 @@ pub fn labels_in(typed: Str) -> List<Text> { unicode.words(typed).map(word => Te
 
 expect labels_in("  you\u{a0}THANK-YOU\tfs-Ana ") == ["you", "THANK-YOU", "fs-Ana"]
 expect labels_in(" ").is_empty()
+
+// Whether this is one word, with no spaces around it either.
+pub fn is_one_word(label: Str) -> Bool { unicode.words(label) == [label] }
