@@ -7,6 +7,7 @@ import unicode
 import ./phrase { Phrase }
 import ./sheet { Sheet }
 import ./sign { Sign, is_one_word, labels_in }
+import ./soundness
 
 const sentence_punctuation = ascii_set(",.?!")
 
@@ -167,18 +168,43 @@ fn Book.forget_bare_signs(edit self) {
 
 // What the rest of the page takes for granted. A book from outside is checked against this.
 pub fn Book.is_sound(self) -> Bool {
-  phrases = @sheets.flat_map(sheet => sheet.phrases)
-  cards = phrases.flat_map(phrase => phrase.cards)
-  ids = @signs.keys()
-    + @sheets.map(sheet => sheet.id)
-    + phrases.map(phrase => phrase.id)
-    + cards.map(card => card.id)
-  labels = @signs.values().map(sign => unicode.fold_simple(sign.label))
+  claim result == soundness.is_sound(self)
 
-  not @sheets.is_empty()
-    and Set.of(ids).size == ids.size
-    and ids.all(id => id < @next_id)
-    and cards.all(card => @signs.has(card.sign))
-    and @signs.all((id, sign) => sign.id == id and is_one_word(sign.label))
+  not @sheets.is_empty() and @has_fresh_ids() and @has_its_signs() and @is_well_labeled()
+}
+
+fn Book.has_fresh_ids(self) -> Bool {
+  claim result == soundness.has_fresh_ids(self)
+
+  ids = @ids()
+  Set.of(ids).size == ids.size and ids.all(id => id < @next_id)
+}
+
+fn Book.ids(self) -> List<Int> {
+  claim every id: Int { result.count_of(id) == soundness.uses_in_book(self, id) }
+
+  var ids = @signs.keys()
+  for sheet in @sheets {
+    ids.push(sheet.id)
+    for phrase in sheet.phrases {
+      ids.push(phrase.id)
+      for card in phrase.cards { ids.push(card.id) }
+    }
+  }
+
+  ids
+}
+
+fn Book.has_its_signs(self) -> Bool {
+  claim result == soundness.has_its_signs(self)
+
+  @sheets.all(sheet => sheet.phrases.all(phrase => phrase.cards.all(card => @signs.has(card.sign))))
+}
+
+fn Book.is_well_labeled(self) -> Bool {
+  claim result == soundness.are_well_labeled(@signs)
+
+  labels = @signs.values().map(sign => unicode.fold_simple(sign.label))
+  @signs.all((id, sign) => sign.id == id and is_one_word(sign.label))
     and Set.of(labels).size == labels.size
 }
