@@ -39,6 +39,8 @@ pub live sheet_index: Size =
 pub live sheet = @book.sheets[@sheet_index]
 
 pub fn read_book(text: Str) -> Book? {
+  claim if result is some(book) { book.is_sound() }
+
   var found = try json.try_decode<Book>(text)
 
   // A backup that was edited by hand may have spaces around a label.
@@ -55,7 +57,7 @@ pub fn change<R: Owned>(make_change: pure fn(edit Book) -> R, field: Str = "") -
 
   // The sheet that's in view has to stay there, even if it stops being the latest.
   if @chosen_sheet.value != before.sheet { open_sheet(before.sheet) }
-  answer = @saved.change(make_change)
+  answer = @saved.change(it => it.apply(make_change))
   if @book != before.book {
     if field.is_empty() or field != @last_field { @history.record(before) }
     @last_field = field
@@ -65,7 +67,11 @@ pub fn change<R: Owned>(make_change: pure fn(edit Book) -> R, field: Str = "") -
 }
 
 pub fn replace_book(other: Book) {
-  change(it => it = copy other)
+  change(it => {
+    if not other.is_sound() { panic("a book that isn't sound can't be saved") }
+    it = copy other
+  })
+
   open_sheet(other.sheets.last()?.id else 0)
 }
 

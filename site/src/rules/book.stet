@@ -7,7 +7,7 @@ import unicode
 import ./phrase { Phrase }
 import ./sheet { Sheet }
 import ./sign { Sign, is_one_word, labels_in }
-import ./soundness
+import ./soundness { is_consistent, is_sound }
 
 const sentence_punctuation = ascii_set(",.?!")
 
@@ -24,6 +24,8 @@ pub type LabelProblem = blank | has_space | taken
 
 // A book with one empty sheet to start on.
 pub fn Book.blank() -> Book {
+  claim is_sound(result)
+
   var book = Book {}
   _ = book.add_sheet()
   book
@@ -39,6 +41,11 @@ pub fn Book.sign(self, id: Int) -> read Sign {
 }
 
 pub fn Book.sign_called(self, label: Str) -> Int? {
+  claim match result {
+    some(id) => @signs.get(id) is some(sign) and sign.is_called(label)
+    none => every _, sign in @signs { not sign.is_called(label) }
+  }
+
   for id, sign in @signs {
     if sign.is_called(label) { return id }
   }
@@ -61,8 +68,18 @@ pub fn Book.learned(self) -> Set<Int> {
 
 pub fn Book.sheets_showing(self, sign: Int) -> Size { @sheets.count(sheet => sheet.shows(sign)) }
 
+// Every change that the page makes goes through here. The claim is proved for each change that's
+// passed, so one that's added later has to keep the book sound too.
+pub fn Book.apply<R>(edit self, change: fn(edit Book) -> R) -> R {
+  claim if is_sound(old self) { is_sound(self) }
+
+  change(edit self)
+}
+
 // Returns the new sheet's id.
 pub fn Book.add_sheet(edit self) -> Int {
+  claim if is_consistent(old self) { is_sound(self) }
+
   id = @new_id()
   phrase = Phrase { id: @new_id() }
   @sheets.push(Sheet { id, phrases: [phrase] })
@@ -71,7 +88,10 @@ pub fn Book.add_sheet(edit self) -> Int {
 
 // A book always has a sheet to work on, so removing the last one leaves a blank one.
 pub fn Book.remove_sheet(edit self, id: Int) {
+  claim if is_sound(old self) { is_sound(self) }
+
   @sheets.retain(sheet => sheet.id != id)
+  prove if is_sound(old self) { is_consistent(self) }
   if @sheets.is_empty() { _ = @add_sheet() }
   @forget_bare_signs()
 }
@@ -82,38 +102,67 @@ pub fn Book.change_sheet(edit self, id: Int, change: fn(edit Sheet)) {
 
 // Returns the new phrase's id.
 pub fn Book.add_phrase(edit self, sheet_id: Int) -> Int {
+  claim if is_sound(old self) { is_sound(self) }
+
   id = @new_id()
   @change_sheet(sheet_id, sheet => sheet.phrases.push(Phrase { id }))
   id
 }
 
 pub fn Book.remove_phrase(edit self, id: Int) {
+  claim if is_sound(old self) { is_sound(self) }
+
   for edit sheet in @sheets { sheet.phrases.retain(phrase => phrase.id != id) }
   @forget_bare_signs()
 }
 
-pub fn Book.change_phrase(edit self, id: Int, change: fn(edit Phrase)) {
-  for edit sheet in @sheets {
-    if edit sheet.phrases.first_where(phrase => phrase.id == id) is some(phrase) {
-      return change(edit phrase)
+// Which sheet a phrase is on, and where.
+fn Book.place_of(self, phrase_id: Int) -> (Size, Size)? {
+  claim match result {
+    some((sheet, phrase)) => @sheets.get(sheet)?.phrases.get(phrase)?.id == phrase_id
+    none => every sheet in @sheets {
+      every phrase in sheet.phrases { phrase.id != phrase_id }
     }
   }
+
+  for index, sheet in @sheets {
+    if sheet.phrases.find_where(phrase => phrase.id == phrase_id) is some(at) { return (index, at) }
+  }
+
+  none
+}
+
+pub fn Book.change_phrase(edit self, id: Int, change: fn(edit Phrase)) {
+  claim if is_sound(old self) { is_sound(self) }
+
+  (sheet, phrase) = @place_of(id) else return
+  change(edit @sheets[sheet].phrases[phrase])
 }
 
 // Adds a card to the end of a phrase for each sign that was typed, in the order typed.
 pub fn Book.add_cards(edit self, phrase_id: Int, typed: Str) {
+  claim if is_sound(old self) { is_sound(self) }
+
   // Typing never makes a sign that has no label, or one that ends in a sentence's punctuation.
   claim every id, sign in @signs {
     (old @signs).has(id)
       or (sign.label.bytes.last() is some(last) and last is not ',' | '.' | '?' | '!')
   }
 
-  if not @sheets.any(sheet => sheet.phrases.any(phrase => phrase.id == phrase_id)) { return }
+  (sheet, phrase) = @place_of(phrase_id) else return
   for word in labels_in(typed) {
+    invariant if is_sound(old self) { is_sound(self) }
+
     sign = @sign_for(word) else continue
-    id = @new_id()
-    @change_phrase(phrase_id, phrase => phrase.add_card(id, sign))
+    @add_card(sheet, phrase, sign)
   }
+}
+
+fn Book.add_card(edit self, sheet: Size, phrase: Size, sign: Int) {
+  claim if is_sound(old self) and (old @signs).has(sign) { is_sound(self) }
+
+  id = @new_id()
+  @sheets[sheet].phrases[phrase].add_card(id, sign)
 }
 
 // The sign that a word in a phrase means, which is added if it's new. A word that's already a label
@@ -126,11 +175,17 @@ fn Book.sign_for(edit self, word: Str) -> Int? {
 }
 
 pub fn Book.remove_card(edit self, phrase_id: Int, card_id: Int) {
+  claim if is_sound(old self) { is_sound(self) }
+
   @change_phrase(phrase_id, phrase => phrase.remove_card(card_id))
   @forget_bare_signs()
 }
 
 fn Book.add_sign(edit self, label: Str) -> Int {
+  require is_one_word(label)
+  claim @signs.has(result)
+  claim if is_sound(old self) and old @sign_called(label) is none { is_sound(self) }
+
   id = @new_id()
   @signs[id] = Sign { id, label }
   id
@@ -150,25 +205,35 @@ pub fn Book.label_problem(self, id: Int, typed: Str) -> LabelProblem? {
 }
 
 pub fn Book.relabel(edit self, id: Int, typed: Str) {
-  if @label_problem(id, typed) is none {
-    @change_sign(id, sign => sign.label = labels_in(typed)[0])
-  }
+  claim if is_sound(old self) { is_sound(self) }
+
+  if @label_problem(id, typed) is none { @set_label(id, labels_in(typed)[0]) }
+}
+
+fn Book.set_label(edit self, id: Int, label: Str) {
+  require is_one_word(label)
+
+  if edit @signs.get(id) is some(sign) { sign.label = label }
 }
 
 // A sign that's on a sheet can't be removed.
 pub fn Book.remove_sign(edit self, id: Int) {
+  claim if is_sound(old self) { is_sound(self) }
+
   if @sheets_showing(id) == 0 { @signs.retain((other, _) => other != id) }
 }
 
 // A mistyped label shouldn't be suggested forever. A sign that someone has put any work into stays.
 fn Book.forget_bare_signs(edit self) {
+  claim if is_sound(old self) { is_sound(self) }
+
   used = Set.of(@sheets.flat_map(sheet => sheet.signs()))
   @signs.retain((id, sign) => used.has(id) or sign != Sign { id, label: sign.label })
 }
 
 // What the rest of the page takes for granted. A book from outside is checked against this.
 pub fn Book.is_sound(self) -> Bool {
-  claim result == soundness.is_sound(self)
+  claim result == is_sound(self)
 
   not @sheets.is_empty() and @has_fresh_ids() and @has_its_signs() and @is_well_labeled()
 }
