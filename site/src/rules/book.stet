@@ -4,10 +4,11 @@
 // another tab may have removed it.
 import json { Json }
 import unicode
-import ./phrase { Phrase }
+import ./phrase { Card, Phrase }
 import ./sheet { Sheet }
 import ./sign { Sign, is_one_word, labels_in }
 import ./soundness { is_consistent, is_sound }
+import ./typing { differ_only_at, has_typed, keeps_signs, stem_of }
 
 const sentence_punctuation = ascii_set(",.?!")
 
@@ -149,27 +150,57 @@ pub fn Book.add_cards(edit self, phrase_id: Int, typed: Str) {
       or (sign.label.bytes.last() is some(last) and last is not ',' | '.' | '?' | '!')
   }
 
-  (sheet, phrase) = @place_of(phrase_id) else return
-  for word in labels_in(typed) {
-    invariant if is_sound(old self) { is_sound(self) }
+  // The typed words become cards after the ones that were there, and nothing else changes.
+  claim match old @place_of(phrase_id) {
+    none => identical(self, old self)
+    some((sheet, phrase)) => if is_sound(old self) {
+      has_typed(labels_in(typed), old self, self, sheet, phrase)
+    }
+  }
 
-    sign = @sign_for(word) else continue
+  (sheet, phrase) = @place_of(phrase_id) else return
+  words = labels_in(typed)
+
+  // A word that's already a label is taken whole, so that A.M. can be one.
+  known = words.map(word => @sign_called(word))
+  for done, word in words {
+    invariant if is_sound(old self) {
+      is_sound(self) and has_typed(words[..done], old self, self, sheet, phrase)
+    }
+
+    sign = known[done] else @sign_for(word) else continue
     @add_card(sheet, phrase, sign)
   }
 }
 
 fn Book.add_card(edit self, sheet: Size, phrase: Size, sign: Int) {
   claim if is_sound(old self) and (old @signs).has(sign) { is_sound(self) }
+  claim differ_only_at(old @sheets, @sheets, sheet, phrase) and identical(@signs, old @signs)
+  claim @sheets[sheet].phrases[phrase].cards
+    == (old @sheets)[sheet].phrases[phrase].cards + [Card { id: old @next_id, sign }]
 
   id = @new_id()
   @sheets[sheet].phrases[phrase].add_card(id, sign)
 }
 
-// The sign that a word in a phrase means, which is added if it's new. A word that's already a label
-// is taken whole, so that A.M. can be one. Punctuation alone means no sign.
+// The sign for a word without its closing punctuation, which is added if it's new.
 fn Book.sign_for(edit self, word: Str) -> Int? {
-  if @sign_called(word) is some(sign) { return sign }
+  claim identical(@sheets, old @sheets)
+  claim if is_sound(old self) { is_sound(self) and keeps_signs(old @signs, @signs) }
+  claim match result {
+    none => stem_of(word).size == 0
+    some(id) => stem_of(word).size > 0
+      and @signs.get(id) is some(sign)
+      and unicode.folded(sign.label) == unicode.folded(stem_of(word))
+  }
+
+  claim every id, sign in @signs {
+    (old @signs).get(id) == sign
+      or (sign.label.bytes.last() is some(last) and last is not ',' | '.' | '?' | '!')
+  }
+
   label = word.trim_end_chars(sentence_punctuation)
+  proof typing.stem_is_trimmed(word, label.size)
   if label.is_empty() { return none }
   @sign_called(label) else @add_sign(label)
 }
@@ -183,7 +214,12 @@ pub fn Book.remove_card(edit self, phrase_id: Int, card_id: Int) {
 
 fn Book.add_sign(edit self, label: Str) -> Int {
   require is_one_word(label)
-  claim @signs.has(result)
+  claim @signs.get(result) == Sign { id: result, label } and identical(@sheets, old @sheets)
+  claim every id: Int {
+    id == result or identical(@signs.get(id), (old @signs).get(id))
+  }
+
+  claim if is_sound(old self) { not (old @signs).has(result) }
   claim if is_sound(old self) and old @sign_called(label) is none { is_sound(self) }
 
   id = @new_id()

@@ -18,7 +18,11 @@ pub Sign is Json
 pub fn Sign.is_called(self, label: Str) -> Bool { unicode.equals_no_case(@label, label) }
 
 // Splits what was typed at its spaces. A label of several words is written with hyphens.
-pub fn labels_in(typed: Str) -> List<Text> { unicode.words(typed).map(word => Text(word)) }
+pub fn labels_in(typed: Str) -> List<Text> {
+  claim result == unicode.words(typed)
+
+  unicode.words(typed).map(word => Text(word))
+}
 
 expect labels_in("  you\u{a0}THANK-YOU\tfs-Ana ") == ["you", "THANK-YOU", "fs-Ana"]
 expect labels_in(" ").is_empty()

@@ -1,0 +1,69 @@
+// What typing into a phrase has to do, in the words of the claims on `Book.add_cards`.
+import unicode
+import ./book { Book }
+import ./phrase { Card }
+import ./sheet { Sheet }
+import ./sign { Sign }
+
+// Whether the words have become cards at the end of the phrase at this place, and nothing that was
+// in the book has changed.
+pub spec fn has_typed(words: [Text], was: Book, now: Book, sheet: Int, phrase: Int) -> Bool {
+  before = was.sheets.get(sheet)?.phrases.get(phrase) else return false
+  after = now.sheets.get(sheet)?.phrases.get(phrase) else return false
+  adds_in_order(before.cards, after.cards, labels_meant(words, was.signs), now.signs)
+    and differ_only_at(was.sheets, now.sheets, sheet, phrase)
+    and keeps_signs(was.signs, now.signs)
+}
+
+// The labels that some words mean, in the order typed. Punctuation alone means none.
+spec fn labels_meant(words: [Text], signs: Map<Int, Sign>) -> [[u8]] {
+  words.map(word => label_meant(word, signs)).filter(label => label.size > 0)
+}
+
+// A word that's already a label is taken whole, and any other loses its closing punctuation.
+spec fn label_meant(word: [u8], signs: Map<Int, Sign>) -> [u8] {
+  is_a_label = any _, sign in signs { unicode.folded(sign.label) == unicode.folded(word) }
+  if is_a_label { word } else { stem_of(word) }
+}
+
+pub spec fn stem_of(word: [u8]) -> [u8] {
+  if word.last() is some(',' | '.' | '?' | '!') { stem_of(word[..word.size - 1]) } else { word }
+}
+
+// Whether `now` is the cards in `was`, and then a card with no cues for each label.
+spec fn adds_in_order(was: [Card], now: [Card], labels: [[u8]], signs: Map<Int, Sign>) -> Bool {
+  now.size == was.size + labels.size and now[..was.size] == was and every i in 0..labels.size {
+    card = now[was.size + i]
+    card.cues.is_empty()
+      and signs.get(card.sign) is some(sign)
+      and unicode.folded(sign.label) == unicode.folded(labels[i])
+  }
+}
+
+// Whether the sheets differ in nothing but the cards of the phrase at this place.
+pub spec fn differ_only_at(was: [Sheet], now: [Sheet], sheet: Int, phrase: Int) -> Bool {
+  now.size == was.size and every s in 0..was.size {
+    identical(Sheet { ..now[s], phrases: was[s].phrases }, was[s])
+      and now[s].phrases.size == was[s].phrases.size
+      and every p in 0..was[s].phrases.size {
+        (before, after) = (was[s].phrases[p], now[s].phrases[p])
+        after.id == before.id
+          and after.translation == before.translation
+          and ((s == sheet and p == phrase) or after.cards == before.cards)
+      }
+  }
+}
+
+// Whether each sign in `was` is still there, just as it was.
+pub spec fn keeps_signs(was: Map<Int, Sign>, now: Map<Int, Sign>) -> Bool {
+  every id, sign in was { now.get(id) == sign }
+}
+
+// Cutting a word where its closing punctuation starts leaves its stem.
+pub proof fn stem_is_trimmed(word: [u8], size: Int) {
+  require 0 <= size <= word.size, size == 0 or word[size - 1] is not ',' | '.' | '?' | '!'
+  require every i in size..word.size { word[i] is ',' | '.' | '?' | '!' }
+  claim stem_of(word) == word[..size]
+
+  if size < word.size { stem_is_trimmed(word[..word.size - 1], size) }
+}
