@@ -80,6 +80,7 @@ pub fn Book.apply<R>(edit self, change: fn(edit Book) -> R) -> R {
 // Returns the new sheet's id.
 pub fn Book.add_sheet(edit self) -> Int {
   claim if is_consistent(old self) { is_sound(self) }
+  claim identical(@signs, old @signs)
 
   id = @new_id()
   phrase = Phrase { id: @new_id() }
@@ -90,6 +91,9 @@ pub fn Book.add_sheet(edit self) -> Int {
 // A book always has a sheet to work on, so removing the last one leaves a blank one.
 pub fn Book.remove_sheet(edit self, id: Int) {
   claim if is_sound(old self) { is_sound(self) }
+  claim keeps_described_signs(old @signs, @signs)
+  spec others = (old @sheets).filter(sheet => sheet.id != id)
+  claim if others.size > 0 { identical(@sheets, others) }
 
   @sheets.retain(sheet => sheet.id != id)
   prove if is_sound(old self) { is_consistent(self) }
@@ -112,6 +116,13 @@ pub fn Book.add_phrase(edit self, sheet_id: Int) -> Int {
 
 pub fn Book.remove_phrase(edit self, id: Int) {
   claim if is_sound(old self) { is_sound(self) }
+  claim keeps_described_signs(old @signs, @signs)
+  claim @sheets.size == old @sheets.size and every i, sheet in old @sheets {
+    identical(@sheets[i], Sheet {
+      ..sheet,
+      phrases: sheet.phrases.filter(phrase => phrase.id != id),
+    })
+  }
 
   for edit sheet in @sheets { sheet.phrases.retain(phrase => phrase.id != id) }
   @forget_bare_signs()
@@ -207,6 +218,15 @@ fn Book.sign_for(edit self, word: Str) -> Int? {
 
 pub fn Book.remove_card(edit self, phrase_id: Int, card_id: Int) {
   claim if is_sound(old self) { is_sound(self) }
+  claim keeps_described_signs(old @signs, @signs)
+
+  // Only that card goes, so the rest keep their order and their cues.
+  claim match old @place_of(phrase_id) {
+    none => identical(@sheets, old @sheets)
+    some((sheet, phrase)) => differ_only_at(old @sheets, @sheets, sheet, phrase)
+      and @sheets[sheet].phrases[phrase].cards
+        == (old @sheets)[sheet].phrases[phrase].cards.filter(card => card.id != card_id)
+  }
 
   @change_phrase(phrase_id, phrase => phrase.remove_card(card_id))
   @forget_bare_signs()
@@ -259,9 +279,22 @@ pub fn Book.remove_sign(edit self, id: Int) {
   if @sheets_showing(id) == 0 { @signs.retain((other, _) => other != id) }
 }
 
+// Whether each sign that has a meaning, a note or a sketch, or that's learned, is just as it was.
+spec fn keeps_described_signs(was: Map<Int, Sign>, now: Map<Int, Sign>) -> Bool {
+  every id, sign in was {
+    is_described = sign.meaning != ""
+      or sign.note != ""
+      or sign.sketch.marks.size > 0
+      or sign.sketch.backdrop != :blank
+    if is_described or sign.is_learned { now.get(id) == sign }
+  }
+}
+
 // A mistyped label shouldn't be suggested forever. A sign that someone has put any work into stays.
 fn Book.forget_bare_signs(edit self) {
   claim if is_sound(old self) { is_sound(self) }
+  claim keeps_described_signs(old @signs, @signs)
+  claim identical(@sheets, old @sheets)
 
   used = Set.of(@sheets.flat_map(sheet => sheet.signs()))
   @signs.retain((id, sign) => used.has(id) or sign != Sign { id, label: sign.label })
