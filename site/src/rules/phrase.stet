@@ -28,6 +28,12 @@ pub fn Span.at(self, end: End) -> Size {
 
 // Moves one end by some cards. It stops at the phrase's edge, and at the other end.
 pub fn Span.pulled(self, end: End, cards: Int, card_count: Size) -> Span {
+  // Only that end moves, and it goes just as far as it was pulled unless that's past a stop.
+  claim if end == :first { result.last == @last } else { result.first == @first }
+  claim if end == :first and 0 <= @first + cards <= @last { result.first == @first + cards }
+  claim if end == :last and @first <= @last + cards < card_count { result.last == @last + cards }
+  claim if @last < card_count { result.last < card_count }
+
   match end {
     :first => Span { ..self, first: (@first + cards).clamp(0, @last) }
     :last => Span { ..self, last: max(min(@last + cards, card_count - 1), @first) }
@@ -97,6 +103,9 @@ pub fn cues_of(cards: [Card]) -> List<Cue> {
 pub fn runs_of(cards: [Card], cue: Cue) -> List<Span> {
   claim every run in result { run.last < cards.size }
   claim every i in 0..cards.size { cards[i].cues.has(cue) == result.any(run => run.has(i)) }
+
+  // Runs that touch are one run.
+  claim every i in 1..result.size { result[i - 1].last + 1 < result[i].first }
 
   var runs = List<Span>()
   for i, card in cards {

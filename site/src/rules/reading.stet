@@ -30,7 +30,9 @@ pub spec fn holds_one_phrase(line: Line, phrases: [Phrase]) -> Bool {
     :review => index == phrases.size - 1
   }
 
-  is_named_right and line.has_heading() == (line.tiles[0].position == 0)
+  is_named_right
+    and line.is_review() == (index == phrases.size - 1)
+    and line.has_heading() == (line.tiles[0].position == 0)
 }
 
 // Whether a bar's end is open just where the next card of the phrase is off the line and has its
