@@ -1,3 +1,4 @@
+import random
 import ./layout { lay_out }
 import ./samples { book_of, labels }
 
@@ -47,14 +48,30 @@ fn modeled_strips(lessons: [Lesson], learned: [Word]) -> List<List<Word>> {
 
 fn spelled(words: [Word]) -> Text { words.map(word => word.name).join(" ") }
 
-test "a strip takes unfamiliar signs first, and then those that have waited longest" (
-  lessons: List<Lesson>,
-  learned: Words,
-) {
+fn expect_modeled_strips(lessons: [Lesson], learned: [Word]) {
   typed = lessons.map(lesson => "{spelled(lesson.phrases.0)},{spelled(lesson.phrases.1)}")
   var book = book_of(typed.map(sheet => sheet[..]), learned: spelled(learned))
   for i, edit sheet in book.sheets { sheet.review_size = lessons[i].strip_size }
   for i, strip in modeled_strips(lessons, learned) {
     expect labels(book, lay_out(book, i).strip.map(card => card.sign)) == spelled(strip)
   }
+}
+
+test "a strip takes unfamiliar signs first, and then those that have waited longest" (
+  lessons: List<Lesson>,
+  learned: Words,
+) {
+  expect_modeled_strips(lessons, learned)
+}
+
+// Generated lists are mostly short, and a slip in the order may take many lessons to show.
+test "the strips of a whole term are in that order too" (seed: u64) {
+  var rng = random.new(seed), lessons = List<Lesson>()
+  for _ in 0..12 {
+    first = rng.sample(Word.all, rng.below(5))
+    second = rng.sample(Word.all, rng.below(4))
+    lessons.push(Lesson { phrases: (first, second), strip_size: rng.below(5) })
+  }
+
+  expect_modeled_strips(lessons, rng.sample(Word.all, rng.below(9)))
 }
