@@ -1,0 +1,230 @@
+// Reads random books back from the paper, going by where things are really drawn, and compares each
+// card with what was entered. The layout is only asked which signs are in the review strip.
+import random { Rng }
+import test_tabs { BoundingBox, BrowserTab, css, role }
+import ../rules/book { Book }
+import ../rules/cue { Cue }
+import ../rules/gaps { Pattern }
+import ../rules/layout { lay_out }
+import ../rules/phrase { Card, Phrase, Span }
+import ../rules/samples { book_of }
+import ../rules/sheet { CardSize }
+import ../steps { open_with }
+
+with test_tabs
+
+const vocabulary: List<Text> = [
+  "YOU", "WANT", "MORE", "MILK", "EAT", "BATH", "BED", "NOW", "WHERE", "GRANDMOTHER-VISIT", "CL:3",
+  "GO",
+]
+
+const cues: List<Cue> = [
+  Cue.of(:brows_up),
+  Cue.of(:head_nod),
+  Cue { face: :other, words: "Lean in" },
+]
+
+fn random_phrases(edit rng: Rng, words: [Text]) -> Text {
+  var phrases = List<Text>()
+  for _ in 0..rng.between(2, 5) {
+    var typed = ""
+    for _ in 0..rng.below(12) { typed.add(words[rng.below(words.size)] + " ") }
+    phrases.push(typed)
+  }
+
+  phrases.join(",")
+}
+
+// The second sheet is the one that's open. It leaves out some words, so that it has a review strip.
+fn random_book(seed: Int, pattern: Pattern) -> Book {
+  var rng = random.new(seed)
+  words = rng.sample(vocabulary, 8)
+  lesson = random_phrases(edit rng, words)
+  var book = book_of([vocabulary.join(" "), lesson])
+
+  // Lines are longest when there are few reminders.
+  share_learned = if rng.chance(0.5) { 0.4 } else { 0.9 }
+  for id, edit sign in book.signs {
+    sign.is_learned = rng.chance(share_learned)
+    if rng.chance(0.6) { sign.meaning = "means {id}" }
+    if rng.chance(0.5) { sign.note = "note {id}" }
+    for _ in 0..rng.below(3) { sign.sketch.draw(:pen, [(100, 100), (300, 300)]) }
+  }
+
+  edit sheet = book.sheets[1]
+  sheet.card_size = CardSize.all[rng.below(CardSize.all.size)]
+  sheet.gaps.pattern = pattern
+  for id in sheet.cards().map(card => card.id) + book.signs.keys() {
+    if rng.chance(0.2) { sheet.gaps.chosen[id] = rng.chance(0.5) }
+  }
+
+  for edit phrase in sheet.phrases {
+    phrase.translation = "phrase {phrase.id}"
+    if phrase.cards.is_empty() { continue }
+    for _ in 0..rng.below(5) {
+      (a, b) = (rng.below(phrase.cards.size), rng.below(phrase.cards.size))
+      phrase.stretch_cue(cues[rng.below(cues.size)], none, Span {
+        first: min(a, b),
+        last: max(a, b),
+      })
+    }
+  }
+
+  book
+}
+
+// All that a reader can tell about one card. A cue has a < or a > if its bar is open at this card.
+data Reading {
+  heading: Text,
+  label: Text,
+  strokes: Int,
+  is_reminder: Bool,
+  note: List<Text>,
+  meaning: List<Text>,
+  cues: List<Text>,
+}
+
+fn marked(words: Str, is_open_before: Bool, is_open_after: Bool) -> Text {
+  "{if is_open_before { "<" } else { "" }}{words}{if is_open_after { ">" } else { "" }}"
+}
+
+data Piece { text: Text, box: BoundingBox }
+
+fn pieces(tab: BrowserTab, selector: Str) -> List<Piece> {
+  texts = tab.texts(css(".page {selector}"))
+  if texts.is_empty() { return [] }
+  boxes = tab.bounding_boxes(css(".page {selector}"))
+  List.filled_by(texts.size, i => Piece { text: texts[i], box: boxes[i] })
+}
+
+fn is_level(a: BoundingBox, b: BoundingBox) -> Bool { (a.y - b.y).abs() < 1.0 }
+
+fn shares_columns(a: BoundingBox, b: BoundingBox) -> Bool {
+  a.x < b.x + b.width and b.x < a.x + a.width
+}
+
+// The cards' places, from the top and then from the left.
+fn tiles_on(tab: BrowserTab) -> List<BoundingBox> {
+  var tiles = pieces(tab, ".tile").map(tile => tile.box)
+  tiles.sort_with((a, b) => if is_level(a, b) { a.x < b.x } else { a.y < b.y })
+  tiles
+}
+
+fn texts_in(tile: BoundingBox, found: [Piece]) -> List<Text> {
+  found.filter(piece => piece.box.overlaps(tile)).map(piece => piece.text)
+}
+
+fn read_paper(tab: BrowserTab, tiles: [BoundingBox]) -> List<Reading> {
+  (headings, labels, pens) = (pieces(tab, "h3"), pieces(tab, ".gloss"), pieces(tab, ".pen"))
+  (reminders, notes) = (pieces(tab, ".reminder"), pieces(tab, ".help p"))
+  (meanings, bars) = (pieces(tab, ".meaning"), pieces(tab, ".bar"))
+  (open_before, open_after) = (pieces(tab, ".open-before"), pieces(tab, ".open-after"))
+  for bar in bars { expect bars.count(other => other.box.overlaps(bar.box)) == 1 }
+
+  tiles.map(tile => {
+    over = bars.filter(bar => {
+      shares_columns(bar.box, tile)
+        and tiles.first_where(next => next.y > bar.box.y) is some(next)
+        and is_level(next, tile)
+    })
+
+    under = meanings.filter(meaning => {
+      shares_columns(meaning.box, tile)
+        and tiles.last_where(last => last.y < meaning.box.y) is some(last)
+        and is_level(last, tile)
+    })
+
+    Reading {
+      heading: headings.last_where(heading => heading.box.y < tile.y)?.text else "",
+      label: texts_in(tile, labels).join(" "),
+      strokes: texts_in(tile, pens).size,
+      is_reminder: not texts_in(tile, reminders).is_empty(),
+      note: texts_in(tile, notes),
+      meaning: under.map(meaning => meaning.text),
+      cues: over
+        .map(
+          bar => marked(
+            bar.text,
+            open_before.has(bar) and bar.box.x > tile.x - 1.0,
+            open_after.has(bar) and bar.box.x + bar.box.width < tile.x + tile.width + 1.0,
+          )
+        )
+        .sorted(),
+    }
+  })
+}
+
+// What README.md says that each card should be. `tiles` only tells it where the lines break.
+fn expected(book: Book, is_practice: Bool, tiles: [BoundingBox]) -> List<Reading> {
+  sheet = book.sheets[1]
+  strip = Phrase { id: 0, cards: lay_out(book, 1).strip }
+  pattern: Pattern? = if is_practice { sheet.gaps.pattern } else { none }
+  var readings = List<Reading>(), seen = Set<Int>()
+  for number, phrase in sheet.phrases.filter(each => not each.cards.is_empty()) + [strip] {
+    is_review = phrase.id == strip.id
+    translation = if pattern == :translations { "gap" } else { phrase.translation }
+    for position, card in phrase.cards {
+      sign = book.signs[card.sign]
+      strokes = sign.sketch.marks.size
+      is_reminder = not sign.is_learned and not seen.has(sign.id)
+      seen.add(sign.id)
+
+      fits_pattern = pattern == :every_sign
+        or (pattern == :learned and sign.is_learned)
+        or (pattern == :every_other and position % 2 == 0)
+      is_wanted =
+        sheet.gaps.chosen.get(card.id) else (fits_pattern and (strokes > 0 or not is_review))
+      is_gap = is_practice and is_wanted and not (is_reminder and strokes == 0 and sign.note == "")
+      keeps_sketch = not is_gap or is_reminder or is_review
+      hides_meaning = sign.meaning == "" or pattern == :translations or (is_gap and keeps_sketch)
+
+      at = readings.size
+      begins_line = at == 0 or not is_level(tiles[at - 1], tiles[at])
+      ends_line = at == tiles.size - 1 or not is_level(tiles[at], tiles[at + 1])
+      readings.push(Reading {
+        heading: if is_review {
+          "Review Single signs from earlier sheets"
+        } else {
+          "{number + 1} {translation}"
+        },
+        label: if is_gap { "gap" } else { sign.label },
+        strokes: if keeps_sketch { strokes } else { 0 },
+        is_reminder,
+        note: if is_reminder and sign.note != "" { [sign.note] } else { [] },
+        meaning: if hides_meaning { [] } else { [sign.meaning] },
+        cues: card.cues
+          .map(
+            cue => marked(
+              if pattern == :cues { "gap" } else { cue.words },
+              begins_line and phrase.cards.get(position - 1)?.cues.has(cue) == true,
+              ends_line and phrase.cards.get(position + 1)?.cues.has(cue) == true,
+            )
+          )
+          .sorted(),
+      })
+    }
+  }
+
+  readings
+}
+
+fn expect_as_entered(tab: BrowserTab, book: Book, is_practice: Bool) {
+  tiles = tiles_on(tab)
+  expect tiles.size == book.sheets[1].cards().size + lay_out(book, 1).strip.size
+  wanted = expected(book, is_practice, tiles)
+  for i, reading in read_paper(tab, tiles) { expect reading == wanted[i] }
+}
+
+// A book takes Chromium a few seconds, so the seeds are listed and not generated.
+test "both versions of a random sheet read back as they were entered" {
+  set_time_limit(3m)
+  seed = each(0..20)
+  book = random_book(seed, Pattern.all[seed % Pattern.all.size])
+  tab = open_with(book)
+  for is_practice in [false, true] {
+    if is_practice { tab.click(role(:tab, "Practice")) }
+    tab.set_printing(true)
+    expect_as_entered(tab, book, is_practice)
+    tab.set_printing(false)
+  }
+}
