@@ -1,5 +1,5 @@
 import test_tabs { css, open_tab }
-import ./rules/samples { book_of }
+import ./rules/samples { book_of, labels }
 import ./steps { add_cue, add_signs, cards, open_blank, open_with, printed_cues }
 
 with test_tabs
@@ -83,4 +83,20 @@ test "closing a sign's dialog doesn't put back a label that another tab has chan
   other.click("Done")
   one.click("Done")
   expect cards(one) == "MILK"
+}
+
+test "the book that each undo and redo saves can be opened again" {
+  tab = open_with(book_of(["A B", "B C"]))
+  add_signs(tab, 1, "D")
+  tab.click("Remove C")
+  tab.click("Delete this sheet")
+  steps = [
+    ("Undo", "B D"), ("Undo", "B C D"), ("Undo", "B C"), ("Redo", "B C D"), ("Redo", "B D"),
+    ("Redo", "A B"),
+  ]
+  for (button, last_sheet) in steps {
+    tab.click(button)
+    found = read_book(tab.stored(:unsent, "book") else "") else panic("the saved book won't open")
+    expect labels(found, found.sheets[found.sheets.size - 1].signs()) == last_sheet
+  }
 }

@@ -145,3 +145,34 @@ test "a book isn't sound unless each label is one word, and no other sign's" {
     each("", " ", "OAT MILK", " MORE", "MORE\u{a0}", "MILK", "milk")
   expect not book.is_sound()
 }
+
+// That a new label is one word is checked as the page runs, so nothing typed may fail that check.
+const odd_pieces: List<Text> = [
+  "A",
+  "a",
+  "ß",
+  "K",
+  "\u{212a}",
+  "é",
+  "\u{301}",
+  ".",
+  "?",
+  " ",
+  "\t",
+  "\n",
+  "\u{85}",
+  "\u{a0}",
+  "\u{200b}",
+  "\u{3000}",
+  "\u{feff}",
+]
+
+test "odd spaces and letters can be typed into a phrase or a label" {
+  typed = each(odd_pieces) + each(odd_pieces) + each(odd_pieces)
+  var book = book_of(["K MILK"])
+  book.add_cards(book.sheets[0].phrases[0].id, typed)
+  expect book.is_sound()
+  book = book_of(["K MILK"])
+  book.relabel(id_of(book, "MILK"), typed)
+  expect book.is_sound()
+}
