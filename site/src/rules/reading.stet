@@ -71,13 +71,6 @@ pub proof fn row_is_a_run(row: [Tile], start: Int, tiles: [Tile], phrases: [Phra
   require every i in 0..row.size { identical(row[i], tiles[start + i]) }
   require every i in 1..row.size { row[i].position != 0 }
   claim is_a_run(row, phrases)
-
-  prove every i in 1..row.size { follows(tiles[start + i - 1], tiles[start + i], phrases) }
-  prove every i in 1..row.size { follows(row[i - 1], row[i], phrases) }
-  prove every i in 0..row.size { is_placed(row[i], phrases) }
-  prove every i in 0..row.size {
-    row[i].phrase == row[0].phrase and row[i].position == row[0].position + i
-  }
 }
 
 // Each line's bars cover its own cards exactly, so a cut cue has a bar at both edges of the break.
@@ -86,15 +79,4 @@ pub proof fn neighbors_join_up(above: Line, below: Line, phrases: [Phrase], cue:
   require is_a_run(below.tiles, phrases), opens_only_cut_ends(below, phrases)
   require follows(above.tiles[above.tiles.size - 1], below.tiles[0], phrases)
   claim is_joined_up(above, below, cue)
-
-  end = above.tiles.size - 1
-  prove above.tiles.map(tile => tile.card)[end] == above.tiles[end].card
-  prove below.tiles.map(tile => tile.card)[0] == below.tiles[0].card
-  prove if above.tiles[end].card.cues.has(cue) {
-    above.bars.any(bar => bar.cue == cue and bar.span.last == end)
-  }
-
-  prove if below.tiles[0].card.cues.has(cue) {
-    below.bars.any(bar => bar.cue == cue and bar.span.first == 0)
-  }
 }

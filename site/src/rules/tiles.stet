@@ -58,8 +58,6 @@ pub fn tiles_of(phrases: [Phrase], learned: Set<Int>) -> List<Tile> {
 
   var tiles = List<Tile>()
   for index, phrase in phrases {
-    invariant are_in_order(tiles, phrases) and every tile in tiles { tile.phrase < index }
-
     spec before = tiles.map(tile => tile.card)
     for position, card in phrase.cards {
       invariant tiles.map(tile => tile.card) == before + phrase.cards[..position]

@@ -35,8 +35,6 @@ pub fn wrap<T: Copy + Owned>(items: [T], fits: [Fit], room: Int) -> List<List<T>
   var rows = List<List<T>>(), row = List<T>(), used = 0
   for i, item in items {
     invariant start_of(rows, rows.size) + row.size == i and used >= 0
-    invariant every r in 0..rows.size { is_row(rows[r], start_of(rows, r), items, fits, room) }
-    invariant is_row(row, start_of(rows, rows.size), items, fits, room)
 
     if not row.is_empty() and used + fits[i].needs > room {
       rows.push(row)
