@@ -100,3 +100,34 @@ test "the book that each undo and redo saves can be opened again" {
     expect labels(found, found.sheets[found.sheets.size - 1].signs()) == last_sheet
   }
 }
+
+test "the pad's undo doesn't erase what another tab has put in the sketch" {
+  one = open_with(book_of(["A"]))
+  other = open_tab("/")
+  for tab in [one, other] { tab.click("Sketch and describe A") }
+  one.click("Body")
+  other.click("Face")
+  expect one.is_disabled("Undo the last mark") and other.is_enabled("Undo the last mark")
+}
+
+test "a label that was saved isn't saved again over another tab's" {
+  one = open_with(book_of(["MLIK"]))
+  other = open_tab("/")
+  for tab in [one, other] { tab.click("Sketch and describe MLIK") }
+  one.type("Teacher's label", "MILC")
+  one.press("tab")
+  other.type("Teacher's label", "MILK")
+  other.click("Done")
+  one.click("Done")
+  expect cards(one) == "MILK"
+}
+
+test "a dialog that closed with its sign doesn't open by itself on the next new sign" {
+  one = open_blank()
+  other = open_tab("/")
+  add_signs(other, 1, "A")
+  one.click("Sketch and describe A")
+  other.click("Undo")
+  add_signs(other, 1, "B")
+  expect not one.is_visible(css("dialog")) and cards(one) == "B"
+}
