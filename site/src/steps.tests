@@ -21,10 +21,13 @@ pub fn open_with(book: Book) -> BrowserTab {
   tab
 }
 
+pub fn saved_book(tab: BrowserTab) -> Book {
+  json.try_decode<Book>(tab.stored(:unsent, "book") else "") else panic("no book is saved")
+}
+
 // The label of each sign in the saved book.
 pub fn saved_labels(tab: BrowserTab) -> List<Text> {
-  book = json.try_decode<Book>(tab.stored(:unsent, "book") else "") else panic("no book is saved")
-  book.signs.values().map(sign => sign.label)
+  saved_book(tab).signs.values().map(sign => sign.label)
 }
 
 // The labels on the printed cards.

@@ -1,6 +1,8 @@
-import test_tabs { css, role }
+import random
+import test_tabs { css, open_tab, role }
 import ../rules/samples { book_of }
-import ../steps { add_signs, open_with, printed, reminded }
+import ../rules/sketch { Backdrop }
+import ../steps { add_signs, open_with, printed, reminded, saved_book }
 
 with test_tabs
 
@@ -46,4 +48,60 @@ test "a label that can't be used is explained, and the old one stays" {
   tab.type("Teacher's label", "MILK")
   tab.press("escape")
   expect printed(tab) == "MILK MORE"
+}
+
+type Edit = label | meaning | note | learned | sketch | undo_mark | reopen
+
+test "with a sign open in two tabs, each step changes only what it's about" {
+  var rng = random.new(each(0..12))
+  book = book_of(["A"])
+  tabs = [open_with(book), open_tab("/")]
+  for tab in tabs { tab.click("Sketch and describe A") }
+
+  // Each tab's own changes to the sketch, with the outline before and after each.
+  var own_changes = List.filled(2, List<(Backdrop, Backdrop)>())
+  var sign = copy book.signs.values()[0]
+  for step in 0..40 {
+    turn = rng.below(2)
+    tab = tabs[turn]
+    match Edit.all[rng.below(Edit.all.size)] {
+      :label => {
+        sign.label = "L{step}"
+        tab.type("Teacher's label", sign.label)
+        tab.press("tab")
+      }
+      :meaning => {
+        sign.meaning = "m{step}"
+        tab.type("Meaning, to print under the card", sign.meaning)
+      }
+      :note => {
+        sign.note = "n{step}"
+        tab.type("Reminder of how to sign it", sign.note)
+      }
+      :learned => {
+        sign.is_learned = not sign.is_learned
+        tab.click("We've learned this sign")
+      }
+      :sketch => {
+        backdrop = Backdrop.all.filter(other => other != sign.sketch.backdrop)[rng.below(2)]
+        own_changes[turn].push((sign.sketch.backdrop, backdrop))
+        sign.sketch.backdrop = backdrop
+        tab.click(backdrop.label)
+        expect tab.is_enabled("Undo the last mark")
+      }
+      :undo_mark => if tab.is_enabled("Undo the last mark") {
+        (before, after) = own_changes[turn].pop() else panic("this tab has nothing to undo")
+        expect sign.sketch.backdrop == after
+        sign.sketch.backdrop = before
+        tab.click("Undo the last mark")
+      }
+      :reopen => {
+        tab.click("Done")
+        tab.click(css(".sign-card .open"))
+      }
+    }
+
+    expect saved_book(tab).signs.values() == [sign]
+    for each_tab in tabs { expect each_tab.value("Teacher's label") == sign.label }
+  }
 }
