@@ -9,6 +9,13 @@ var open_id: Int? = none
 
 pub fn open_sign(id: Int) { @open_id = id }
 
+// Another tab may remove the open sign, and after an undo its id may go to a different one.
+task close_if_gone {
+  run while @open_id is some(id) and not family.book.signs.has(id)
+
+  @open_id = none
+}
+
 pub view SignDialog() {
   if @open_id is some(id) and family.book.signs.get(id) is some(sign) {
     <SignForm key={id} sign={sign}/>
@@ -23,7 +30,8 @@ view SignForm(sign: Sign) {
   live problem = family.book.label_problem(sign.id, @label)
 
   fn save_label() {
-    (id, typed) = (sign.id, @draft else return)
+    if @problem is not none { return }
+    (id, typed) = (sign.id, @draft.take() else return)
     family.change(book => book.relabel(id, typed))
   }
 

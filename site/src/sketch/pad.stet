@@ -12,16 +12,26 @@ data Stroke { pointer: Int, tool: Tool, path: List<Point> }
 pub view SketchPad(sketch: Sketch, on.change: Sketch) {
   var tool = Tool.pen
   var history = undo.History<Sketch>.new()
+  var last_made = sketch
+
+  // If the sketch isn't as this pad left it, undoing would erase another tab's work.
+  live can_undo = @history.can_undo() and sketch == @last_made
+
+  fn save(changed: Sketch) {
+    @last_made = changed
+    on.change(changed)
+  }
 
   fn replace_with(changed: Sketch) {
     if changed == sketch { return }
+    if not @can_undo { @history.clear() }
     @history.record(sketch)
-    on.change(changed)
+    save(changed)
   }
 
   fn take_back() {
     var earlier = copy sketch
-    if @history.undo(edit earlier) { on.change(earlier) }
+    if @history.undo(edit earlier) { save(earlier) }
   }
 
   <div class="sketch-pad">
@@ -40,7 +50,7 @@ pub view SketchPad(sketch: Sketch, on.change: Sketch) {
         class="ghost icon end"
         aria-label="Undo the last mark"
         data-tip="Undo the last mark"
-        disabled={not @history.can_undo()}
+        disabled={not @can_undo}
         on.click={take_back()}
       >
         <Icon name={icons.undo_2}/>
