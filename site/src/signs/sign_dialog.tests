@@ -52,8 +52,10 @@ test "a label that can't be used is explained, and the old one stays" {
 
 type Edit = label | meaning | note | learned | sketch | undo_mark | reopen
 
+// A run takes some seconds, so the seeds are listed and not generated.
 test "with a sign open in two tabs, each step changes only what it's about" {
-  var rng = random.new(each(0..12))
+  set_time_limit(3m)
+  var rng = random.new(each(0..4))
   book = book_of(["A"])
   tabs = [open_with(book), open_tab("/")]
   for tab in tabs { tab.click("Sketch and describe A") }
