@@ -131,3 +131,15 @@ test "a dialog that closed with its sign doesn't open by itself on the next new 
   add_signs(other, 1, "B")
   expect not one.is_visible(css("dialog")) and cards(one) == "B"
 }
+
+test "undo brings back a note that was typed over on a later visit" {
+  tab = open_with(book_of(["A"]))
+  for note in ["Tap twice", "x"] {
+    tab.click("Sketch and describe A")
+    tab.type("Reminder of how to sign it", note)
+    tab.click("Done")
+  }
+
+  tab.click("Undo")
+  expect tab.texts(css(".help p")) == ["Tap twice"]
+}
