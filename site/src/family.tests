@@ -1,6 +1,6 @@
-import test_tabs { css, open_tab }
+import test_tabs { css, open_tab, role }
 import ./rules/samples { book_of, labels }
-import ./steps { add_cue, add_signs, cards, open_blank, open_with, printed_cues }
+import ./steps { add_cue, add_signs, cards, open_blank, open_with, printed_cues, saved_book }
 
 with test_tabs
 
@@ -142,4 +142,35 @@ test "undo brings back a note that was typed over on a later visit" {
 
   tab.click("Undo")
   expect tab.texts(css(".help p")) == ["Tap twice"]
+}
+
+table TextField | label: Str                         | is_in_dialog: Bool {
+  title         | "Sheet title"                      | false
+  translation   | "Translation of phrase 1"          | false
+  sign_label    | "Teacher's label"                  | true
+  meaning       | "Meaning, to print under the card" | true
+  note          | "Reminder of how to sign it"       | true
+}
+
+test "each visit to a field is one step to undo, however the field is left" {
+  (field, leaves_by_key) = (each(TextField.all), each(false, true))
+  tab = open_with(book_of(["A"]))
+  var earlier = List<Book>()
+  for text in ["One", "Two"] {
+    earlier.push(saved_book(tab))
+    if field.is_in_dialog { tab.click(css(".sign-card .open")) }
+    tab.type(field.label, text)
+    if leaves_by_key {
+      tab.press(if field.is_in_dialog { "escape" } else { "tab" })
+    } else {
+      tab.click(if field.is_in_dialog { "Done" } else { role(:tab, "Both") })
+    }
+  }
+
+  for book in reverse earlier {
+    tab.click("Undo")
+    expect saved_book(tab) == book
+  }
+
+  expect tab.is_disabled("Undo")
 }
