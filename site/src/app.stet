@@ -39,7 +39,11 @@ fn run(command: Command) {
 }
 
 view Page() {
-  <div class="app" on.keydown={if @keys.press(event, commands) is some(command) { run(command) }}>
+  <div
+    class="app"
+    on.keydown={if @keys.press(event, commands) is some(command) { run(command) }}
+    on.focusin={family.leave_field()}
+  >
     <header class="top">
       <h1><Icon name={icons.hand}/><span>"Family Sign Practice Sheets"</span></h1>
       <tabs.Tabs

@@ -50,8 +50,8 @@ pub fn read_book(text: Str) -> Book? {
 
 pub fn open_sheet(id: Int) { @chosen_sheet.set(id) }
 
-// Every change to the book goes through here. Changes that follow each other in the same `field`,
-// such as the letters of a title, are undone together.
+// Every change to the book goes through here. Changes that are made in one visit to a `field`, such
+// as the letters of a title, are undone together.
 pub fn change<R: Owned>(make_change: pure fn(edit Book) -> R, field: Str = "") -> R {
   before = snapshot()
 
@@ -91,6 +91,8 @@ pub fn change_sign(id: Int, make_change: pure fn(edit Sign), field: Str = "") {
 fn field_of(id: Int, field: Str) -> Text {
   if field.is_empty() { "" } else { "{field} of {id}" }
 }
+
+pub fn leave_field() { @last_field = "" }
 
 pub fn step_back() {
   var now = snapshot()
