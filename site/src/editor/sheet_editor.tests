@@ -103,3 +103,11 @@ test "a card is moved by dragging it, and that doesn't open it" {
   tab.drag("Sketch and describe C", "Move A")
   expect cards(tab) == "C A B" and tab.count(css("dialog")) == 0
 }
+
+test "labels that aren't added yet are still there after a look at our signs" {
+  tab = open_blank()
+  tab.type("Signs to add to phrase 1", "YOU WANT")
+  tab.click(role(:tab, "Our signs"))
+  tab.click(role(:tab, "Sheets"))
+  expect tab.value("Signs to add to phrase 1") == "YOU WANT"
+}
