@@ -1,5 +1,6 @@
 import test_tabs { css, role }
-import ../steps { add_signs, cards, open_blank, reminded, saved_labels }
+import ../rules/samples { book_of }
+import ../steps { add_signs, cards, open_blank, open_with, reminded, saved_labels }
 
 with test_tabs
 
@@ -110,4 +111,32 @@ test "labels that aren't added yet are still there after a look at our signs" {
   tab.click(role(:tab, "Our signs"))
   tab.click(role(:tab, "Sheets"))
   expect tab.value("Signs to add to phrase 1") == "YOU WANT"
+}
+
+type Errand = our_signs | earlier_sheet | new_sheet | sign_dialog | practice
+
+test "every field of the editor keeps what was typed in it during any errand" {
+  var book = book_of(["A", "B,C"])
+  book.sheets[0].title = "Earlier"
+  tab = open_with(book)
+  fields = [
+    "Sheet title",
+    "Translation of phrase 1",
+    "Signs to add to phrase 1",
+    "Translation of phrase 2",
+    "Signs to add to phrase 2",
+  ]
+  for i, field in fields { tab.type(field, "X{i}") }
+  (away, back) = match each(Errand.all) {
+    :our_signs => (role(:tab, "Our signs"), role(:tab, "Sheets"))
+    :earlier_sheet => (role(:button, "Earlier"), role(:button, "X0"))
+    :new_sheet => (role(:button, "New sheet"), role(:button, "X0"))
+    :sign_dialog => (role(:button, "Sketch and describe B"), role(:button, "Done"))
+    :practice => (role(:tab, "Practice"), role(:tab, "Full sheet"))
+  }
+
+  tab.click(away)
+  tab.click(back)
+  for i, field in fields { expect tab.value(field) == "X{i}" }
+  expect cards(tab) == "B C"
 }
