@@ -140,3 +140,12 @@ test "every field of the editor keeps what was typed in it during any errand" {
   for i, field in fields { expect tab.value(field) == "X{i}" }
   expect cards(tab) == "B C"
 }
+
+test "a new phrase doesn't get what was typed for one that was undone" {
+  tab = open_blank()
+  tab.click("Add a phrase")
+  tab.type("Signs to add to phrase 2", "YOU")
+  tab.click("Undo")
+  tab.click("Add a phrase")
+  expect tab.value("Signs to add to phrase 2") == ""
+}

@@ -5,8 +5,19 @@ import ../family
 
 const most_suggestions = 8
 
+// What's typed but not yet added, by its phrase's id. It's kept here, since a field goes whenever
+// another sheet or screen is shown.
+var drafts = Map<Int, Text>()
+
+// After an undo, a phrase's id may go to a new one.
+task drop_orphans {
+  run while @drafts.any((id, _) => not family.book.has_phrase(id))
+
+  @drafts.retain((id, _) => family.book.has_phrase(id))
+}
+
 pub view SignField(phrase: Int, number: Int) {
-  var typed = ""
+  live typed = Text(@drafts.get(phrase) else "")
 
   // The last word is the one that's still being typed.
   live unfinished = Text(@typed.cut_last(' ').1 else @typed)
@@ -15,7 +26,7 @@ pub view SignField(phrase: Int, number: Int) {
   fn add(labels: Text) {
     id = phrase
     family.change(book => book.add_cards(id, labels))
-    @typed = ""
+    _ = @drafts.swap_remove(id)
 
     // In a long phrase, the new cards may be out of sight.
     last_card = family.sheet.phrases.first_where(each => each.id == id)?.cards.last()
@@ -32,7 +43,7 @@ pub view SignField(phrase: Int, number: Int) {
       no_options=""
       text={@typed}
       options={@suggestions}
-      on.input={@typed = value}
+      on.input={@drafts[phrase] = value}
       on.pick={add("{@typed.strip_suffix(@unfinished) else ""}{value}")}
     >
       view row(label) { {label} }

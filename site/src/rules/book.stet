@@ -144,6 +144,8 @@ fn Book.place_of(self, phrase_id: Int) -> (Size, Size)? {
   none
 }
 
+pub fn Book.has_phrase(self, id: Int) -> Bool { @place_of(id) is not none }
+
 pub fn Book.change_phrase(edit self, id: Int, change: fn(edit Phrase)) {
   claim if is_sound(old self) { is_sound(self) }
 
