@@ -106,3 +106,40 @@ test "two cues over the same signs are printed apart, each with its own face" {
   expect tab.attribute(css(".page [data-face=smile] g path"), "d")
     != tab.attribute(css(".page [data-face=head_nod] g path"), "d")
 }
+
+test "when a key joins two bars, the next key doesn't stretch a third" {
+  tab = nodding()
+  for _ in 0..4 { tab.press_in(end, "left") }
+  tab.click("Add Head nod to C")
+  tab.click("Add Head nod to E")
+  tab.press_in(css(`.grip[data-end=first][aria-valuenow="3"]`), "left")
+  tab.press("left")
+  expect printed_cues(tab) == ["Head nod: A B C", "Head nod: E"]
+}
+
+// Only about five of its cards are in sight at once.
+fn nodding_at_length() -> BrowserTab {
+  tab = open_with(book_of(["A B C D E F G H I J"]))
+  add_cue(tab, 1, "Head nod")
+  tab
+}
+
+fn is_in_sight(tab: BrowserTab, target: Str) -> Bool {
+  tab.bounding_box(target).overlaps(tab.bounding_box(css(".track")))
+}
+
+test "an end that's moved by keys stays in sight" {
+  tab = nodding_at_length()
+  tab.focus(start)
+  for _ in 0..8 { tab.press("right") }
+  expect is_in_sight(tab, start)
+}
+
+test "an end is dropped on the card under the pointer, though the cards were scrolled meanwhile" {
+  tab = nodding_at_length()
+  pull(tab, start, 224.0)
+  tab.scroll_by(css(".track"), 336.0, 0.0)
+  tab.point_at("Sketch and describe F", 2.0, 2.0)
+  tab.pointer_up()
+  expect tab.name_of(css(".cue-name")) == "Head nod over F G H I J"
+}
