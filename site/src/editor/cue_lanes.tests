@@ -1,6 +1,7 @@
+import random
 import test_tabs { BrowserTab, css, role }
 import ../rules/samples { book_of }
-import ../steps { add_cue, open_with, printed_cues }
+import ../steps { add_cue, open_with, printed_cues, saved_book }
 
 with test_tabs
 
@@ -142,4 +143,47 @@ test "an end is dropped on the card under the pointer, though the cards were scr
   tab.point_at("Sketch and describe F", 2.0, 2.0)
   tab.pointer_up()
   expect tab.name_of(css(".cue-name")) == "Head nod over F G H I J"
+}
+
+// The model knows only which cards nod, and which card the held end is on.
+test "the held end stays held and in sight, and moves only its own bar, by any keys and drags" {
+  set_time_limit(2m)
+  var rng = random.new(each(0..3))
+  held = each(End.all)
+  outward = if held == :first { -1 } else { 1 }
+  var book = book_of(["A B C D E F G H I J K L"]), at = rng.between(4, 7)
+  var nods = List.filled_by(12, i => i == at or ((i - at) % 2 == 0 and rng.chance(0.8)))
+  for i, edit card in book.sheets[0].phrases[0].cards {
+    if nods[i] { card.cues = [Cue.of(:head_nod)] }
+  }
+
+  tab = open_with(book)
+  tab.focus(grip_at(held, at))
+  for _ in 0..8 {
+    to = (at + [outward, outward, -outward][rng.below(3)]).clamp(0, 11)
+    if rng.chance(0.3) {
+      pull(tab, grip_at(held, at), 5.0)
+      tab.scroll_by(css(".track"), F64(rng.between(-300, 300)), 0.0)
+      card = css("#card-{book.sheets[0].cards()[to].id}")
+      tab.point_at(card, if held == :first { 6.0 } else { 98.0 }, 40.0)
+      tab.pointer_up()
+    } else if to != at {
+      tab.press(if to < at { "left" } else { "right" })
+    }
+
+    if to == at + outward {
+      nods[to] = true
+      while nods.get(at + outward) == true { at += outward }
+    } else if to != at and nods[to] {
+      nods[at] = false
+      at = to
+    }
+
+    expect saved_book(tab).sheets[0].cards().map(card => not card.cues.is_empty()) == nods
+    expect tab.is_focused(grip_at(held, at)) and is_in_sight(tab, grip_at(held, at))
+  }
+}
+
+fn grip_at(held: End, position: Int) -> Text {
+  css(".grip[data-end={held.name}][aria-valuenow='{position + 1}']")
 }
