@@ -10,16 +10,17 @@ import ../rules/phrase { End, Phrase, Span, cues_of, runs_of }
 // The pixels from one card to the next, as phrase_editor.css lays them out.
 const card_pitch = 112
 
-pub view CueLanes(phrase: Phrase) {
+// `scrolled` is how many pixels the cards are scrolled by.
+pub view CueLanes(phrase: Phrase, scrolled: Int) {
   // Lanes go by name, and not by where their cues start, so that they don't swap as one is
   // stretched.
-  for cue in cues_of(phrase.cards).sorted_by(cue => (Int(cue.face), cue.words[..])) key cue {
-    <Lane phrase={phrase} cue={cue}/>
+  for i, cue in cues_of(phrase.cards).sorted_by(cue => (Int(cue.face), cue.words[..])) key cue {
+    <Lane phrase={phrase} cue={cue} id="lane-{phrase.id}-{i}" scrolled={scrolled}/>
   }
 }
 
-view Lane(phrase: Phrase, cue: Cue) {
-  <div class="lane" data-face={cue.face} role="group" aria-label={cue.words} tabindex="-1">
+view Lane(phrase: Phrase, cue: Cue, id: HtmlName, scrolled: Int) {
+  <div id={id} class="lane" data-face={cue.face} role="group" aria-label={cue.words} tabindex="-1">
     for i, card in phrase.cards if not card.cues.has(cue) {
       <button
         class="vacant plain"
@@ -30,23 +31,39 @@ view Lane(phrase: Phrase, cue: Cue) {
         <Icon name={icons.plus}/>
       </button>
     }
-    for i, run in runs_of(phrase.cards, cue) key i { <CueBar phrase={phrase} cue={cue} run={run}/> }
+    for i, run in runs_of(phrase.cards, cue) key i {
+      <CueBar phrase={phrase} cue={cue} lane_id={id} run={run} scrolled={scrolled}/>
+    }
   </div>
 }
 
-view CueBar(phrase: Phrase, cue: Cue, run: Span) {
+view CueBar(phrase: Phrase, cue: Cue, lane_id: HtmlName, run: Span, scrolled: Int) {
   // Nothing is saved until the handle is let go, so passing over another bar doesn't swallow it.
   var pulled: Span? = none
+  var scrolled_at_grab = 0
 
   live shown = @pulled else run
 
+  fn grab() {
+    @pulled = none
+    @scrolled_at_grab = scrolled
+  }
+
   fn pull(end: End, pixels: Int) {
-    cards = (pixels + card_pitch / 2).floor_div(card_pitch)
+    cards = (pixels + scrolled - @scrolled_at_grab + card_pitch / 2).floor_div(card_pitch)
     @pulled = run.pulled(end, cards, phrase.cards.size)
   }
 
-  fn let_go() {
-    if replace(edit @pulled, none) is some(span) { stretch(phrase.id, cue, run, span) }
+  fn let_go(end: End) {
+    span = @pulled.take() else return
+    stretch(phrase.id, cue, run, span)
+
+    // If this bar has joined another, the end that was held is now on a different grip.
+    cards = family.sheet.phrases.first_where(each => each.id == phrase.id)?.cards else return
+    runs = runs_of(cards, cue)
+    at = runs.find_where(each => each.has(span.first)) else return
+    Window.focus_match("#{lane_id} [data-end={end.name}]", at)
+    Window.scroll_into_view("card-{cards[runs[at].at(end)].id}")
   }
 
   // A bar begins in the same column as its first card.
@@ -64,9 +81,9 @@ view CueBar(phrase: Phrase, cue: Cue, run: Span) {
         least={1}
         most={phrase.cards.size}
         step={card_pitch}
-        on.grab={@pulled = none}
+        on.grab={grab()}
         on.move={pull(end, value)}
-        on.release={let_go()}
+        on.release={let_go(end)}
       />
     }
     <menus.Menu class="cue-name plain" aria-label="{cue.words} over {labels_under(phrase, @shown)}">

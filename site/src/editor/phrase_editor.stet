@@ -36,16 +36,22 @@ pub view PhraseEditor(phrase: Phrase, number: Int) {
         "Type your teacher's labels in the order they're signed, with a space between each."
       </p>
     } else {
-      <div class="track">
-        <CueLanes phrase={phrase}/>
-        <Cards phrase={phrase} number={number}/>
-      </div>
+      <Track phrase={phrase} number={number}/>
     }
     <footer>
       <SignField phrase={id} number={number}/>
       <CueMenu phrase={phrase} number={number}/>
     </footer>
   </article>
+}
+
+view Track(phrase: Phrase, number: Int) {
+  var scrolled = 0
+
+  <div class="track" on.scroll={@scrolled = event.left.round().to_int() else panic("no distance")}>
+    <CueLanes phrase={phrase} scrolled={@scrolled}/>
+    <Cards phrase={phrase} number={number}/>
+  </div>
 }
 
 view Cards(phrase: Phrase, number: Int) {
