@@ -176,3 +176,9 @@ test "odd spaces and letters can be typed into a phrase or a label" {
   book.relabel(id_of(book, "MILK"), typed)
   expect book.is_sound()
 }
+
+test "a learned label is the same sign when its accent is pasted as a character of its own" {
+  var book = book_of(["MAMÁ"], learned: "MAMÁ")
+  book.add_cards(book.sheets[0].phrases[0].id, "MAMA\u{301}")
+  expect book.signs.size == 1 and first_sheet(book) == "MAMÁ MAMÁ"
+}
