@@ -182,3 +182,22 @@ test "a learned label is the same sign when its accent is pasted as a character 
   book.add_cards(book.sheets[0].phrases[0].id, "MAMA\u{301}")
   expect book.signs.size == 1 and first_sheet(book) == "MAMÁ MAMÁ"
 }
+
+test "every way to write an accented label means one sign, in a phrase and in the label's field" {
+  word = each("MAMÁ", "NIÑO", "ÜBER", "PHỞ", "ЧАЙ", "우유", "ごはん")
+  ways = [Text(word), unicode.nfd(word), unicode.lower(word), unicode.nfd(unicode.lower(word))]
+  (first, again) = (ways[each(0..4)], ways[each(0..4)])
+  book = book_of(["{first} {again} {again}? MAMA"])
+  expect first_sheet(book) == "{first} {first} {first} MAMA" and book.signs.size == 2
+  expect book.label_problem(id_of(book, "MAMA"), again) == :taken
+  expect book.label_problem(id_of(book, first), again) is none
+}
+
+test "an older book that has an accent both ways keeps both signs, and each label means its own" {
+  var book = book_of(["MAMÁ X"])
+  twin = id_of(book, "X")
+  book.signs[twin].label = "MAMA\u{301}"
+  book.add_cards(book.sheets[0].phrases[0].id, "MAMA\u{301} MAMÁ")
+  expect first_sheet(book) == "MAMÁ MAMA\u{301} MAMA\u{301} MAMÁ"
+  expect book.is_sound() and book.label_problem(twin, "MAMA\u{301}") is none
+}
