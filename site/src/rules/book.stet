@@ -8,7 +8,7 @@ import ./phrase { Card, Phrase }
 import ./sheet { Sheet }
 import ./sign { Sign, is_one_word, labels_in }
 import ./soundness { is_consistent, is_sound }
-import ./typing { differ_only_at, has_typed, keeps_signs, stem_of }
+import ./typing { adds_no_twin, differ_only_at, has_typed, keeps_signs, key_of, stem_of }
 
 const sentence_punctuation = ascii_set(",.?!")
 
@@ -43,8 +43,19 @@ pub fn Book.sign(self, id: Int) -> read Sign {
 
 pub fn Book.sign_called(self, label: Str) -> Int? {
   claim match result {
-    some(id) => @signs.get(id) is some(sign) and sign.is_called(label)
-    none => every _, sign in @signs { not sign.is_called(label) }
+    some(id) => @signs.get(id) is some(sign) and key_of(sign.label) == key_of(label)
+    none => every _, sign in @signs { key_of(sign.label) != key_of(label) }
+  }
+
+  // An older book may have two signs that differ only in how an accent is encoded.
+  claim every _, sign in @signs {
+    if unicode.folded(sign.label) == unicode.folded(label) {
+      result is some(id) and unicode.folded(@signs[id].label) == unicode.folded(label)
+    }
+  }
+
+  for id, sign in @signs {
+    if unicode.equals_no_case(sign.label, label) { return id }
   }
 
   for id, sign in @signs {
@@ -163,6 +174,9 @@ pub fn Book.add_cards(edit self, phrase_id: Int, typed: Str) {
       or (sign.label.bytes.last() is some(last) and last is not ',' | '.' | '?' | '!')
   }
 
+  // Nor does it make a second sign for a word that has one.
+  claim if is_sound(old self) { adds_no_twin(old @signs, @signs) }
+
   // The typed words become cards after the ones that were there, and nothing else changes.
   claim match old @place_of(phrase_id) {
     none => identical(self, old self)
@@ -178,10 +192,15 @@ pub fn Book.add_cards(edit self, phrase_id: Int, typed: Str) {
   known = words.map(word => @sign_called(word))
   for done, word in words {
     invariant if is_sound(old self) {
-      is_sound(self) and has_typed(words[..done], old self, self, sheet, phrase)
+      is_sound(self)
+        and has_typed(words[..done], old self, self, sheet, phrase)
+        and adds_no_twin(old @signs, @signs)
     }
 
-    sign = known[done] else @sign_for(word) else continue
+    spec before = @signs
+    found = if known[done] is none { @sign_for(word) } else { known[done] }
+    proof typing.still_adds_no_twin(old @signs, before, @signs)
+    sign = found else continue
     @add_card(sheet, phrase, sign)
   }
 }
@@ -200,11 +219,12 @@ fn Book.add_card(edit self, sheet: Size, phrase: Size, sign: Int) {
 fn Book.sign_for(edit self, word: Str) -> Int? {
   claim identical(@sheets, old @sheets)
   claim if is_sound(old self) { is_sound(self) and keeps_signs(old @signs, @signs) }
+  claim if is_sound(old self) { adds_no_twin(old @signs, @signs) }
   claim match result {
     none => stem_of(word).size == 0
     some(id) => stem_of(word).size > 0
       and @signs.get(id) is some(sign)
-      and unicode.folded(sign.label) == unicode.folded(stem_of(word))
+      and key_of(sign.label) == key_of(stem_of(word))
   }
 
   claim every id, sign in @signs {

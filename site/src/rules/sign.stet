@@ -1,7 +1,9 @@
 // A sign, as the family has written it down. The page knows no signs of its own.
 import json { Json }
 import unicode
+import unicode/forms
 import ./sketch { Sketch }
+import ./typing { key_of }
 
 pub data Sign {
   key id: Int,
@@ -15,7 +17,22 @@ pub data Sign {
 pub Sign is Json
 
 // Labels match whatever their capitals, so that "milk" isn't a second sign beside "MILK".
-pub fn Sign.is_called(self, label: Str) -> Bool { unicode.equals_no_case(@label, label) }
+// An accent may be a part of its letter, or a character of its own.
+pub fn Sign.is_called(self, label: Str) -> Bool {
+  claim result == (key_of(@label) == key_of(label))
+
+  match_key(@label) == match_key(label)
+}
+
+fn match_key(label: Str) -> Text {
+  claim utf8_chars(result) == key_of(label)
+
+  folded = unicode.fold_simple(label)
+  split = unicode.nfd(folded)
+  proof forms.form_matches_spec(:nfd, folded)
+  proof forms.mapping_matches_utf8(:fold, split)
+  unicode.fold_simple(split)
+}
 
 // Splits what was typed at its spaces. A label of several words is written with hyphens.
 pub fn labels_in(typed: Str) -> List<Text> {

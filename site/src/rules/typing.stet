@@ -1,5 +1,6 @@
 // What typing into a phrase has to do, in the words of the claims on `Book.add_cards`.
 import unicode
+import unicode/forms
 import ./book { Book }
 import ./phrase { Card }
 import ./sheet { Sheet }
@@ -22,8 +23,17 @@ spec fn labels_meant(words: [Text], signs: Map<Int, Sign>) -> [[u8]] {
 
 // A word that's already a label is taken whole, and any other loses its closing punctuation.
 spec fn label_meant(word: [u8], signs: Map<Int, Sign>) -> [u8] {
-  is_a_label = any _, sign in signs { unicode.folded(sign.label) == unicode.folded(word) }
+  is_a_label = any _, sign in signs { key_of(sign.label) == key_of(word) }
   if is_a_label { word } else { stem_of(word) }
+}
+
+// Two words have the same key if they differ only in their capitals, or in how their accents are
+// encoded. Splitting off an accent can uncover a capital, as in İ, so it's folded again.
+pub spec fn key_of(word: [u8]) -> [Int] { decomposed(unicode.folded(word)) }
+
+spec fn decomposed(folded: [u8]) -> [Int] {
+  opaque
+  forms.apply_mapping(:fold, forms.normalize_spec(:nfd, utf8_chars(folded)))
 }
 
 pub spec fn stem_of(word: [u8]) -> [u8] {
@@ -36,7 +46,7 @@ spec fn adds_in_order(was: [Card], now: [Card], labels: [[u8]], signs: Map<Int, 
     card = now[was.size + i]
     card.cues.is_empty()
       and signs.get(card.sign) is some(sign)
-      and unicode.folded(sign.label) == unicode.folded(labels[i])
+      and key_of(sign.label) == key_of(labels[i])
   }
 }
 
@@ -57,6 +67,21 @@ pub spec fn differ_only_at(was: [Sheet], now: [Sheet], sheet: Int, phrase: Int) 
 // Whether each sign in `was` is still there, just as it was.
 pub spec fn keeps_signs(was: Map<Int, Sign>, now: Map<Int, Sign>) -> Bool {
   every id, sign in was { now.get(id) == sign }
+}
+
+// Whether each new sign's label is a word that no other sign has.
+pub spec fn adds_no_twin(was: Map<Int, Sign>, now: Map<Int, Sign>) -> Bool {
+  every id, sign in now {
+    was.has(id) or every other_id, other in now {
+      other_id == id or key_of(other.label) != key_of(sign.label)
+    }
+  }
+}
+
+pub proof fn still_adds_no_twin(was: Map<Int, Sign>, then: Map<Int, Sign>, now: Map<Int, Sign>) {
+  claim if adds_no_twin(was, then) and adds_no_twin(then, now) and keeps_signs(then, now) {
+    adds_no_twin(was, now)
+  }
 }
 
 // Cutting a word where its closing punctuation starts leaves its stem.
