@@ -75,3 +75,10 @@ test "a backup that has spaces around a label still opens after that label has b
   expect tab.count(css(".trouble")) == 0
   expect cards(tab) == "MILK MILK" and saved_labels(tab) == ["MILK"]
 }
+
+test "a backup that has no ids left to give out is refused" {
+  tab = open_with(book_of(["A"]))
+  open_backup(tab, json.encode(Book { ..book_of(["B"]), next_id: Int.max_value() }).bytes)
+  expect tab.count(css("dialog")) == 0
+  expect tab.has_text(css(".toasts"), "That file isn't a backup from this page.")
+}
