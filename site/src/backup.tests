@@ -1,6 +1,7 @@
 import test_tabs { BrowserTab, css, open_tab, role }
 import ./example/lessons { example_book }
 import ./rules/samples { book_of }
+import ./rules/sketch { Hand }
 import ./steps { add_signs, cards, open_blank, open_with, saved_labels }
 
 with test_tabs
@@ -81,4 +82,25 @@ test "a backup that has no ids left to give out is refused" {
   open_backup(tab, json.encode(Book { ..book_of(["B"]), next_id: Int.max_value() }).bytes)
   expect tab.count(css("dialog")) == 0
   expect tab.has_text(css(".toasts"), "That file isn't a backup from this page.")
+}
+
+type Number = next_id | sheet_id | review_size | angle
+
+test "whatever extreme number a backup holds, the book that's then open can be added to" {
+  var book = book_of(["OLD", "A"])
+  extreme = each(Int.min_value(), Int.max_value() - 2)
+  match each(Number.all) {
+    :next_id => book.next_id = extreme
+    :sheet_id => (book.sheets[1].id, book.next_id) = (extreme, max(book.next_id, extreme + 1))
+    :review_size => book.sheets[1].review_size = extreme.clamp(0, 1 << 56)
+    :angle => for _, edit sign in book.signs {
+      sign.sketch.marks.push(:hand(Hand { shape: :fist, at: (0, 400), angle: extreme }))
+    }
+  }
+
+  tab = open_with(book_of(["A"]))
+  open_backup(tab, json.encode(book).bytes)
+  if tab.count(css("dialog")) > 0 { tab.click("Replace our book") }
+  add_signs(tab, 1, "B C")
+  expect cards(tab) == "A B C" and tab.count(css(".page")) == 1
 }
