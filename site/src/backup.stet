@@ -40,7 +40,7 @@ action restore(file: File) {
 
   menus.close_popover()
   text = await Files.read_text(file)
-  book = family.read_book(text else "") else return toasts.show(
+  book = read_backup(text else "") else return toasts.show(
     "That file isn't a backup from this page. Nothing was changed.",
     kind: :error,
   )
@@ -50,6 +50,12 @@ action restore(file: File) {
   if await dialog.confirm("Open this backup?", detail: detail, accept: "Replace our book") {
     family.replace_book(book)
   }
+}
+
+// No family can use up half of all the ids, and a book that had none left couldn't be added to.
+fn read_backup(text: Str) -> Book? {
+  book = try family.read_book(text)
+  if book.next_id <= Int.max_value() / 2 { book } else { none }
 }
 
 fn contents_of(book: Book) -> Text {
