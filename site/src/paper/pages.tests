@@ -128,3 +128,15 @@ test "pages that are filled to the foot still fit their paper, in both versions"
     tab.set_printing(false)
   }
 }
+
+test "a phrase that goes on to another page takes its number and translation along" {
+  var book = book_of(["A B C D E F G H I"])
+  book.sheets[0].card_size = :large
+  book.sheets[0].phrases[0].translation = "Time for bed"
+  tab = open_with(book)
+  expect tab.count(css(".page")) == 2
+  expect tab.texts(css(".page h3")) == ["1 Time for bed", "1 Time for bed (continued)"]
+  tab.click(role(:tab, "Practice"))
+  tab.type("Leave gaps for", "Translations")
+  expect tab.texts(css(".page h3")) == ["1 gap", "1 (continued)"]
+}
