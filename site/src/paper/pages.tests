@@ -140,3 +140,28 @@ test "a phrase that goes on to another page takes its number and translation alo
   tab.type("Leave gaps for", "Translations")
   expect tab.texts(css(".page h3")) == ["1 gap", "1 (continued)"]
 }
+
+test "every card has its phrase's heading above it on its own page, which still fits the paper" {
+  set_time_limit(2m)
+  var book = book_of(["OLD", "A," + "B ".repeat(90) + ",C"])
+  book.sheets[1].card_size = each(CardSize.all)
+  words = each(1, 40)
+  for edit phrase in book.sheets[1].phrases { phrase.translation = "word ".repeat(words) }
+  tab = open_with(book)
+  tab.set_printing(true)
+
+  (pages, headings) = (tab.bounding_boxes(css(".printed")), tab.bounding_boxes(css(".page h3")))
+  (titles, labels) = (tab.texts(css(".page h3")), tab.texts(css(".gloss")))
+  for i, tile in tab.bounding_boxes(css(".tile")) {
+    above = headings.find_last_where(heading => heading.y < tile.y) else panic("no heading")
+    expect pages.any(page => page.overlaps(tile) and page.overlaps(headings[above]))
+    expect titles[above].starts_with(match labels[i] {
+      "A" => "1 word"
+      "B" => "2 word"
+      "C" => "3 word"
+      else => "Review"
+    })
+  }
+
+  for page in pages { expect page.height.round() == 960.0 }
+}
