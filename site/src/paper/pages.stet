@@ -22,7 +22,9 @@ view PrintedPage(lines: [Line], version: Version, number: Int, count: Int) {
         <h2>{family.sheet.name()}</h2>
         <span class="version">{version.title()}</span>
       </header>
-      for i, line in lines key i { <PrintedLine line={line} version={version}/> }
+      for i, line in lines key i {
+        <PrintedLine line={line} version={version} is_at_top={i == 0}/>
+      }
       <footer>
         <span>
           if family.book.is_example { "This is an example. " } {version.instructions()}

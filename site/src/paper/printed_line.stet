@@ -4,15 +4,17 @@ import ../face { FaceIcon }
 import ../family
 import ../rules/bars { Bar }
 import ../rules/gaps { needs_label }
-import ../rules/line { Line, Section }
+import ../rules/line { Line, Section, continued }
 import ../rules/tiles { Tile }
 import ./printed_card { PrintedCard }
 import ../rules/version { Version }
 
-pub view PrintedLine(line: Line, version: Version) {
-  <section class="line" class.review={line.is_review()} class.goes-on={not line.has_heading()}>
-    if line.has_heading() {
-      <Heading section={line.setting.section} is_blank={version.blanks(:translations)}/>
+pub view PrintedLine(line: Line, version: Version, is_at_top: Bool) {
+  is_headed = line.has_heading() or is_at_top
+
+  <section class="line" class.review={line.is_review()} class.goes-on={not is_headed}>
+    if is_headed {
+      <Heading section={line.setting.section} is_blank={version.blanks(:translations)} is_repeated={not line.has_heading()}/>
     }
     <div class="layers">
       for i, bar in line.bars key i {
@@ -25,12 +27,16 @@ pub view PrintedLine(line: Line, version: Version) {
   </section>
 }
 
-view Heading(section: Section, is_blank: Bool) {
+view Heading(section: Section, is_blank: Bool, is_repeated: Bool) {
   <h3>
     match section {
       :phrase(number, translation) => {
         <span class="count">"{number}"</span>
-        if is_blank {
+        if is_repeated {
+          <span class="translation" dir="auto">
+            {continued(if is_blank { "" } else { translation })}
+          </span>
+        } else if is_blank {
           <span class="translation gap"><span class="sr-only">"gap"</span></span>
         } else {
           <span class="translation" dir="auto">{translation}</span>

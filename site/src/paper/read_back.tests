@@ -154,8 +154,13 @@ fn read_paper(tab: BrowserTab, tiles: [BoundingBox]) -> List<Reading> {
   })
 }
 
-// What README.md says that each card should be. `tiles` only tells it where the lines break.
-fn expected(book: Book, is_practice: Bool, tiles: [BoundingBox]) -> List<Reading> {
+// What README.md says that each card should be. The boxes only tell it where the breaks are.
+fn expected(
+  book: Book,
+  is_practice: Bool,
+  tiles: [BoundingBox],
+  pages: [BoundingBox],
+) -> List<Reading> {
   sheet = book.sheets[1]
   strip = Phrase { id: 0, cards: lay_out(book, 1).strip }
   pattern: Pattern? = if is_practice { sheet.gaps.pattern } else { none }
@@ -181,11 +186,16 @@ fn expected(book: Book, is_practice: Bool, tiles: [BoundingBox]) -> List<Reading
       at = readings.size
       begins_line = at == 0 or not is_level(tiles[at - 1], tiles[at])
       ends_line = at == tiles.size - 1 or not is_level(tiles[at], tiles[at + 1])
+      is_continued = pages.any(page => tiles[at - position].y < page.y < tiles[at].y)
       readings.push(Reading {
         heading: if is_review {
           "Review Single signs from earlier sheets"
-        } else {
+        } else if not is_continued {
           "{number + 1} {translation}"
+        } else if pattern == :translations {
+          "{number + 1} (continued)"
+        } else {
+          "{number + 1} {translation} (continued)"
         },
         label: if is_gap { "gap" } else { sign.label },
         strokes: if keeps_sketch { strokes } else { 0 },
@@ -211,7 +221,7 @@ fn expected(book: Book, is_practice: Bool, tiles: [BoundingBox]) -> List<Reading
 fn expect_as_entered(tab: BrowserTab, book: Book, is_practice: Bool) {
   tiles = tiles_on(tab)
   expect tiles.size == book.sheets[1].cards().size + lay_out(book, 1).strip.size
-  wanted = expected(book, is_practice, tiles)
+  wanted = expected(book, is_practice, tiles, tab.bounding_boxes(css(".page")))
   for i, reading in read_paper(tab, tiles) { expect reading == wanted[i] }
 }
 

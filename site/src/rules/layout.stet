@@ -160,7 +160,10 @@ fn fit_across(tile: Tile, sheet: Sheet, book: Book) -> Fit {
 // A phrase is kept on one page, unless it's longer than a page.
 fn fit_down(line: Line, lines: [Line], room: Int, book: Book) -> Fit {
   size = line.height(book)
-  if not line.has_heading() { return Fit.of(size) }
+  if not line.has_heading() {
+    return Fit { size, needs: size, lead: line.extra_height_at_top() }
+  }
+
   whole = lines
     .filter(other => other.setting.section == line.setting.section)
     .sum(each => each.height(book))

@@ -10,6 +10,8 @@ import ./tiles { Tile }
 // What a line is a part of.
 pub type Section = phrase(number: Size, translation: Text) | review
 
+pub fn continued(translation: Str) -> Text { "{translation} (continued)" }
+
 // A cue that's also on the card before the line, or on the one after it, is drawn with an open end.
 pub data Setting {
   section: Section,
@@ -57,16 +59,21 @@ pub fn Line.height(self, book: Book) -> Size {
     measures.meaning_height(book.sign(@tiles[i].card.sign), sizes[i].face)
   })
 
-  @heading_height()
+  above = if @has_heading() { @heading_height(is_repeated: false) } else { measures.line_gap }
+  above
     + @lanes_height(widths)
     + tallest(sizes.map(size => size.height))
     + tallest(meanings)
 }
 
-fn Line.heading_height(self) -> Size {
-  if not @has_heading() { return measures.line_gap }
+// At the top of a page, a line that has no heading of its own repeats its phrase's.
+pub fn Line.extra_height_at_top(self) -> Size {
+  @heading_height(is_repeated: true) - measures.line_gap
+}
+
+fn Line.heading_height(self, is_repeated: Bool) -> Size {
   match @setting.section {
-    :phrase(_, translation) => measures.heading_height(translation)
+    :phrase(_, translation) => measures.heading_height(if is_repeated { continued(translation) } else { translation })
     :review => measures.heading_height("") + measures.line_gap
   }
 }

@@ -1,8 +1,9 @@
 // Breaks a run of things into rows. Words, cards and lines of cards all wrap by this one rule.
 
 // A thing takes up `size`, but only joins a row that still has `needs` to spare. Needing more than
-// its size makes it break early, to start a row or to stay with what follows it.
-pub data Fit { size: Int, needs: Int } where 0 <= size <= needs
+// its size makes it break early, to start a row or to stay with what follows it. If it's the first
+// in its row, it takes up `lead` as well.
+pub data Fit { size: Int, needs: Int, lead: Size = 0 } where 0 <= size <= needs
 
 pub fn Fit.of(size: Size) -> Fit { Fit { size, needs: size } }
 
@@ -42,6 +43,7 @@ pub fn wrap<T: Copy + Owned>(items: [T], fits: [Fit], room: Int) -> List<List<T>
       used = 0
     }
 
+    if row.is_empty() { used += fits[i].lead }
     row.push(item)
     used += fits[i].size
   }
