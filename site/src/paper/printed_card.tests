@@ -53,9 +53,9 @@ test "a note or a line lets a label be a gap, but a meaning or an outline doesn'
   expect tab.is_visible(why_labels_stay)
 
   tab.click("Sketch and describe BATH")
-  tab.point_at(role(:img, "Sketch pad"), 40.0, 80.0)
+  tab.point_at(css(".surface"), 40.0, 80.0)
   tab.pointer_down()
-  tab.point_at(role(:img, "Sketch pad"), 200.0, 120.0)
+  tab.point_at(css(".surface"), 200.0, 120.0)
   tab.pointer_up()
   tab.click("Done")
   expect reminded(tab) == "gap TIME gap"

@@ -1,10 +1,10 @@
-import test_tabs { BrowserTab, css, role }
+import test_tabs { BrowserTab, css }
 import ../rules/samples { book_of }
 import ../steps { open_with }
 
 with test_tabs
 
-const pad = role(:img, "Sketch pad")
+const pad = css(".surface")
 
 fn sketching() -> BrowserTab {
   tab = open_with(book_of(["MILK"]))
@@ -66,4 +66,13 @@ test "a second finger draws nothing, and an interrupted stroke is dropped" {
   expect tab.count(css(".surface .pen")) == 2
   tab.cancel_touch()
   expect tab.count(css(".surface .pen")) == 1
+}
+
+test "a line can be drawn with only a keyboard" {
+  tab = sketching()
+  tab.press_in("Other hand", "tab")
+  expect tab.is_focused(pad)
+  for key in ["up", "space", "right", "right", "shift+right", "enter"] { tab.press(key) }
+  expect tab.attribute(css(".tile .pen"), "d") == "M200 190L200 190L222 190"
+  expect tab.is_visible(css(".surface .cursor"))
 }
