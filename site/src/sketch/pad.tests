@@ -1,6 +1,7 @@
+import random
 import test_tabs { BrowserTab, css }
 import ../rules/samples { book_of }
-import ../steps { open_with }
+import ../steps { open_with, saved_book }
 
 with test_tabs
 
@@ -75,4 +76,45 @@ test "a line can be drawn with only a keyboard" {
   for key in ["up", "space", "right", "right", "shift+right", "enter"] { tab.press(key) }
   expect tab.attribute(css(".tile .pen"), "d") == "M200 190L200 190L222 190"
   expect tab.is_visible(css(".surface .cursor"))
+}
+
+test "each tool does just the same by keys as by a pointer that takes the same path" {
+  set_time_limit(2m)
+  seed = each(0..4)
+  tool = ["Pen", "Arrow", "Eraser", "Fist"][seed]
+  var rng = random.new(seed)
+  var keys: List<Text> = ["right", "right"]
+  for _ in 0..5 { keys.push(["right", "up", "down"][rng.below(3)]) }
+
+  var results = List<Sketch>()
+  for is_by_keys in [false, true] {
+    tab = sketching()
+    drag(tab, (210.0, 100.0), (210.0, 300.0))
+    before = saved_book(tab)
+    tab.click(tool)
+    if is_by_keys {
+      tab.press_in(pad, "space")
+      for key in keys { tab.press(key) }
+
+      // Leaving the pad lifts the tool too.
+      tab.press(if seed % 2 == 0 { "space" } else { "tab" })
+    } else {
+      scale = tab.bounding_box(pad).width / 400.0
+      var x = 200.0, y = 200.0
+      tab.point_at(pad, x * scale, y * scale)
+      tab.pointer_down()
+      for key in keys {
+        if key == "right" { x += 10.0 } else if key == "up" { y -= 10.0 } else { y += 10.0 }
+        tab.point_at(pad, x * scale, y * scale)
+      }
+
+      tab.pointer_up()
+    }
+
+    expect saved_book(tab) != before
+    results.push(saved_book(tab).signs.values()[0].sketch)
+    tab.close()
+  }
+
+  expect results[0] == results[1]
 }
