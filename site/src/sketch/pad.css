@@ -41,6 +41,7 @@
 .mirrored svg { scale: -1 1 }
 
 .surface {
+  position: relative;
   aspect-ratio: 1;
   border-radius: var(--radius);
   outline: 1px solid var(--rule);
@@ -51,3 +52,28 @@
 }
 
 .surface :global(*) { pointer-events: none }
+
+.surface:focus-visible { outline: 2px solid var(--primary) }
+
+.cursor {
+  position: absolute;
+  width: 14px;
+  height: 14px;
+  border: 2px solid var(--paper-accent);
+  border-radius: 50%;
+  box-shadow: 0 0 0 2px white;
+  translate: -50% -50%;
+}
+
+.down { background: var(--paper-accent) }
+
+.keys {
+  position: absolute;
+  inset: auto 0 0.25rem;
+  background: rgb(255 255 255 / 0.8);
+  color: var(--ink);
+  text-align: center;
+}
+
+.surface:not(:focus-visible) .cursor,
+.surface:not(:focus-visible) .keys { display: none }

@@ -6,8 +6,10 @@ import ../rules/sketch { Backdrop, Handshape, Sketch, Tool }
 import ./drawing { Drawing }
 import ./hands { HandOutline }
 
+type Holder = pointer(Int) | keys
+
 // A press that's still going on.
-data Stroke { pointer: Int, tool: Tool, path: List<Point> }
+data Stroke { holder: Holder, tool: Tool, path: List<Point> }
 
 pub view SketchPad(sketch: Sketch, on.change: Sketch) {
   var tool = Tool.pen
@@ -123,39 +125,82 @@ view Stamps(edit tool: Tool) {
   </div>
 }
 
-// A stroke is shown as it's made, and is only kept if the pointer is lifted in the ordinary way.
+// A stroke is shown as it's made, and is only kept if the tool is lifted in the ordinary way.
 view Surface(sketch: Sketch, tool: Tool, on.draw: Sketch) {
   var stroke: Stroke? = none
+  var cursor: Point = (pad_size / 2, pad_size / 2)
 
   live shown = with_stroke(sketch, @stroke)
 
   // A second finger, or the side of a hand, doesn't take over the stroke.
-  fn begin(event: PointerEvent) {
-    if event.button != 0 or (@stroke is some(held) and held.pointer != event.id) { return }
-    @stroke = Stroke { pointer: event.id, tool, path: [point_of(event)] }
+  fn begin(holder: Holder, at: Point) {
+    if @stroke is some(held) and held.holder != holder { return }
+    @stroke = Stroke { holder, tool, path: [at] }
   }
 
-  fn extend(event: PointerEvent) {
-    if edit @stroke is some(held) and held.pointer == event.id { held.path.push(point_of(event)) }
+  fn extend(holder: Holder, to: Point) {
+    if edit @stroke is some(held) and held.holder == holder { held.path.push(to) }
   }
 
-  fn end(event: PointerEvent, is_kept: Bool) {
-    if @stroke?.pointer != event.id { return }
+  fn end(holder: Holder, is_kept: Bool) {
+    if @stroke?.holder != holder { return }
     if is_kept { on.draw(@shown) }
     @stroke = none
   }
 
+  fn press_pointer(event: PointerEvent) {
+    end(:keys, true)
+    if event.button == 0 { begin(:pointer(event.id), point_of(event)) }
+  }
+
+  fn press_key(event: KeyEvent) {
+    if event.key is " " | "Enter" {
+      event.prevent_default()
+      if event.repeat { return }
+      if @stroke is none { begin(:keys, @cursor) } else { end(:keys, true) }
+    } else if moved_by(event, @cursor) is some(to) {
+      event.prevent_default()
+      @cursor = to
+      extend(:keys, to)
+    }
+  }
+
   <div
     class="surface"
-    role="img"
+    role="application"
     aria-label="Sketch pad"
-    on.pointerdown={begin(event)}
-    on.pointermove={extend(event)}
-    on.pointerup={end(event, true)}
-    on.pointercancel={end(event, false)}
+    aria-describedby="pad-keys"
+    tabindex="0"
+    on.pointerdown={press_pointer(event)}
+    on.pointermove={extend(:pointer(event.id), point_of(event))}
+    on.pointerup={end(:pointer(event.id), true)}
+    on.pointercancel={end(:pointer(event.id), false)}
+    on.keydown={press_key(event)}
+    on.blur={end(:keys, true)}
   >
     <Drawing sketch={@shown} shows_whole_pad/>
+    <span
+      class="cursor"
+      class.down={@stroke?.holder == :keys}
+      style.left="{F64(@cursor.0 * 100) / F64(pad_size)}%"
+      style.top="{F64(@cursor.1 * 100) / F64(pad_size)}%"
+    ></span>
+    <small id="pad-keys" class="keys">"Arrows move. Space puts the tool down, and lifts it."</small>
   </div>
+}
+
+// It's none unless the key is an arrow.
+fn moved_by(event: KeyEvent, from: Point) -> Point? {
+  step = if event.shift { 2 } else { 10 }
+  (across, down) = match event.key {
+    "ArrowLeft" => (-step, 0)
+    "ArrowRight" => (step, 0)
+    "ArrowUp" => (0, -step)
+    "ArrowDown" => (0, step)
+    else => return none
+  }
+
+  ((from.0 + across).clamp(0, pad_size), (from.1 + down).clamp(0, pad_size))
 }
 
 fn with_stroke(take sketch: Sketch, stroke: Stroke?) -> Sketch {
