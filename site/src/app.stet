@@ -16,6 +16,9 @@ import ./signs/sign_dialog { SignDialog }
 // With this, the built site works in any folder.
 const config = site.Config { base: "./" }
 
+// Nothing saves but an edit, whose soundness is proved, undo and redo, and the choice of a sheet.
+claim never uses Storage.set except [family.change, family.go_to, family.open_sheet]
+
 table Screen | label: Str {
   sheets     | "Sheets"
   signs      | "Our signs"

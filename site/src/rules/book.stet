@@ -92,6 +92,7 @@ pub fn Book.apply<R>(edit self, change: fn(edit Book) -> R) -> R {
 pub fn Book.add_sheet(edit self) -> Int {
   claim if is_consistent(old self) { is_sound(self) }
   claim identical(@signs, old @signs)
+  claim @sheets.size == old @sheets.size + 1 and identical(@sheets[..old @sheets.size], old @sheets)
 
   id = @new_id()
   phrase = Phrase { id: @new_id() }
@@ -285,6 +286,14 @@ pub fn Book.label_problem(self, id: Int, typed: Str) -> LabelProblem? {
 pub fn Book.relabel(edit self, id: Int, typed: Str) {
   claim if is_sound(old self) { is_sound(self) }
 
+  // Nothing changes but that sign's label, and it can only become what was typed.
+  claim identical(@sheets, old @sheets) and @signs.size == old @signs.size
+  claim every other, sign in old @signs {
+    @signs.get(other) is some(now)
+      and now == Sign { ..sign, label: now.label }
+      and (now.label == sign.label or (other == id and labels_in(typed) == [now.label]))
+  }
+
   if @label_problem(id, typed) is none { @set_label(id, labels_in(typed)[0]) }
 }
 
@@ -297,6 +306,11 @@ fn Book.set_label(edit self, id: Int, label: Str) {
 // A sign that's on a sheet can't be removed.
 pub fn Book.remove_sign(edit self, id: Int) {
   claim if is_sound(old self) { is_sound(self) }
+  claim identical(@sheets, old @sheets)
+  claim every other, sign in old @signs {
+    is_kept = other != id or any sheet in @sheets { sheet.shows(id) }
+    if is_kept { @signs.get(other) == sign } else { not @signs.has(other) }
+  }
 
   if @sheets_showing(id) == 0 { @signs.retain((other, _) => other != id) }
 }
