@@ -1,7 +1,7 @@
 // Gathers a sheet's review strip from the sheets before it.
 //
 // Signs wait in a queue, and go to its back whenever a sheet shows them, in a phrase or in its own
-// strip. So one week's strip doesn't repeat the last, and old signs all come round again.
+// strip. So signs take turns, though learned ones only get the room that unfamiliar ones leave.
 import ./sheet { Sheet }
 
 pub spec fn has_no_repeats(signs: [Int]) -> Bool {

@@ -21,6 +21,10 @@ test "signs that aren't learned come first" {
   expect strips(["A B C", "X"], learned: "A B") == ["", "C A"]
 }
 
+test "a learned sign doesn't come round while unfamiliar ones fill the strip" {
+  expect strips(["A B C", "X", "X", "X"], learned: "A") == ["", "B C", "B C", "B C"]
+}
+
 test "a sign that's on a later sheet again waits from then" {
   expect strips(["A B C D E", "A", "X"]) == ["", "B C", "D E"]
 }
