@@ -14,7 +14,11 @@ pub view PrintedLine(line: Line, version: Version, is_at_top: Bool) {
 
   <section class="line" class.review={line.is_review()} class.goes-on={not is_headed}>
     if is_headed {
-      <Heading section={line.setting.section} is_blank={version.blanks(:translations)} is_repeated={not line.has_heading()}/>
+      <Heading
+        section={line.setting.section}
+        is_blank={version.blanks(:translations)}
+        is_repeated={not line.has_heading()}
+      />
     }
     <div class="layers">
       for i, bar in line.bars key i {

@@ -60,10 +60,7 @@ pub fn Line.height(self, book: Book) -> Size {
   })
 
   above = if @has_heading() { @heading_height(is_repeated: false) } else { measures.line_gap }
-  above
-    + @lanes_height(widths)
-    + tallest(sizes.map(size => size.height))
-    + tallest(meanings)
+  above + @lanes_height(widths) + tallest(sizes.map(size => size.height)) + tallest(meanings)
 }
 
 // At the top of a page, a line that has no heading of its own repeats its phrase's.
@@ -73,7 +70,8 @@ pub fn Line.extra_height_at_top(self) -> Size {
 
 fn Line.heading_height(self, is_repeated: Bool) -> Size {
   match @setting.section {
-    :phrase(_, translation) => measures.heading_height(if is_repeated { continued(translation) } else { translation })
+    :phrase(_, translation) =>
+      measures.heading_height(if is_repeated { continued(translation) } else { translation })
     :review => measures.heading_height("") + measures.line_gap
   }
 }
