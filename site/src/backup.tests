@@ -65,6 +65,33 @@ test "a backup keeps a sign whose label ends in punctuation, and typing that lab
   expect cards(tab) == "YOU YOU? YOU? YOU" and saved_labels(tab) == ["YOU", "YOU?"]
 }
 
+// The page wrote this when a curly apostrophe still made a second sign. Its strip's size was then
+// edited by hand.
+const look_alike_backup = `{"signs":[`
+  + `[4,{"id":4,"label":"DON'T","meaning":"","note":"",`
+  + `"sketch":{"backdrop":"blank","marks":[]},"is_learned":false}],`
+  + `[6,{"id":6,"label":"DON’T","meaning":"","note":"",`
+  + `"sketch":{"backdrop":"blank","marks":[]},"is_learned":false}]],`
+  + `"sheets":[{"id":1,"title":"","phrases":[{"id":3,`
+  + `"cards":[{"id":5,"sign":4,"cues":[]},{"id":7,"sign":6,"cues":[]}],"translation":""}],`
+  + `"card_size":"medium","gaps":{"pattern":"every_other","chosen":[]},"review_size":4}],`
+  + `"next_id":8,"is_example":false}`
+
+test "a backup keeps its look-alike signs, and each one's own spelling means it" {
+  tab = open_blank()
+  open_backup(tab, look_alike_backup.bytes)
+  tab.click("Replace our book")
+  expect cards(tab) == "DON'T DON’T"
+  for label in ["DON'T", "DON’T"] {
+    tab.click("Sketch and describe {label}")
+    expect tab.value("Teacher's label") == label and tab.count(css("dialog [role=alert]")) == 0
+    tab.click("Done")
+  }
+
+  add_signs(tab, 1, "don’t don't")
+  expect cards(tab) == "DON'T DON’T DON’T DON'T" and saved_labels(tab) == ["DON'T", "DON’T"]
+}
+
 test "a backup that has spaces around a label still opens after that label has been typed" {
   var book = book_of(["MILK"])
   for _, edit sign in book.signs { sign.label = " MILK\u{a0}" }

@@ -35,6 +35,30 @@ test "a learned sign gets no reminder for its punctuation, and other marks stay"
   expect reminded(tab) == "WANT CL:3 AGAIN++ fs-A.J"
 }
 
+test "curly apostrophes and other hyphens make no second sign" {
+  tab = open_blank()
+  add_signs(tab, 1, "DON'T")
+  tab.click("DON'T is learned")
+  add_signs(tab, 1, "DON’T don‘t THANK-YOU")
+  add_signs(tab, 1, "THANK\u{2011}YOU")
+  expect cards(tab) == "DON'T DON'T DON'T THANK-YOU THANK-YOU"
+  expect reminded(tab) == "THANK-YOU" and tab.count(css(".slot:nth-child(4) .reminder")) == 1
+  expect saved_labels(tab) == ["DON'T", "THANK-YOU"]
+}
+
+test "an ellipsis or an invisible character makes no sign" {
+  tab = open_blank()
+  add_signs(tab, 1, "MILK")
+  tab.click("MILK is learned")
+  tab.click("Add a phrase")
+  for typed in ["WANT MILK… …", "MILK\u{200b}", "MILK?\u{200b}", "\u{200b}"] {
+    add_signs(tab, 2, typed)
+  }
+
+  expect cards(tab) == "MILK WANT MILK MILK MILK" and reminded(tab) == "WANT"
+  expect saved_labels(tab) == ["MILK", "WANT"]
+}
+
 test "a label that ends in a period is given in its own field, and can then be typed" {
   tab = open_blank()
   add_signs(tab, 1, "A.M.")

@@ -50,6 +50,17 @@ test "a label that can't be used is explained, and the old one stays" {
   expect printed(tab) == "MILK MORE"
 }
 
+test "a label can't look like another sign's, or be invisible" {
+  tab = open_with(book_of(["DON'T GO"]))
+  tab.click("Sketch and describe GO")
+  tab.type("Teacher's label", "DON’T")
+  expect tab.texts(role(:alert)) == ["Another sign has that label. For now it's still GO."]
+  tab.type("Teacher's label", "\u{200b}")
+  expect tab.texts(role(:alert)) == ["A sign needs a label. For now it's still GO."]
+  tab.press("escape")
+  expect printed(tab) == "DON'T GO"
+}
+
 type Edit = label | meaning | note | learned | sketch | undo_mark | reopen
 
 // A run takes some seconds, so the seeds are listed and not generated.
