@@ -6,11 +6,12 @@ import json { Json }
 import unicode
 import ./phrase { Card, Phrase }
 import ./sheet { Sheet }
-import ./sign { Sign, is_one_word, labels_in }
+import ./sign { Sign, is_one_word, labels_in, match_key, spelling_key, stem }
 import ./soundness { is_consistent, is_sound }
-import ./typing { adds_no_twin, differ_only_at, has_typed, keeps_signs, key_of, stem_of }
-
-const sentence_punctuation = ascii_set(",.?!")
+import ./typing {
+  adds_no_twin, can_be_seen, differ_only_at, ends_well, has_typed, keeps_signs, key_of, spelling_of,
+  stem_of,
+}
 
 pub data Book {
   signs: Map<Int, Sign> = Map(),
@@ -47,10 +48,16 @@ pub fn Book.sign_called(self, label: Str) -> Int? {
     none => every _, sign in @signs { key_of(sign.label) != key_of(label) }
   }
 
-  // An older book may have two signs that differ only in how an accent is encoded.
+  // An older book may have signs that look alike, and then the nearest one is meant.
   claim every _, sign in @signs {
     if unicode.folded(sign.label) == unicode.folded(label) {
       result is some(id) and unicode.folded(@signs[id].label) == unicode.folded(label)
+    }
+  }
+
+  claim every _, sign in @signs {
+    if spelling_of(sign.label) == spelling_of(label) {
+      result is some(id) and spelling_of(@signs[id].label) == spelling_of(label)
     }
   }
 
@@ -58,8 +65,14 @@ pub fn Book.sign_called(self, label: Str) -> Int? {
     if unicode.equals_no_case(sign.label, label) { return id }
   }
 
+  spelling = spelling_key(label)
   for id, sign in @signs {
-    if sign.is_called(label) { return id }
+    if spelling_key(sign.label) == spelling { return id }
+  }
+
+  key = match_key(label)
+  for id, sign in @signs {
+    if match_key(sign.label) == key { return id }
   }
 
   none
@@ -169,11 +182,8 @@ pub fn Book.change_phrase(edit self, id: Int, change: fn(edit Phrase)) {
 pub fn Book.add_cards(edit self, phrase_id: Int, typed: Str) {
   claim if is_sound(old self) { is_sound(self) }
 
-  // Typing never makes a sign that has no label, or one that ends in a sentence's punctuation.
-  claim every id, sign in @signs {
-    (old @signs).has(id)
-      or (sign.label.bytes.last() is some(last) and last is not ',' | '.' | '?' | '!')
-  }
+  // Typing never makes a sign whose label can't be seen, or ends in a sentence's punctuation.
+  claim every id, sign in @signs { (old @signs).has(id) or ends_well(sign.label) }
 
   // Nor does it make a second sign for a word that has one.
   claim if is_sound(old self) { adds_no_twin(old @signs, @signs) }
@@ -228,13 +238,9 @@ fn Book.sign_for(edit self, word: Str) -> Int? {
       and key_of(sign.label) == key_of(stem_of(word))
   }
 
-  claim every id, sign in @signs {
-    (old @signs).get(id) == sign
-      or (sign.label.bytes.last() is some(last) and last is not ',' | '.' | '?' | '!')
-  }
+  claim every id, sign in @signs { (old @signs).get(id) == sign or ends_well(sign.label) }
 
-  label = word.trim_end_chars(sentence_punctuation)
-  proof typing.stem_is_trimmed(word, label.size)
+  label = stem(word)
   if label.is_empty() { return none }
   @sign_called(label) else @add_sign(label)
 }
@@ -278,9 +284,20 @@ pub fn Book.change_sign(edit self, id: Int, change: fn(edit Sign)) {
 pub fn Book.label_problem(self, id: Int, typed: Str) -> LabelProblem? {
   match labels_in(typed) {
     [] => :blank
-    [label] => if @sign_called(label) is some(other) and other != id { :taken } else { none }
+    [label] => if @is_taken(label, id) { :taken } else { none }
     else => :has_space
   }
+}
+
+// An older book may have signs that look alike, and each of those may keep its own label.
+fn Book.is_taken(self, label: Str, id: Int) -> Bool {
+  claim result
+    == (not (@signs.get(id) is some(own) and unicode.folded(own.label) == unicode.folded(label))
+      and any other, sign in @signs { other != id and key_of(sign.label) == key_of(label) })
+
+  if @signs.get(id) is some(own) and unicode.equals_no_case(own.label, label) { return false }
+  key = match_key(label)
+  @signs.any((other, sign) => other != id and match_key(sign.label) == key)
 }
 
 pub fn Book.relabel(edit self, id: Int, typed: Str) {
@@ -294,11 +311,19 @@ pub fn Book.relabel(edit self, id: Int, typed: Str) {
       and (now.label == sign.label or (other == id and labels_in(typed) == [now.label]))
   }
 
+  // A new label can be seen. Unless only its capitals are new, it looks like no other sign's.
+  claim if (old @signs).get(id) is some(was) and @signs.get(id) is some(now) and now != was {
+    can_be_seen(now.label)
+      and (unicode.folded(now.label) == unicode.folded(was.label)
+        or every other, sign in @signs { other == id or key_of(sign.label) != key_of(now.label) })
+  }
+
   if @label_problem(id, typed) is none { @set_label(id, labels_in(typed)[0]) }
 }
 
 fn Book.set_label(edit self, id: Int, label: Str) {
   require is_one_word(label)
+  claim if is_sound(old self) and not old @is_taken(label, id) { is_sound(self) }
 
   if edit @signs.get(id) is some(sign) { sign.label = label }
 }

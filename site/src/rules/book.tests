@@ -46,7 +46,7 @@ table Stem | spelling: Str {
   joined   | "YES,NO"
   colon    | "CL:"
   quoted   | "\"OH!\""
-  accented | "CAFÉ…"
+  accented | "…CAFÉ"
 }
 
 table Ending  | spelling: Str {
@@ -55,7 +55,8 @@ table Ending  | spelling: Str {
   period      | "."
   question    | "?"
   exclamation | "!"
-  run         | "..?!,"
+  ellipsis    | "…"
+  run         | "..?…!,"
 }
 
 type Typing = phrase(List<(Stem, Ending)>) | label_field(card: u8, word: (Stem, Ending))

@@ -94,6 +94,8 @@ test "each invisible character counts as nothing, wherever it is" {
   expect labels(book, book.sheets[0].signs()) == "MILK GO MILK MILK MILK MILK"
 }
 
+expect match_key("VIE\u{302}\u{200b}\u{323}T") == match_key("VIỆT")
+
 test "a new sign keeps the spelling that it was given" {
   book = book_of(["DON’T… THANK\u{2011}YOU\u{200b} \u{200e}MI\u{ad}LK WAIT…NOW don't"])
   expect labels(book, book.signs.keys()) == "DON’T THANK\u{2011}YOU \u{200e}MI\u{ad}LK WAIT…NOW"

@@ -27,9 +27,32 @@ spec fn label_meant(word: [u8], signs: Map<Int, Sign>) -> [u8] {
   if is_a_label { word } else { stem_of(word) }
 }
 
-// Two words have the same key if they differ only in their capitals, or in how their accents are
-// encoded. Splitting off an accent can uncover a capital, as in İ, so it's folded again.
-pub spec fn key_of(word: [u8]) -> [Int] { decomposed(unicode.folded(word)) }
+// Two words have the same key if they look alike. They then differ only in their capitals, in how
+// their accents are encoded, in which apostrophe or hyphen they have, or in invisible characters.
+pub spec fn key_of(word: [u8]) -> [Int] { look_of(spelling_of(word)) }
+
+spec fn look_of(spelling: [Int]) -> [Int] {
+  opaque
+  forms.normalize_spec(:nfd, as_seen(spelling))
+}
+
+pub spec fn as_seen(codes: [Int]) -> [Int] {
+  codes.filter(code => not is_unseen(code)).map(counts_as)
+}
+
+spec fn is_unseen(code: Int) -> Bool {
+  code == 0xad or 0x200b <= code <= 0x200f or code == 0x2060 or code == 0xfeff
+}
+
+spec fn counts_as(code: Int) -> Int {
+  if code is 0x2018 | 0x2019 { 0x27 } else if code is 0x2010 | 0x2011 { 0x2d } else { code }
+}
+
+pub spec fn can_be_seen(word: [u8]) -> Bool { utf8_chars(word).any(code => not is_unseen(code)) }
+
+// Two words have the same spelling if they differ only in their capitals, or in how their accents
+// are encoded. Splitting off an accent can uncover a capital, as in İ, so it's folded again.
+pub spec fn spelling_of(word: [u8]) -> [Int] { decomposed(unicode.folded(word)) }
 
 spec fn decomposed(folded: [u8]) -> [Int] {
   opaque
@@ -37,7 +60,24 @@ spec fn decomposed(folded: [u8]) -> [Int] {
 }
 
 pub spec fn stem_of(word: [u8]) -> [u8] {
-  if word.last() is some(',' | '.' | '?' | '!') { stem_of(word[..word.size - 1]) } else { word }
+  opaque
+  unicode.utf8_of_chars(without_closing_run(utf8_chars(word)))
+}
+
+pub spec fn without_closing_run(codes: [Int]) -> [Int] {
+  if codes.last() is some(last) and is_closing(last) {
+    without_closing_run(codes[..codes.size - 1])
+  } else {
+    codes
+  }
+}
+
+// U+2026 is the ellipsis.
+spec fn is_closing(code: Int) -> Bool { code is ',' | '.' | '?' | '!' | 0x2026 or is_unseen(code) }
+
+// Whether a label ends in something that can be seen, and that isn't a sentence's punctuation.
+pub spec fn ends_well(label: [u8]) -> Bool {
+  utf8_chars(label).last() is some(last) and not is_closing(last)
 }
 
 // Whether `now` is the cards in `was`, and then a card with no cues for each label.
@@ -82,13 +122,4 @@ pub proof fn still_adds_no_twin(was: Map<Int, Sign>, then: Map<Int, Sign>, now: 
   claim if adds_no_twin(was, then) and adds_no_twin(then, now) and keeps_signs(then, now) {
     adds_no_twin(was, now)
   }
-}
-
-// Cutting a word where its closing punctuation starts leaves its stem.
-pub proof fn stem_is_trimmed(word: [u8], size: Int) {
-  require 0 <= size <= word.size, size == 0 or word[size - 1] is not ',' | '.' | '?' | '!'
-  require every i in size..word.size { word[i] is ',' | '.' | '?' | '!' }
-  claim stem_of(word) == word[..size]
-
-  if size < word.size { stem_is_trimmed(word[..word.size - 1], size) }
 }
