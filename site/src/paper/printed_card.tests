@@ -1,11 +1,13 @@
 import test_tabs { BrowserTab, css, role }
 import ../rules/gaps { Gaps, Pattern }
 import ../rules/samples { book_of }
-import ../steps { add_signs, open_blank, open_with, printed, reminded }
+import ../steps { add_signs, open_blank, open_with, printed, reminded, saved_book }
 
 with test_tabs
 
 const why_labels_stay = "A reminder box keeps its label while it has nothing else to show, so add a sketch or a note to make it a gap."
+
+const why_review_stays = "A learned sign in the review strip keeps its label while it has nothing drawn, and a sketch would let it be a gap."
 
 fn practicing(labels: Str) -> BrowserTab {
   tab = open_blank()
@@ -21,9 +23,16 @@ fn write_note(tab: BrowserTab, label: Str, note: Str) {
 }
 
 // This goes by where the card is, so it presses whatever lies over it.
-fn press_card(tab: BrowserTab, column: Int) {
-  tab.point_at(css(".slot:nth-child({column})"), 20.0, 20.0)
+fn press_card(tab: BrowserTab, column: Int, line: Str = ".line") {
+  tab.point_at(css("{line} .slot:nth-child({column})"), 20.0, 20.0)
   tab.pointer_down()
+  tab.pointer_up()
+}
+
+fn stroke(tab: BrowserTab) {
+  tab.point_at(css(".surface"), 40.0, 80.0)
+  tab.pointer_down()
+  tab.point_at(css(".surface"), 200.0, 120.0)
   tab.pointer_up()
 }
 
@@ -53,10 +62,7 @@ test "a note or a line lets a label be a gap, but a meaning or an outline doesn'
   expect tab.is_visible(why_labels_stay)
 
   tab.click("Sketch and describe BATH")
-  tab.point_at(css(".surface"), 40.0, 80.0)
-  tab.pointer_down()
-  tab.point_at(css(".surface"), 200.0, 120.0)
-  tab.pointer_up()
+  stroke(tab)
   tab.click("Done")
   expect reminded(tab) == "gap TIME gap"
   expect not tab.is_visible(why_labels_stay)
@@ -125,4 +131,53 @@ test "under any gaps, each box shows its label, a drawing or a note" {
     expect tab.count(css(".reminder .pen")) == 1
     if not by_hand.is_empty() { expect boxes[2..] == ["gap", "gap"] }
   }
+}
+
+// MILK is in the review strip, and has everything but a drawing.
+fn reviewing_milk() -> BrowserTab {
+  var book = book_of(["MILK", "BED"], learned: "MILK")
+  edit milk = book.signs[book.sheets[0].signs()[0]]
+  (milk.meaning, milk.note, milk.sketch.backdrop) = ("milk", "Squeeze a fist", :body)
+  book.sheets[1].gaps.pattern = :cues
+  tab = open_with(book)
+  tab.click(role(:tab, "Practice"))
+  tab
+}
+
+fn sketch_milk(tab: BrowserTab, tool: Str) {
+  tab.click(role(:tab, "Our signs"))
+  tab.click("Sketch and describe MILK")
+  tab.click(tool)
+  stroke(tab)
+  tab.click("Done")
+  tab.click(role(:tab, "Sheets"))
+}
+
+test "a learned review card with nothing drawn can't be blanked, and only the preview says why" {
+  tab = reviewing_milk()
+  press_card(tab, 1, line: ".review")
+  expect printed(tab) == "BED MILK" and tab.texts(css(".review .meaning")) == ["milk"]
+  expect tab.is_disabled("Undo") and tab.is_visible(why_review_stays)
+  tab.click(role(:tab, "Full sheet"))
+  expect not tab.is_visible(why_review_stays)
+  tab.click(role(:tab, "Both"))
+  expect tab.is_visible(why_review_stays)
+  tab.set_printing(true)
+  expect printed(tab) == "BED MILK BED MILK" and not tab.is_visible(why_review_stays)
+}
+
+test "a line lets a learned review card be a gap, and erasing it brings the label back" {
+  tab = reviewing_milk()
+  sketch_milk(tab, "Pen")
+  expect not tab.is_visible(why_review_stays)
+  press_card(tab, 1, line: ".review")
+  expect printed(tab) == "BED gap" and tab.count(css(".review .pen")) == 1
+  expect tab.count(css(".meaning")) == 0
+
+  sketch_milk(tab, "Eraser")
+  expect printed(tab) == "BED MILK" and tab.texts(css(".review .meaning")) == ["milk"]
+  expect tab.is_visible(why_review_stays) and not tab.is_visible(why_labels_stay)
+  before = saved_book(tab)
+  press_card(tab, 1, line: ".review")
+  expect saved_book(tab) == before
 }
