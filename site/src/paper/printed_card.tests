@@ -181,3 +181,32 @@ test "a line lets a learned review card be a gap, and erasing it brings the labe
   press_card(tab, 1, line: ".review")
   expect saved_book(tab) == before
 }
+
+test "under any gaps, each review card shows its label, a drawing or a note" {
+  set_time_limit(2m)
+  var book =
+    book_of(["new-bare new-noted new-drawn BARE NOTED DRAWN", ""], learned: "BARE NOTED DRAWN")
+  for _, edit sign in book.signs {
+    (sign.meaning, sign.sketch.backdrop) = ("meaning", :body)
+    if sign.label.upper_ascii().ends_with("NOTED") { sign.note = "Tap twice" }
+    if sign.label.upper_ascii().ends_with("DRAWN") { sign.sketch.draw(:pen, [(1, 1)]) }
+  }
+
+  (pattern, is_by_hand) = (each(Pattern.all), each(false, true))
+  chosen = if is_by_hand { Map.of(book.signs.keys(), id => (id, true)) } else { Map<Int, Bool>() }
+  book.sheets[1].gaps = Gaps { pattern, chosen }
+  tab = open_with(book)
+  tab.click(role(:tab, "Practice"))
+  expect printed(tab) == match (is_by_hand, pattern) {
+    (true, _) => "new-bare gap gap BARE NOTED gap"
+    (_, :every_sign) => "new-bare new-noted gap BARE NOTED gap"
+    (_, :every_other) => "new-bare new-noted gap BARE NOTED DRAWN"
+    (_, :learned) => "new-bare new-noted new-drawn BARE NOTED gap"
+    else => "new-bare new-noted new-drawn BARE NOTED DRAWN"
+  }
+
+  labeled = tab.texts(css(".gloss")).count(label => label != "gap")
+  expect tab.count(css(".meaning")) == if pattern == :translations { 0 } else { labeled }
+  expect tab.count(css(".review .pen")) == 2 and tab.texts(css(".help p")) == ["Tap twice"]
+  expect tab.count(css(".gap-switch")) == 3 and tab.is_visible(why_review_stays)
+}

@@ -31,7 +31,13 @@ pub fn Version.gap_at(self, tile: Tile, sign: Sign, is_review: Bool) -> Gap {
   claim if result != :nothing { (result == :label) == (tile.has_reminder or is_review) }
   claim if tile.has_reminder { shows_something(sign, result) }
 
-  // A review card has no phrase to be guessed from, so only a hand can leave one with no drawing.
+  // A review card has no phrase to be guessed from, so it shows its label, a drawing or a note. Only
+  // a reminder box prints a note.
+  claim if is_review and result != :nothing {
+    result == :label and (is_drawn(sign) or (tile.has_reminder and not sign.note.is_blank()))
+  }
+
+  // Only a hand can blank one that has no drawing.
   claim if is_review and result != :nothing and not is_drawn(sign) {
     self is :practice(gaps) and gaps.chosen.get(tile.card.id) == true
   }
