@@ -39,6 +39,11 @@ pub view Fridge() {
           "A reminder box keeps its label while it has nothing else to show, so add a sketch or a note to make it a gap."
         </small>
       }
+      if @printout != :full and @layout.wants_a_sketch(family.book) {
+        <small class="kept-labels">
+          "A learned sign in the review strip keeps its label while it has nothing drawn, and a sketch would let it be a gap."
+        </small>
+      }
     </div>
     <tabs.Panel id="printout" class="door">
       if @layout.pages.is_empty() {

@@ -83,7 +83,7 @@ view Column(tile: Tile, column: Int, line: Line, version: Version) {
 
   <div class="slot" style.grid-column={column} style.grid-row={row}>
     <PrintedCard sign={sign} has_reminder={tile.has_reminder} gap={gap} size={size}/>
-    if version is :practice(_) and not needs_label(tile, sign) {
+    if version is :practice(_) and not needs_label(tile, sign, line.is_review()) {
       <button
         class="gap-switch plain"
         aria-label="Leave a gap for {sign.label}"

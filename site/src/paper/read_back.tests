@@ -179,7 +179,9 @@ fn expected(
         or (pattern == :every_other and position % 2 == 0)
       is_wanted =
         sheet.gaps.chosen.get(card.id) else (fits_pattern and (strokes > 0 or not is_review))
-      is_gap = is_practice and is_wanted and not (is_reminder and strokes == 0 and sign.note == "")
+      keeps_label =
+        strokes == 0 and (is_reminder or is_review) and not (is_reminder and sign.note != "")
+      is_gap = is_practice and is_wanted and not keeps_label
       keeps_sketch = not is_gap or is_reminder or is_review
       hides_meaning = sign.meaning == "" or pattern == :translations or (is_gap and keeps_sketch)
 

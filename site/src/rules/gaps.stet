@@ -39,8 +39,12 @@ pub spec fn is_gap_wanted(gaps: Gaps, tile: Tile, sign: Sign, is_review: Bool) -
     or (gaps.pattern == :every_other and (tile.position + 1) % 2 == 1)
 }
 
-pub spec fn would_be_empty(tile: Tile, sign: Sign) -> Bool {
-  tile.has_reminder and not shows_something(sign, :label)
+pub spec fn would_be_empty(tile: Tile, sign: Sign, is_review: Bool) -> Bool {
+  if tile.has_reminder {
+    not shows_something(sign, :label)
+  } else {
+    is_review and not is_drawn(sign)
+  }
 }
 
 pub fn Gaps.gap_at(self, tile: Tile, sign: Sign, is_review: Bool) -> Gap {
@@ -49,24 +53,30 @@ pub fn Gaps.gap_at(self, tile: Tile, sign: Sign, is_review: Bool) -> Gap {
 
   // That's the only reason for refusing a gap.
   claim (result != :nothing)
-    == (is_gap_wanted(self, tile, sign, is_review) and not would_be_empty(tile, sign))
+    == (is_gap_wanted(self, tile, sign, is_review) and not would_be_empty(tile, sign, is_review))
 
-  if needs_label(tile, sign) or not @asks_for_gap(tile, sign, is_review) { return :nothing }
+  if needs_label(tile, sign, is_review) or not @asks_for_gap(tile, sign, is_review) {
+    return :nothing
+  }
+
   if tile.has_reminder or is_review { :label } else { :whole }
 }
 
-// Whether this is a reminder box that has only its label to show.
-pub fn needs_label(tile: Tile, sign: Sign) -> Bool {
-  claim result == would_be_empty(tile, sign)
+// Whether this is a reminder box or a review card that has only its label to show.
+pub fn needs_label(tile: Tile, sign: Sign, is_review: Bool) -> Bool {
+  claim result == would_be_empty(tile, sign, is_review)
 
-  tile.has_reminder and not sign.sketch.has_drawing() and sign.note.is_blank()
+  not sign.sketch.has_drawing() and if tile.has_reminder { sign.note.is_blank() } else { is_review }
 }
 
-// Whether the card would be a gap, if it didn't need its label.
+// Whether this is a reminder box that would be a gap, if it didn't need its label.
 pub fn Gaps.refuses_gap(self, tile: Tile, sign: Sign, is_review: Bool) -> Bool {
-  claim result == (is_gap_wanted(self, tile, sign, is_review) and would_be_empty(tile, sign))
+  claim result
+    == (tile.has_reminder
+      and is_gap_wanted(self, tile, sign, is_review)
+      and would_be_empty(tile, sign, is_review))
 
-  needs_label(tile, sign) and @asks_for_gap(tile, sign, is_review)
+  tile.has_reminder and needs_label(tile, sign, is_review) and @asks_for_gap(tile, sign, is_review)
 }
 
 fn Gaps.asks_for_gap(self, tile: Tile, sign: Sign, is_review: Bool) -> Bool {

@@ -25,11 +25,19 @@ pub fn Layout.lines(self) -> List<Line> { @pages.flat_map(page => page) }
 // Everything that's printed, in reading order.
 pub fn Layout.tiles(self) -> List<Tile> { @lines().flat_map(line => line.tiles) }
 
-// Whether the practice sheet keeps any label because its box would be empty without it.
+// Whether the practice sheet keeps any reminder's label because its box would be empty without it.
 pub fn Layout.keeps_a_label(self, gaps: Gaps, book: Book) -> Bool {
   @pages.any(page => page.any(line => {
     line.tiles.any(tile => gaps.refuses_gap(tile, book.sign(tile.card.sign), line.is_review()))
   }))
+}
+
+// Whether the strip has a learned sign with nothing drawn, which can't be a gap.
+pub fn Layout.wants_a_sketch(self, book: Book) -> Bool {
+  @strip.any(card => {
+    sign = book.sign(card.sign)
+    sign.is_learned and not sign.sketch.has_drawing()
+  })
 }
 
 // Whether a sign is on a sheet that's earlier in the list, and isn't on this one.

@@ -82,3 +82,11 @@ test "a label only counts as kept where a gap was asked for" {
   gaps.chosen[review] = true
   expect layout.keeps_a_label(gaps, book)
 }
+
+test "a sketch is only wanted for a learned sign that's in the strip" {
+  for (learned, is_wanted) in [("OLD", true), ("NOW", false)] {
+    book = book_of(["OLD NOW", "NOW"], learned: learned)
+    expect lay_out(book, 1).wants_a_sketch(book) == is_wanted
+    expect not lay_out(book, 0).wants_a_sketch(book)
+  }
+}

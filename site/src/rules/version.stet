@@ -23,7 +23,7 @@ pub fn Version.gap_at(self, tile: Tile, sign: Sign, is_review: Bool) -> Gap {
   claim if self == :full { result == :nothing }
   claim if self is :practice(gaps) {
     (result != :nothing)
-      == (is_gap_wanted(gaps, tile, sign, is_review) and not would_be_empty(tile, sign))
+      == (is_gap_wanted(gaps, tile, sign, is_review) and not would_be_empty(tile, sign, is_review))
   }
 
   // A blanked card keeps its sketch if it's a reminder box or is in the review strip, and only
@@ -31,8 +31,8 @@ pub fn Version.gap_at(self, tile: Tile, sign: Sign, is_review: Bool) -> Gap {
   claim if result != :nothing { (result == :label) == (tile.has_reminder or is_review) }
   claim if tile.has_reminder { shows_something(sign, result) }
 
-  // A review card has no phrase to be guessed from, so it shows its label, a drawing or a note. Only
-  // a reminder box prints a note.
+  // A review card has no phrase to be guessed from, so it shows its label, a drawing or a note.
+  // Only a reminder box prints a note.
   claim if is_review and result != :nothing {
     result == :label and (is_drawn(sign) or (tile.has_reminder and not sign.note.is_blank()))
   }
