@@ -2,7 +2,7 @@ import test_tabs { BrowserTab, css, open_tab, role }
 import ./example/lessons { example_book }
 import ./rules/samples { book_of }
 import ./rules/sketch { Hand }
-import ./steps { add_signs, cards, open_blank, open_with, saved_labels }
+import ./steps { add_signs, cards, open_blank, open_with, saved_book, saved_labels }
 
 with test_tabs
 
@@ -130,4 +130,45 @@ test "whatever extreme number a backup holds, the book that's then open can be a
   if tab.count(css("dialog")) > 0 { tab.click("Replace our book") }
   add_signs(tab, 1, "B C")
   expect cards(tab) == "A B C" and tab.count(css(".page")) == 1
+}
+
+const offer = "Download the unreadable book"
+
+// What Backup gives as the unreadable book, if it offers one.
+fn unreadable_offered(tab: BrowserTab) -> Text? {
+  tab.click("Backup")
+  expect tab.is_visible("Download a backup")
+  var text: Text? = none
+  if tab.is_visible(offer) {
+    earlier = tab.downloads().size
+    tab.click(offer)
+    [file] = tab.downloads()[earlier..] else panic("expected one more download")
+    expect file.name == "family-sign-book-unreadable.json"
+    text = Text(file.body.utf8() else panic("the file isn't text"))
+  }
+
+  tab.press("escape")
+  text
+}
+
+test "a saved book that's cut short can be downloaded, even once another has been started" {
+  tab = open_blank()
+  expect unreadable_offered(tab) is none
+  add_signs(tab, 1, "MILK")
+  whole = tab.stored(:unsent, "book") else panic("no book is saved")
+  cut = whole.first_chars(whole.char_count() - 20)
+  tab.store(:unsent, "book", cut)
+  tab.reload()
+  expect unreadable_offered(tab) == Text(cut)
+  expect tab.has_text(css(".trouble"), "only the example") and tab.has_text(css(".trouble"), offer)
+  expect tab.stored(:unsent, "book") == Text(cut) and tab.is_disabled("Undo")
+
+  tab.click("Start our own book")
+  add_signs(tab, 1, "BED")
+  tab.reload()
+  expect unreadable_offered(tab) == Text(cut)
+  tab.click("Backup")
+  tab.click("Download a backup")
+  expect family.read_book(tab.downloads().last()?.text() else "") == saved_book(tab)
+  expect saved_labels(tab) == ["BED"]
 }
