@@ -1,3 +1,4 @@
+import random
 import test_tabs { BrowserTab, css, open_tab, role }
 import ./example/lessons { example_book }
 import ./rules/samples { book_of }
@@ -171,4 +172,66 @@ test "a saved book that's cut short can be downloaded, even once another has bee
   tab.click("Download a backup")
   expect family.read_book(tab.downloads().last()?.text() else "") == saved_book(tab)
   expect saved_labels(tab) == ["BED"]
+}
+
+type Event = damage | retitle | retitle_with_no_room | undo | reload | open_a_backup
+
+fn unreadable_texts() -> List<Text> {
+  [
+    "",
+    "\u{feff} \{\"signs\": [\"MAMÁ’S\"\r\n",
+    json.encode(Book { ..book_of(["C"]), signs: Map() }),
+    json.encode(book_of(["D"])) + "\}",
+  ]
+}
+
+// A run takes some seconds, so the seeds are listed and not generated.
+test "whatever two tabs do, both offer the latest text that couldn't be read" {
+  set_time_limit(3m)
+  var rng = random.new(each(0..4))
+  tabs = [open_with(book_of(["A"])), open_tab("/")]
+  var latest: Text? = none
+  for step in 0..20 {
+    tab = tabs[rng.below(2)]
+    match Event.all[rng.below(Event.all.size)] {
+      :damage => {
+        latest = unreadable_texts()[rng.below(4)]
+        tab.store(:unsent, "book", latest, is_heard: rng.below(2) == 0)
+      }
+      :retitle => tab.type("Sheet title", "Week {step}")
+      :retitle_with_no_room => {
+        tab.set_storage_full(true)
+        tab.type("Sheet title", "Week {step}")
+        tab.set_storage_full(false)
+      }
+      :undo => if tab.is_enabled("Undo") { tab.click("Undo") }
+      :reload => tab.reload()
+      :open_a_backup => {
+        open_backup(tab, json.encode(book_of(["B{step}"])).bytes)
+        tab.click("Replace our book")
+      }
+    }
+
+    before = tab.stored(:unsent, "book")
+    for each_tab in tabs { expect unreadable_offered(each_tab) == latest }
+    expect tab.stored(:unsent, "book") == before
+  }
+}
+
+test "an unreadable book that's too large to be kept beside a new one is still offered" {
+  set_time_limit(2m)
+  large = "x".repeat(3_000_000)
+  tab = open_tab("/")
+  tab.store(:unsent, "book", large)
+  tab.reload()
+  tab.click("Start our own book")
+  expect tab.has_text(css(".trouble"), "couldn't save") and unreadable_offered(tab) == large
+}
+
+test "a book that's damaged while it's open isn't called the example, and is offered at once" {
+  tab = open_with(book_of(["A"]))
+  tab.click("Backup")
+  tab.store(:unsent, "book", "damaged")
+  expect tab.is_visible(offer) and tab.has_text(css(".trouble"), offer)
+  expect cards(tab) == "A" and not tab.has_text(css(".trouble"), "example")
 }
