@@ -107,7 +107,11 @@ view Trouble() {
     </p>
   } else if family.is_unreadable {
     <p class="trouble" role="alert">
-      "The book that was saved here couldn't be read. If you have a backup, open it."
+      "The book that was saved here couldn't be read. "
+
+      // A tab that was already open goes on showing the book that it had.
+      if not family.has_read_a_book { "What's shown is only the example. " }
+      "To keep it, press Backup and then “Download the unreadable book”. If you have a backup, open it."
     </p>
   }
 }

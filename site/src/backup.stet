@@ -2,6 +2,7 @@
 import browser
 import icons { Icon }
 import json
+import storage
 import uploads
 import widgets/dialog
 import widgets/menus
@@ -27,8 +28,23 @@ pub view BackupButton() {
       >
         <Icon name={icons.upload}/>"Open a backup"
       </uploads.FileButton>
+      <UnreadableBook/>
     </div>
   </menus.Popover>
+}
+
+// This is drawn afresh each time that Backup is opened, so it needn't follow this tab's saves.
+view UnreadableBook() {
+  var unreadable = family.unreadable_text()
+
+  live other_tabs =
+    storage.watch(family.book_key, on.outside_change: @unreadable = family.unreadable_text())
+
+  if @unreadable is some(text) {
+    <button on.click={Files.download(File([text], "family-sign-book-unreadable.json"))}>
+      <Icon name={icons.file_warning}/>"Download the unreadable book"
+    </button>
+  }
 }
 
 fn download() {

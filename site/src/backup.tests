@@ -1,5 +1,5 @@
 import random
-import test_tabs { BrowserTab, css, open_tab, role }
+import test_tabs { BrowserTab, becomes_true, css, open_tab, role }
 import ./example/lessons { example_book }
 import ./rules/samples { book_of }
 import ./rules/sketch { Hand }
@@ -143,6 +143,9 @@ fn unreadable_offered(tab: BrowserTab) -> Text? {
   if tab.is_visible(offer) {
     earlier = tab.downloads().size
     tab.click(offer)
+
+    // After ten downloads in quick succession, the next one takes a moment to come.
+    expect becomes_true(5s, () => tab.downloads().size > earlier)
     [file] = tab.downloads()[earlier..] else panic("expected one more download")
     expect file.name == "family-sign-book-unreadable.json"
     text = Text(file.body.utf8() else panic("the file isn't text"))
@@ -172,6 +175,17 @@ test "a saved book that's cut short can be downloaded, even once another has bee
   tab.click("Download a backup")
   expect family.read_book(tab.downloads().last()?.text() else "") == saved_book(tab)
   expect saved_labels(tab) == ["BED"]
+}
+
+test "if it has happened again, the later text is offered, even one that has been seen before" {
+  tab = open_tab("/")
+  for text in ["first", "second", "first", "third"] {
+    tab.store(:unsent, "book", text)
+    tab.reload()
+    expect unreadable_offered(tab) == text
+    tab.click("Start our own book")
+    expect unreadable_offered(tab) == text
+  }
 }
 
 type Event = damage | retitle | retitle_with_no_room | undo | reload | open_a_backup

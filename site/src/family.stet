@@ -12,8 +12,10 @@ import ./rules/sign { Sign }
 // Undo goes back to the sheet where the change was made, so that it can be seen.
 data Snapshot { book: Book, sheet: Int }
 
+pub const book_key = "book"
+
 live saved = storage.slot(
-  "book",
+  book_key,
   example_book(),
   from_text: read_book,
   area: :unsent,
@@ -28,6 +30,7 @@ var last_field = ""
 
 pub live book = @saved.value
 pub live is_unreadable = @saved.is_unreadable
+pub live has_read_a_book = @saved.found is not none
 pub live has_save_failed = @saved.has_failed
 pub live can_undo = @history.can_undo()
 pub live can_redo = @history.can_redo()
@@ -48,6 +51,34 @@ pub fn read_book(text: Str) -> Book? {
   if found.is_sound() { found } else { none }
 }
 
+// The latest saved text that couldn't be read. It stays under the book's key until a save succeeds.
+pub fn unreadable_text() -> Text? {
+  if Storage.get(:unsent, book_key) is some(text) and read_book(text) is none { return text }
+  texts_set_aside().last()
+}
+
+// Before the slot saves over a text that it can't read, it copies that to the next of these keys.
+fn aside_key(earlier: Size) -> Text {
+  if earlier == 0 { "{book_key}.unread" } else { "{book_key}.unread.{earlier + 1}" }
+}
+
+fn texts_set_aside() -> List<Text> {
+  var texts = List<Text>()
+  while Storage.get(:unsent, aside_key(texts.size)) is some(text) { texts.push(text) }
+  texts
+}
+
+// The slot doesn't copy a text that it has already, so one that comes back wouldn't be the last.
+fn set_aside_if_repeated() {
+  aside = texts_set_aside()
+  if aside.size > 1
+      and Storage.get(:unsent, book_key) is some(text)
+      and aside.has(text)
+      and aside.last() != text {
+    _ = Storage.set(:unsent, aside_key(aside.size), text)
+  }
+}
+
 pub fn open_sheet(id: Int) { @chosen_sheet.set(id) }
 
 // Every change to the book goes through here. Changes that are made in one visit to a `field`, such
@@ -57,6 +88,7 @@ pub fn change<R: Owned>(make_change: pure fn(edit Book) -> R, field: Str = "") -
 
   // The sheet that's in view has to stay there, even if it stops being the latest.
   if @chosen_sheet.value != before.sheet { open_sheet(before.sheet) }
+  set_aside_if_repeated()
   answer = @saved.change(it => it.apply(make_change))
   if @book != before.book {
     if field.is_empty() or field != @last_field { @history.record(before) }
@@ -107,6 +139,7 @@ pub fn step_forward() {
 fn snapshot() -> Snapshot { Snapshot { book: @book, sheet: @sheet.id } }
 
 fn go_to(moment: Snapshot) {
+  set_aside_if_repeated()
   @saved.set(moment.book)
   open_sheet(moment.sheet)
   @last_field = ""
