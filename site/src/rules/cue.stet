@@ -1,5 +1,6 @@
 // What the face or the head does during a sign.
 import json { Json }
+import ./sign { labels_in, match_key }
 
 // The cues that the page has a picture for. Any other is `other`, in the teacher's own words.
 pub table Face  | words: Str {
@@ -23,3 +24,13 @@ pub Cue is Json
 pub fn Cue.of(face: Face) -> Cue { Cue { face, words: face.words } }
 
 pub fn ready_made() -> List<Cue> { Face.all.filter(face => face != :other).map(Cue.of) }
+
+// Words are compared one at a time, as labels are.
+pub fn Cue.has_words(self, words: Str) -> Bool { keys_in(@words) == keys_in(words) }
+
+fn keys_in(words: Str) -> List<Text> { labels_in(words).map(word => match_key(word)) }
+
+// What the teacher's words mean: a ready-made cue, or else the first saved one, or else a new one.
+pub fn cue_meant(words: Str, saved: [Cue]) -> Cue {
+  (ready_made() + saved).first_where(cue => cue.has_words(words)) else Cue { face: :other, words }
+}

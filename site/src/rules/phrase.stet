@@ -56,6 +56,10 @@ pub fn Phrase.remove_card(edit self, id: Int) {
   @cards.retain(card => card.id != id)
 }
 
+pub fn Phrase.has_cue_worded(self, words: Str) -> Bool {
+  @cards.any(card => card.cues.any(cue => cue.has_words(words)))
+}
+
 // Puts a cue over the cards in `now`, and takes it off the rest of those in `was`. With no `was`
 // that adds a cue, and with no `now` it removes one.
 pub fn Phrase.stretch_cue(edit self, cue: Cue, was: Span?, now: Span?) {
