@@ -93,6 +93,14 @@ test "a backup keeps its look-alike signs, and each one's own spelling means it"
   expect cards(tab) == "DON'T DON’T DON’T DON'T" and saved_labels(tab) == ["DON'T", "DON’T"]
 }
 
+test "the menu shows a strip's size that was edited by hand" {
+  tab = open_blank()
+  open_backup(tab, look_alike_backup.bytes)
+  tab.click("Replace our book")
+  expect tab.value("Review strip") == "4"
+  expect tab.texts(css(`option[value="4"]`)) == ["Up to 4 signs"]
+}
+
 test "a backup that has spaces around a label still opens after that label has been typed" {
   var book = book_of(["MILK"])
   for _, edit sign in book.signs { sign.label = " MILK\u{a0}" }
