@@ -3,7 +3,12 @@ import ../family
 import ../rules/gaps { Gaps, Pattern }
 import ../rules/sheet { CardSize }
 
-const review_sizes: List<Size> = [0, 3, 6, 9]
+const usual_sizes: List<Size> = [0, 3, 6, 9]
+
+// A book that was edited by hand may have another size.
+live review_sizes = (
+  usual_sizes.filter(size => size != family.sheet.review_size) + [family.sheet.review_size]
+).sorted()
 
 pub view PrintOptions(has_gaps: Bool) {
   <div class="options">
@@ -22,9 +27,9 @@ pub view PrintOptions(has_gaps: Bool) {
         value={family.sheet.review_size}
         on.change={family.change_sheet(it => it.review_size = value)}
       >
-        for size in review_sizes {
+        for size in @review_sizes {
           <option value={size}>
-            if size == 0 { "None" } else { "Up to {size} signs" }
+            if size == 0 { "None" } else { "Up to {size.with_noun("sign", "signs")}" }
           </option>
         }
       </select>
