@@ -111,7 +111,7 @@ view Trouble() {
 
       // A tab that was already open goes on showing the book that it had.
       if not family.has_read_a_book { "What's shown is only the example. " }
-      "To keep it, press Backup and then “Download the unreadable book”. If you have a backup, open it."
+      "To get the saved one, press Backup and then “Download the unreadable book”. If you have a backup, open it."
     </p>
   }
 }
