@@ -9,8 +9,47 @@ import ./cue { Cue }
 pub data Card { key id: Int, sign: Int, cues: List<Cue> = [] }
 pub Card is Json
 
-pub data Phrase { key id: Int, cards: List<Card> = [], translation: Text = "" }
+// When a phrase comes back on later sheets.
+pub table ReviewChoice | label: Str {
+  in_turn | "In turn"
+  first | "First"
+  left_out | "Never"
+}
+
+pub ReviewChoice is Json
+
+pub data Phrase {
+  key id: Int,
+  cards: List<Card> = [],
+  translation: Text = "",
+  review: ReviewChoice = :in_turn,
+}
+
 pub Phrase is Json
+
+// Whether two phrases have the same signs in the same order, with the same cues over each.
+pub spec fn are_same(a: Phrase, b: Phrase) -> Bool {
+  a.cards.size == b.cards.size and every i in 0..a.cards.size {
+    a.cards[i].sign == b.cards[i].sign
+      and every cue: Cue { a.cards[i].cues.has(cue) == b.cards[i].cues.has(cue) }
+  }
+}
+
+pub fn Phrase.is_same_as(self, other: Phrase) -> Bool {
+  claim result == are_same(self, other)
+
+  if @cards.size != other.cards.size { return false }
+  for i, card in @cards {
+    if card.sign != other.cards[i].sign { return false }
+  }
+
+  for i, card in @cards {
+    cues = other.cards[i].cues
+    if not (card.cues.all(cue => cues.has(cue)) and cues.all(cue => card.cues.has(cue))) { return false }
+  }
+
+  true
+}
 
 // The positions from `first` to `last`, with both included.
 pub data Span { first: Size, last: Size } where first <= last

@@ -11,6 +11,10 @@ pub table CardSize | label: Str {
 
 pub CardSize is Json
 
+pub const most_review_phrases = 3
+
+pub type PhraseCount = Size where it <= most_review_phrases
+
 pub data Sheet {
   key id: Int,
   title: Text = "",
@@ -18,6 +22,7 @@ pub data Sheet {
   card_size: CardSize = :medium,
   gaps: Gaps = Gaps {},
   review_size: Size = 6,  // The most signs that its review strip may have.
+  review_phrases: PhraseCount = 0,  // The most phrases that it may bring back.
 }
 
 pub Sheet is Json

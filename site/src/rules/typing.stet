@@ -99,6 +99,7 @@ pub spec fn differ_only_at(was: [Sheet], now: [Sheet], sheet: Int, phrase: Int) 
         (before, after) = (was[s].phrases[p], now[s].phrases[p])
         after.id == before.id
           and after.translation == before.translation
+          and after.review == before.review
           and ((s == sheet and p == phrase) or after.cards == before.cards)
       }
   }
