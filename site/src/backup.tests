@@ -3,15 +3,9 @@ import test_tabs { BrowserTab, becomes_true, css, open_tab, role }
 import ./example/lessons { example_book }
 import ./rules/samples { book_of }
 import ./rules/sketch { Hand }
-import ./steps { add_signs, cards, open_blank, open_with, saved_book, saved_labels }
+import ./steps { add_signs, cards, open_backup, open_blank, open_with, saved_book, saved_labels }
 
 with test_tabs
-
-fn open_backup(tab: BrowserTab, contents: [u8]) {
-  tab.add_file("backup.json", "application/json", contents)
-  tab.click("Backup")
-  tab.type(css("input[type=file]"), "backup.json")
-}
 
 test "a backup carries the whole book to another device, where opening it can be undone" {
   home = open_with(book_of(["A B"]))

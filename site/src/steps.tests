@@ -61,3 +61,28 @@ pub fn add_cue(tab: BrowserTab, phrase: Int, words: Str) {
   tab.click("Add a facial cue to phrase {phrase}")
   tab.click(role(:menuitem, words))
 }
+
+pub fn open_sheet(tab: BrowserTab, name: Str) { tab.click(css(".sheet-name", text: name)) }
+
+// Opens a sheet, and sets its Review phrases.
+pub fn review_up_to(tab: BrowserTab, sheet: Str, count: Int) {
+  open_sheet(tab, sheet)
+  tab.type("Review phrases", "Up to {count.with_noun("phrase", "phrases")}")
+}
+
+// The labels on each printed line but the strip's.
+pub fn printed_phrases(tab: BrowserTab) -> List<Text> {
+  List.filled_by(tab.count(css(".line:not(.review)")), i => {
+    tab.texts(css(".line:nth-of-type({i + 1}) .gloss")).join(" ")
+  })
+}
+
+pub fn headings(tab: BrowserTab) -> List<Text> { tab.texts(css(".line:not(.review) h3")) }
+
+pub fn strip(tab: BrowserTab) -> Text { tab.texts(css(".review .gloss")).join(" ") }
+
+pub fn open_backup(tab: BrowserTab, contents: [u8]) {
+  tab.add_file("backup.json", "application/json", contents)
+  tab.click("Backup")
+  tab.type(css("input[type=file]"), "backup.json")
+}

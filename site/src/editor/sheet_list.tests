@@ -1,5 +1,5 @@
 import test_tabs { BrowserTab, css }
-import ../steps { add_signs, cards, open_blank, reminded }
+import ../steps { add_signs, cards, open_blank, reminded, strip }
 
 with test_tabs
 
@@ -13,8 +13,6 @@ fn two_lessons() -> BrowserTab {
   add_signs(tab, 1, "MORE WATER")
   tab
 }
-
-fn strip(tab: BrowserTab) -> Text { tab.texts(css(".review .gloss")).join(" ") }
 
 test "a new sheet reviews the earlier one, and gives its own reminders" {
   tab = two_lessons()

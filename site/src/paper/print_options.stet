@@ -1,7 +1,7 @@
 // How the open sheet is laid out. Each sheet keeps its own choices.
 import ../family
 import ../rules/gaps { Gaps, Pattern }
-import ../rules/sheet { CardSize }
+import ../rules/sheet { CardSize, most_review_phrases }
 
 const usual_sizes: List<Size> = [0, 3, 6, 9]
 
@@ -19,6 +19,19 @@ pub view PrintOptions(has_gaps: Bool) {
         on.change={family.change_sheet(it => it.card_size = value)}
       >
         for size in CardSize.all { <option value={size.name}>{size.label}</option> }
+      </select>
+    </label>
+    <label>
+      "Review phrases"
+      <select
+        value={family.sheet.review_phrases}
+        on.change={family.change_sheet(it => it.review_phrases = value)}
+      >
+        for count in 0..=most_review_phrases {
+          <option value={count}>
+            if count == 0 { "None" } else { "Up to {count.with_noun("phrase", "phrases")}" }
+          </option>
+        }
       </select>
     </label>
     <label>

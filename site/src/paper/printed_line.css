@@ -41,6 +41,18 @@ h3 small {
   font-weight: 400;
 }
 
+/* Where a review phrase is from goes beneath its translation. */
+h3:has(.credit) {
+  display: grid;
+  grid-template-columns: auto minmax(0, 1fr);
+  row-gap: 0;
+}
+
+.credit {
+  grid-column: 2;
+  line-height: calc(34 * var(--u));
+}
+
 .layers {
   display: grid;
   grid-auto-columns: max-content;

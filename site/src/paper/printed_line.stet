@@ -4,7 +4,7 @@ import ../face { FaceIcon }
 import ../family
 import ../rules/bars { Bar }
 import ../rules/gaps { needs_label }
-import ../rules/line { Line, Section, continued }
+import ../rules/line { Line, Section, continued, credit }
 import ../rules/tiles { Tile }
 import ./printed_card { PrintedCard }
 import ../rules/version { Version }
@@ -34,7 +34,7 @@ pub view PrintedLine(line: Line, version: Version, is_at_top: Bool) {
 view Heading(section: Section, is_blank: Bool, is_repeated: Bool) {
   <h3>
     match section {
-      :phrase(number, translation) => {
+      :phrase(number, translation, source) => {
         <span class="count">"{number}"</span>
         if is_repeated {
           <span class="translation" dir="auto">
@@ -45,6 +45,7 @@ view Heading(section: Section, is_blank: Bool, is_repeated: Bool) {
         } else {
           <span class="translation" dir="auto">{translation}</span>
         }
+        if source is some(name) { <small class="credit">{credit(name)}</small> }
       }
       :review => {
         "Review"

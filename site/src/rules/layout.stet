@@ -9,7 +9,8 @@ import ./phrase { Card, Phrase }
 import ./reading {
   heads_a_new_phrase, holds_one_phrase, is_a_run, is_joined_up, opens_only_cut_ends,
 }
-import ./review { has_no_repeats, review_for }
+import ./review { Outline, has_no_repeats, review_for }
+import ./review_phrases { Place, review_phrases_of }
 import ./sheet { CardSize, Sheet }
 import ./tiles { Tile, are_in_order, follows, reminds_at_first_use, reminds_once, tiles_of }
 import ./wrap { Fit, start_of, wrap }
@@ -17,8 +18,9 @@ import ./wrap { Fit, start_of, wrap }
 // Each card is measured with the gap after it, and the last on a line needs none.
 const line_room = page_width + card_gap
 
-// `strip` is the review strip's cards, which are also the last lines of `pages`.
-pub data Layout { pages: List<List<Line>>, strip: List<Card> }
+// `review_phrases` says where in the book those are from. `strip` is the review strip's cards,
+// which are also the last lines of `pages`.
+pub data Layout { pages: List<List<Line>>, review_phrases: List<Place>, strip: List<Card> }
 
 pub fn Layout.lines(self) -> List<Line> { @pages.flat_map(page => page) }
 
@@ -88,15 +90,26 @@ pub fn lay_out(book: Book, index: Size) -> Layout {
   }
 
   sheet = book.sheets[index]
-  strip = strip_of(book, index)
+  chosen = review_phrases_of(book.sheets[..index + 1])
+  strip = strip_of(book, index, chosen)
+  review_phrases = chosen[index]
+  returning = review_phrases.map(place => copy place.phrase_in(book.sheets))
+  sources = review_phrases.map(place => Text(book.sheets[place.sheet].name()))
 
   // The strip goes last, as if it were a phrase, so its unfamiliar signs get their reminders too.
-  phrases = sheet.phrases + [Phrase { id: 0, cards: strip }]
+  phrases = sheet.phrases + returning + [Phrase { id: 0, cards: strip }]
   tiles = tiles_of(phrases, book.learned())
-  Layout { pages: pages_of(lines_of(tiles, phrases, sheet, book), sheet, book), strip }
+  pages = pages_of(lines_of(tiles, phrases, sources, sheet, book), sheet, book)
+  Layout { pages, review_phrases, strip }
 }
 
-fn lines_of(tiles: [Tile], phrases: [Phrase], sheet: Sheet, book: Book) -> List<Line> {
+fn lines_of(
+  tiles: [Tile],
+  phrases: [Phrase],
+  sources: [Text],
+  sheet: Sheet,
+  book: Book,
+) -> List<Line> {
   proved require are_in_order(tiles, phrases)
   claim identical(result.flat_map(line => line.tiles), tiles)
   claim every line in result {
@@ -111,7 +124,7 @@ fn lines_of(tiles: [Tile], phrases: [Phrase], sheet: Sheet, book: Book) -> List<
 
   rows = rows_of(tiles, phrases, sheet, book)
   var lines = List<Line>()
-  for row in rows { lines.push(line_of(row, phrases, sheet)) }
+  for row in rows { lines.push(line_of(row, phrases, sources, sheet)) }
   proof flat_map_same(lines, line => line.tiles, rows, row => row)
   prove every i in 1..lines.size {
     every cue: Cue { is_joined_up(lines[i - 1], lines[i], cue) }
@@ -147,9 +160,16 @@ fn pages_of(lines: [Line], sheet: Sheet, book: Book) -> List<List<Line>> {
 }
 
 // A sign has no card of its own in the strip, so it borrows the sign's id, which no card has.
-fn strip_of(book: Book, index: Size) -> List<Card> {
-  signs = review_for(book.sheets[index], book.sheets[..index], book.learned())
+fn strip_of(book: Book, index: Size, chosen: [List<Place>]) -> List<Card> {
+  outlines = List.filled_by(index + 1, i => outline_of(book.sheets, i, chosen[i]))
+  signs = review_for(outlines[index], outlines[..index], book.learned())
   signs.map(sign => Card { id: sign, sign })
+}
+
+fn outline_of(sheets: [Sheet], index: Size, review_phrases: [Place]) -> Outline {
+  cards = review_phrases.flat_map(place => place.phrase_in(sheets).cards)
+  signs = cards.map(card => card.sign) + sheets[index].signs()
+  Outline { signs, review_size: sheets[index].review_size }
 }
 
 fn card_size_of(tile: Tile, sheet: Sheet) -> CardSize {
@@ -178,7 +198,8 @@ fn fit_down(line: Line, lines: [Line], room: Int, book: Book) -> Fit {
   Fit { size, needs: if whole <= room { max(size, whole) } else { size } }
 }
 
-fn line_of(row: [Tile], phrases: [Phrase], sheet: Sheet) -> Line {
+// `sources` has a sheet's name for each review phrase.
+fn line_of(row: [Tile], phrases: [Phrase], sources: [Text], sheet: Sheet) -> Line {
   proved require is_a_run(row, phrases)
   claim identical(result.tiles, row)
   claim holds_one_phrase(result, phrases) and opens_only_cut_ends(result, phrases)
@@ -192,7 +213,7 @@ fn line_of(row: [Tile], phrases: [Phrase], sheet: Sheet) -> Line {
     section: if first.phrase == phrases.size - 1 {
       :review
     } else {
-      :phrase(number, phrase.translation)
+      :phrase(number, phrase.translation, sources.get(first.phrase - sheet.phrases.size))
     },
     card_size: card_size_of(first, sheet),
     cues_before: phrase.cards.get(first.position - 1)?.cues else [],

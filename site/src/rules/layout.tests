@@ -21,7 +21,7 @@ test "each phrase and the review strip begin a line of their own" {
   book = book_of(["OLD", "A,,B"])
   expect signs_by_line(book, 1) == [["A", "B", "OLD"]]
   sections = lay_out(book, 1).pages[0].map(line => line.setting.section)
-  expect sections == [:phrase(1, ""), :phrase(2, ""), :review]
+  expect sections == [:phrase(1, "", none), :phrase(2, "", none), :review]
 }
 
 test "a cue that's cut by a line break is left open on both sides of it" {
@@ -59,7 +59,7 @@ test "every line has one phrase's cards, under that phrase's translation" (lengt
   var book = book_of([lengths.map(length => "A ".repeat(length)).join(",")])
   for edit phrase in book.sheets[0].phrases { phrase.translation = "{phrase.id}" }
   for line in lay_out(book, 0).pages.flat_map(page => page) {
-    :phrase(_, translation) = line.setting.section else panic("the first sheet has no review")
+    :phrase(_, translation, _) = line.setting.section else panic("the first sheet has no review")
     phrase = book.sheets[0].phrases.first_where(each => each.translation == translation)
     expect line.tiles.all(tile => phrase?.cards.has(tile.card) == true)
     expect line.has_heading() == (phrase?.cards.first() == line.tiles[0].card)

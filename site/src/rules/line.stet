@@ -7,10 +7,13 @@ import ./measures
 import ./sheet { CardSize }
 import ./tiles { Tile }
 
-// What a line is a part of.
-pub type Section = phrase(number: Size, translation: Text) | review
+// What a line is a part of: a phrase, or the review strip. A review phrase has the name of the
+// sheet that it's from as its `source`, and is otherwise like any phrase.
+pub type Section = phrase(number: Size, translation: Text, source: Text?) | review
 
 pub fn continued(translation: Str) -> Text { "{translation} (continued)" }
+
+pub fn credit(source: Str) -> Text { "Review, from {source}" }
 
 // A cue that's also on the card before the line, or on the one after it, is drawn with an open end.
 pub data Setting {
@@ -70,8 +73,9 @@ pub fn Line.extra_height_at_top(self) -> Size {
 
 fn Line.heading_height(self, is_repeated: Bool) -> Size {
   match @setting.section {
-    :phrase(_, translation) =>
-      measures.heading_height(if is_repeated { continued(translation) } else { translation })
+    :phrase(_, translation, source) => measures.heading_height(
+      if is_repeated { continued(translation) } else { translation }
+    ) + if source is some(name) { measures.credit_height(credit(name)) } else { 0 }
     :review => measures.heading_height("") + measures.line_gap
   }
 }

@@ -12,6 +12,7 @@ pub const card_gap = 20
 
 const title_font = Font { size: 70, leading: 80, is_bold: true }
 const heading_font = Font { size: 42, leading: 52, is_bold: true }
+const credit_font = Font { size: 28, leading: 34 }
 const cue_font = Font { size: 26, leading: 28, is_bold: true }
 const meaning_font = Font { size: 28, leading: 34 }
 
@@ -67,6 +68,9 @@ pub fn bar_height(cue: Cue, width: Size) -> Size {
 pub fn heading_height(text: Str) -> Size {
   max(heading_font.height_of(text, page_width - 80), heading_font.leading) + 68
 }
+
+// Where a review phrase is from goes beneath its translation.
+pub fn credit_height(text: Str) -> Size { credit_font.height_of(text, page_width - 80) }
 
 // The space above a line that goes on from the one before.
 pub const line_gap = 25

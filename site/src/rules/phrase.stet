@@ -11,9 +11,9 @@ pub Card is Json
 
 // When a phrase comes back on later sheets.
 pub table ReviewChoice | label: Str {
-  in_turn | "In turn"
-  first | "First"
-  left_out | "Never"
+  in_turn              | "In turn"
+  first                | "First"
+  left_out             | "Never"
 }
 
 pub ReviewChoice is Json
@@ -45,7 +45,9 @@ pub fn Phrase.is_same_as(self, other: Phrase) -> Bool {
 
   for i, card in @cards {
     cues = other.cards[i].cues
-    if not (card.cues.all(cue => cues.has(cue)) and cues.all(cue => card.cues.has(cue))) { return false }
+    if not (card.cues.all(cue => cues.has(cue)) and cues.all(cue => card.cues.has(cue))) {
+      return false
+    }
   }
 
   true

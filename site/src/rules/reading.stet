@@ -1,7 +1,8 @@
 // What a family has to be able to read off the printed lines. These are the words of the layout's
 // claims, and none of them runs.
 //
-// `phrases` is a sheet's phrases, and then its review strip as if it were one more.
+// `phrases` is a sheet's own phrases, then its review phrases, and then its review strip as if it
+// were one more.
 import ./cue { Cue }
 import ./line { Line }
 import ./phrase { Phrase }
@@ -24,7 +25,7 @@ pub spec fn holds_one_phrase(line: Line, phrases: [Phrase]) -> Bool {
   if not is_a_run(line.tiles, phrases) { return false }
   index = line.tiles[0].phrase
   is_named_right = match line.setting.section {
-    :phrase(number, translation) => index < phrases.size - 1
+    :phrase(number, translation, _) => index < phrases.size - 1
       and translation == phrases[index].translation
       and number == phrases[..index].count(phrase => phrase.cards.size > 0) + 1
     :review => index == phrases.size - 1

@@ -2,7 +2,11 @@
 //
 // Signs wait in a queue, and go to its back whenever a sheet shows them, in a phrase or in its own
 // strip. So signs take turns, though learned ones only get the room that unfamiliar ones leave.
-import ./sheet { Sheet }
+
+// What a strip needs to know of a sheet. `signs` has those of its review phrases, and then its own.
+pub data Outline { signs: List<Int>, review_size: Size }
+
+pub fn Outline.shows(self, sign: Int) -> Bool { @signs.has(sign) }
 
 pub spec fn has_no_repeats(signs: [Int]) -> Bool {
   every later in 0..signs.size {
@@ -10,9 +14,9 @@ pub spec fn has_no_repeats(signs: [Int]) -> Bool {
   }
 }
 
-spec fn is_taught(sign: Int, sheets: [Sheet]) -> Bool { sheets.any(sheet => sheet.shows(sign)) }
+spec fn is_taught(sign: Int, sheets: [Outline]) -> Bool { sheets.any(sheet => sheet.shows(sign)) }
 
-pub fn review_for(sheet: Sheet, earlier: [Sheet], learned: Set<Int>) -> List<Int> {
+pub fn review_for(sheet: Outline, earlier: [Outline], learned: Set<Int>) -> List<Int> {
   claim every sign in result { is_taught(sign, earlier) and not sheet.shows(sign) }
   claim has_no_repeats(result) and result.size <= sheet.review_size
 
@@ -38,14 +42,14 @@ pub fn review_for(sheet: Sheet, earlier: [Sheet], learned: Set<Int>) -> List<Int
 
     reviewed = next_in_line(queue, past, learned)
     send_to_back(edit queue, reviewed)
-    send_to_back(edit queue, past.signs())
+    send_to_back(edit queue, past.signs)
   }
 
   next_in_line(queue, sheet, learned)
 }
 
 // Signs that aren't learned yet go ahead of the rest.
-fn next_in_line(queue: [Int], sheet: Sheet, learned: Set<Int>) -> List<Int> {
+fn next_in_line(queue: [Int], sheet: Outline, learned: Set<Int>) -> List<Int> {
   proved require has_no_repeats(queue)
   claim every sign in result { queue.has(sign) and not sheet.shows(sign) }
   claim has_no_repeats(result) and result.size <= sheet.review_size

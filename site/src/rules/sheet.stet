@@ -21,7 +21,7 @@ pub data Sheet {
   phrases: List<Phrase> = [],
   card_size: CardSize = :medium,
   gaps: Gaps = Gaps {},
-  review_size: Size = 6,  // The most signs that its review strip may have.
+  review_size: Size = 6,            // The most signs that its review strip may have.
   review_phrases: PhraseCount = 0,  // The most phrases that it may bring back.
 }
 

@@ -1,0 +1,122 @@
+// Whole phrases that come back from earlier sheets, as the family sees them.
+import test_tabs { css, role }
+import ../rules/cue { Cue }
+import ../rules/phrase { Span }
+import ../rules/samples { book_of, four_lessons }
+import ../steps {
+  add_signs, headings, open_backup, open_blank, open_sheet, open_with, printed_cues,
+  printed_phrases, reminded, review_up_to, saved_book, strip,
+}
+
+with test_tabs
+
+// The page wrote this for the four lessons, before it had review phrases.
+const older_backup =
+  `{"signs":[[4,{"id":4,"label":"YOU","meaning":"","note":"","sketch":{"backdrop":"blank",`
+    + `"marks":[]},"is_learned":false}],[6,{"id":6,"label":"WANT","meaning":"","note":"",`
+    + `"sketch":{"backdrop":"blank","marks":[]},"is_learned":false}],[8,{"id":8,"label":"MILK",`
+    + `"meaning":"","note":"","sketch":{"backdrop":"blank","marks":[]},"is_learned":false}],[11,`
+    + `{"id":11,"label":"EAT","meaning":"","note":"","sketch":{"backdrop":"blank","marks":[]},`
+    + `"is_learned":false}],[13,{"id":13,"label":"FINISH","meaning":"","note":"",`
+    + `"sketch":{"backdrop":"blank","marks":[]},"is_learned":false}],[18,{"id":18,"label":"BATH",`
+    + `"meaning":"","note":"","sketch":{"backdrop":"blank","marks":[]},"is_learned":false}],[20,`
+    + `{"id":20,"label":"TIME","meaning":"","note":"","sketch":{"backdrop":"blank","marks":[]},`
+    + `"is_learned":false}],[23,{"id":23,"label":"DUCK","meaning":"","note":"",`
+    + `"sketch":{"backdrop":"blank","marks":[]},"is_learned":false}],[25,{"id":25,"label":"WHERE",`
+    + `"meaning":"","note":"","sketch":{"backdrop":"blank","marks":[]},"is_learned":false}],[32,`
+    + `{"id":32,"label":"BOOK","meaning":"","note":"","sketch":{"backdrop":"blank","marks":[]},`
+    + `"is_learned":false}],[37,{"id":37,"label":"GO","meaning":"","note":"",`
+    + `"sketch":{"backdrop":"blank","marks":[]},"is_learned":false}],[39,{"id":39,"label":"PLAY",`
+    + `"meaning":"","note":"","sketch":{"backdrop":"blank","marks":[]},"is_learned":false}]],`
+    + `"sheets":[{"id":1,"title":"Meals","phrases":[{"id":3,"cards":[{"id":5,"sign":4,`
+    + `"cues":[{"face":"brows_up","words":"Eyebrows raised"}]},{"id":7,"sign":6,`
+    + `"cues":[{"face":"brows_up","words":"Eyebrows raised"}]},{"id":9,"sign":8,`
+    + `"cues":[{"face":"brows_up","words":"Eyebrows raised"}]}],"translation":"Do you want milk?"},`
+    + `{"id":10,"cards":[{"id":12,"sign":11,"cues":[]},{"id":14,"sign":13,"cues":[]}],`
+    + `"translation":"All done."}],"card_size":"medium","gaps":{"pattern":"every_other",`
+    + `"chosen":[]},"review_size":6},{"id":15,"title":"Bath","phrases":[{"id":17,"cards":[{"id":19,`
+    + `"sign":18,"cues":[]},{"id":21,"sign":20,"cues":[]}],"translation":"Bath time!"},{"id":22,`
+    + `"cards":[{"id":24,"sign":23,"cues":[]},{"id":26,"sign":25,"cues":[{"face":"brows_down",`
+    + `"words":"Eyebrows lowered"}]}],"translation":"Where's the duck?"}],"card_size":"medium",`
+    + `"gaps":{"pattern":"every_other","chosen":[]},"review_size":6},{"id":27,"title":"Bed",`
+    + `"phrases":[{"id":29,"cards":[{"id":30,"sign":4,"cues":[{"face":"brows_up",`
+    + `"words":"Eyebrows raised"}]},{"id":31,"sign":6,"cues":[{"face":"brows_up",`
+    + `"words":"Eyebrows raised"}]},{"id":33,"sign":32,"cues":[{"face":"brows_up",`
+    + `"words":"Eyebrows raised"}]}],"translation":"Do you want a book?"}],"card_size":"medium",`
+    + `"gaps":{"pattern":"every_other","chosen":[]},"review_size":6},{"id":34,"title":"Park",`
+    + `"phrases":[{"id":36,"cards":[{"id":38,"sign":37,"cues":[]},{"id":40,"sign":39,"cues":[]}],`
+    + `"translation":"Let's play."}],"card_size":"medium","gaps":{"pattern":"every_other",`
+    + `"chosen":[]},"review_size":6}],"next_id":41,"is_example":false}`
+
+test "an older book has no review phrases, until a sheet asks for them" {
+  tab = open_blank()
+  open_backup(tab, older_backup.bytes)
+  tab.click("Replace our book")
+  expect saved_book(tab) == four_lessons()
+  open_sheet(tab, "Bed")
+  expect tab.value("Review phrases") == "0" and printed_phrases(tab) == ["YOU WANT BOOK"]
+  expect strip(tab) == "MILK EAT FINISH BATH TIME DUCK"
+
+  tab.type("Review phrases", "Up to 2 phrases")
+  expect printed_phrases(tab) == ["YOU WANT BOOK", "YOU WANT MILK", "EAT FINISH"]
+  expect headings(tab) == [
+    "1 Do you want a book?",
+    "2 Do you want milk? Review, from Meals",
+    "3 All done. Review, from Meals",
+  ]
+  expect printed_cues(tab) == ["Eyebrows raised: YOU WANT BOOK", "Eyebrows raised: YOU WANT MILK"]
+  expect reminded(tab) == "YOU WANT BOOK MILK EAT FINISH BATH TIME DUCK WHERE"
+  expect tab.texts(css(".line:nth-of-type(2) .reminder .gloss")) == ["MILK"]
+  expect strip(tab) == "BATH TIME DUCK WHERE"
+
+  tab.click("Undo")
+  expect saved_book(tab) == four_lessons()
+}
+
+test "review phrases take this sheet's gaps, and always say where they're from" {
+  var book = four_lessons()
+  for _, edit sign in book.signs { sign.is_learned = true }
+  tab = open_with(book)
+  review_up_to(tab, "Bed", 2)
+  tab.click(role(:tab, "Practice"))
+  expect printed_phrases(tab)[1..] == ["gap WANT gap", "gap FINISH"]
+  expect tab.count(css(".empty-card")) == 5
+
+  open_sheet(tab, "Meals")
+  tab.click("Leave a gap for WANT")
+  open_sheet(tab, "Bed")
+  expect printed_phrases(tab)[1..] == ["gap WANT gap", "gap FINISH"]
+  tab.click("Leave a gap for MILK")
+  tab.reload()
+  tab.click(role(:tab, "Practice"))
+  expect printed_phrases(tab) == ["gap WANT gap", "gap WANT MILK", "gap FINISH"]
+  open_sheet(tab, "Meals")
+  expect printed_phrases(tab) == ["gap gap gap", "gap FINISH"]
+
+  open_sheet(tab, "Bed")
+  tab.type("Leave gaps for", "Facial cues")
+  expect printed_cues(tab) == ["gap: YOU WANT BOOK", "gap: YOU WANT MILK"]
+  tab.type("Leave gaps for", "Translations")
+  expect headings(tab) == ["1 gap", "2 gap Review, from Meals", "3 gap Review, from Meals"]
+}
+
+test "editing, moving or deleting an earlier sheet shows at once" {
+  tab = open_with(four_lessons())
+  review_up_to(tab, "Bed", 2)
+  open_sheet(tab, "Meals")
+  add_signs(tab, 2, "PLEASE")
+  open_sheet(tab, "Bed")
+  expect printed_phrases(tab)[1..] == ["YOU WANT MILK", "EAT FINISH PLEASE"]
+
+  tab.focus("Move Meals")
+  for key in ["space", "right", "right", "right", "space"] { tab.press(key) }
+  expect tab.texts(css(".sheet-name")) == ["Bath", "Bed", "Park", "Meals"]
+  expect printed_phrases(tab)[1..] == ["BATH TIME", "DUCK WHERE"] and tab.count(css(".review")) == 0
+
+  tab.click("Undo")
+  expect printed_phrases(tab)[1..] == ["YOU WANT MILK", "EAT FINISH PLEASE"]
+  open_sheet(tab, "Meals")
+  tab.click("Delete this sheet")
+  open_sheet(tab, "Bed")
+  expect printed_phrases(tab)[1..] == ["BATH TIME", "DUCK WHERE"]
+}
