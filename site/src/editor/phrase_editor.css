@@ -54,6 +54,12 @@ footer > :global(form input) {
   min-width: 0;
 }
 
+.review-choice {
+  display: flex;
+  align-items: center;
+  gap: 0.4rem;
+}
+
 .hint {
   margin: 0;
   padding: 1.5rem 1rem;

@@ -2,7 +2,7 @@
 import icons { Icon }
 import extra/sortable { Sortable }
 import ../family
-import ../rules/phrase { Card, Phrase }
+import ../rules/phrase { Card, Phrase, ReviewChoice }
 import ../signs/sign_face { SignFace }
 import ./cue_lanes { CueLanes }
 import ./cue_menu { CueMenu }
@@ -41,6 +41,16 @@ pub view PhraseEditor(phrase: Phrase, number: Int) {
     <footer>
       <SignField phrase={id} number={number}/>
       <CueMenu phrase={phrase} number={number}/>
+      <label class="review-choice">
+        "Review"
+        <select
+          aria-label="Review of phrase {number}"
+          value={phrase.review}
+          on.change={family.change_phrase(id, it => it.review = value)}
+        >
+          for choice in ReviewChoice.all { <option value={choice.name}>{choice.label}</option> }
+        </select>
+      </label>
     </footer>
   </article>
 }

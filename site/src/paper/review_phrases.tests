@@ -1,5 +1,5 @@
 // Whole phrases that come back from earlier sheets, as the family sees them.
-import test_tabs { css, role }
+import test_tabs { BrowserTab, css, open_tab, role }
 import ../rules/cue { Cue }
 import ../rules/phrase { Span }
 import ../rules/samples { book_of, four_lessons }
@@ -119,4 +119,71 @@ test "editing, moving or deleting an earlier sheet shows at once" {
   tab.click("Delete this sheet")
   open_sheet(tab, "Bed")
   expect printed_phrases(tab)[1..] == ["BATH TIME", "DUCK WHERE"]
+}
+
+test "later sheets go on taking turns, and a new one starts with the last one's setting" {
+  tab = open_with(four_lessons())
+  review_up_to(tab, "Bed", 2)
+  review_up_to(tab, "Park", 3)
+  expect printed_phrases(tab) == ["GO PLAY", "BATH TIME", "DUCK WHERE", "YOU WANT MILK"]
+  expect printed_cues(tab) == ["Eyebrows lowered: WHERE", "Eyebrows raised: YOU WANT MILK"]
+  expect strip(tab) == "EAT FINISH BOOK"
+
+  // It's the last sheet that counts, and not the one that's open.
+  open_sheet(tab, "Bed")
+  tab.click("New sheet")
+  expect tab.value("Review phrases") == "3"
+  expect printed_phrases(tab) == ["EAT FINISH", "YOU WANT BOOK", "BATH TIME"]
+  expect tab.texts(css(".count")) == ["1", "2", "3"] and strip(tab) == "DUCK WHERE MILK GO PLAY"
+}
+
+test "the example and a new book review no phrases" {
+  tab = open_tab("/")
+  for sheet in ["Story time", "Snack time"] {
+    open_sheet(tab, sheet)
+    expect tab.value("Review phrases") == "0"
+  }
+
+  tab.click("Start our own book")
+  expect tab.value("Review phrases") == "0" and tab.value("Review of phrase 1") == "in_turn"
+}
+
+fn expect_eating_first_and_no_bath(tab: BrowserTab) {
+  open_sheet(tab, "Bed")
+  expect printed_phrases(tab)[1..] == ["EAT FINISH", "YOU WANT MILK"]
+  open_sheet(tab, "Park")
+  expect printed_phrases(tab)[1..] == ["EAT FINISH", "DUCK WHERE", "YOU WANT MILK"]
+  expect strip(tab) == "BATH TIME BOOK"
+}
+
+test "a phrase can go first or never, which a reload and a backup both keep" {
+  tab = open_with(four_lessons())
+  review_up_to(tab, "Bed", 2)
+  review_up_to(tab, "Park", 3)
+  open_sheet(tab, "Meals")
+  tab.type("Review of phrase 2", "First")
+  open_sheet(tab, "Bath")
+  tab.type("Review of phrase 1", "First")
+  tab.type("Review of phrase 1", "Never")
+  tab.click("Undo")
+  expect tab.value("Review of phrase 1") == "first"
+  tab.click("Redo")
+  expect_eating_first_and_no_bath(tab)
+  tab.reload()
+  expect_eating_first_and_no_bath(tab)
+
+  tab.click("Backup")
+  tab.click("Download a backup")
+  phone = open_tab("/", browser: "phone")
+  open_backup(phone, tab.downloads()[0].body)
+  phone.click("Replace our book")
+  expect_eating_first_and_no_bath(phone)
+}
+
+test "a backup that asks for more review phrases than the menu has is refused" {
+  (count, is_opened) = each(("3", true), ("4", false), ("-1", false))
+  tab = open_blank()
+  edited = older_backup.replace(`"review_size":6`, `"review_size":6,"review_phrases":` + count)
+  open_backup(tab, edited.bytes)
+  expect tab.is_visible("Replace our book") == is_opened
 }

@@ -101,7 +101,7 @@ pub fn Book.apply<R>(edit self, change: fn(edit Book) -> R) -> R {
   change(edit self)
 }
 
-// Returns the new sheet's id.
+// Returns the new sheet's id. It reviews as many phrases as the sheet before it.
 pub fn Book.add_sheet(edit self) -> Int {
   claim if is_consistent(old self) { is_sound(self) }
   claim identical(@signs, old @signs)
@@ -109,7 +109,8 @@ pub fn Book.add_sheet(edit self) -> Int {
 
   id = @new_id()
   phrase = Phrase { id: @new_id() }
-  @sheets.push(Sheet { id, phrases: [phrase] })
+  review_phrases = @sheets.last()?.review_phrases else 0
+  @sheets.push(Sheet { id, phrases: [phrase], review_phrases })
   id
 }
 
