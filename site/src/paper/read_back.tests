@@ -1,5 +1,5 @@
 // Reads random books back from the paper, going by where things are really drawn, and compares each
-// card with what was entered. The layout is only asked which signs are in the review strip.
+// card with what was entered. The layout is only asked which phrases and signs are for review.
 import random { Rng }
 import test_tabs { BoundingBox, BrowserTab, css, role }
 import ../rules/book { Book }
@@ -8,7 +8,7 @@ import ../rules/gaps { Pattern }
 import ../rules/layout { lay_out }
 import ../rules/phrase { Card, Phrase, Span }
 import ../rules/samples { book_of }
-import ../rules/sheet { CardSize }
+import ../rules/sheet { CardSize, PhraseCount, Sheet }
 import ../steps { open_with }
 
 with test_tabs
@@ -36,11 +36,12 @@ fn random_phrases(edit rng: Rng, words: [Text]) -> Text {
 }
 
 // The second sheet is the one that's open. It leaves out some words, so that it has a review strip.
-fn random_book(seed: Int, pattern: Pattern) -> Book {
+fn random_book(seed: Int, pattern: Pattern, review_phrases: PhraseCount) -> Book {
   var rng = random.new(seed)
   words = rng.sample(vocabulary, 8)
   lesson = random_phrases(edit rng, words)
-  var book = book_of([vocabulary.join(" "), lesson])
+  earlier = if review_phrases > 0 { random_phrases(edit rng, words) + "," } else { "" }
+  var book = book_of([earlier + vocabulary.join(" "), lesson])
 
   // Lines are longest when there are few reminders.
   share_learned = if rng.chance(0.5) { 0.4 } else { 0.9 }
@@ -58,6 +59,23 @@ fn random_book(seed: Int, pattern: Pattern) -> Book {
     if rng.chance(0.2) { sheet.gaps.chosen[id] = rng.chance(0.5) }
   }
 
+  sheet.review_phrases = review_phrases
+  add_cues_and_translations(edit rng, edit sheet)
+
+  // Either sheet may have chosen gaps for the earlier one's cards.
+  if review_phrases > 0 {
+    add_cues_and_translations(edit rng, edit book.sheets[0])
+    for card in book.sheets[0].cards() {
+      if rng.chance(0.4) {
+        book.sheets[rng.below(2)].gaps.chosen[card.id] = rng.chance(0.5)
+      }
+    }
+  }
+
+  book
+}
+
+fn add_cues_and_translations(edit rng: Rng, edit sheet: Sheet) {
   for edit phrase in sheet.phrases {
     phrase.translation = "phrase {phrase.id}"
     if phrase.cards.is_empty() { continue }
@@ -69,8 +87,6 @@ fn random_book(seed: Int, pattern: Pattern) -> Book {
       })
     }
   }
-
-  book
 }
 
 // All that a reader can tell about one card. A cue has a < or a > if its bar is open at this card.
@@ -154,6 +170,10 @@ fn read_paper(tab: BrowserTab, tiles: [BoundingBox]) -> List<Reading> {
   })
 }
 
+fn reviewed(book: Book) -> List<Phrase> {
+  lay_out(book, 1).review_phrases.map(place => copy book.sheets[0].phrases[place.phrase])
+}
+
 // What README.md says that each card should be. The boxes only tell it where the breaks are.
 fn expected(
   book: Book,
@@ -165,8 +185,10 @@ fn expected(
   strip = Phrase { id: 0, cards: lay_out(book, 1).strip }
   pattern: Pattern? = if is_practice { sheet.gaps.pattern } else { none }
   var readings = List<Reading>(), seen = Set<Int>()
-  for number, phrase in sheet.phrases.filter(each => not each.cards.is_empty()) + [strip] {
+  own = sheet.phrases.filter(each => not each.cards.is_empty())
+  for number, phrase in own + reviewed(book) + [strip] {
     is_review = phrase.id == strip.id
+    credit = if number < own.size { "" } else { " Review, from Untitled sheet" }
     translation = if pattern == :translations { "gap" } else { phrase.translation }
     for position, card in phrase.cards {
       sign = book.signs[card.sign]
@@ -193,11 +215,11 @@ fn expected(
         heading: if is_review {
           "Review Single signs from earlier sheets"
         } else if not is_continued {
-          "{number + 1} {translation}"
+          "{number + 1} {translation}{credit}"
         } else if pattern == :translations {
-          "{number + 1} (continued)"
+          "{number + 1} (continued){credit}"
         } else {
-          "{number + 1} {translation} (continued)"
+          "{number + 1} {translation} (continued){credit}"
         },
         label: if is_gap { "gap" } else { sign.label },
         strokes: if keeps_sketch { strokes } else { 0 },
@@ -222,16 +244,17 @@ fn expected(
 
 fn expect_as_entered(tab: BrowserTab, book: Book, is_practice: Bool) {
   tiles = tiles_on(tab)
-  expect tiles.size == book.sheets[1].cards().size + lay_out(book, 1).strip.size
+  expect tiles.size
+    == book.sheets[1].cards().size
+      + reviewed(book).sum(phrase => phrase.cards.size)
+      + lay_out(book, 1).strip.size
   wanted = expected(book, is_practice, tiles, tab.bounding_boxes(css(".page")))
   for i, reading in read_paper(tab, tiles) { expect reading == wanted[i] }
 }
 
-// A book takes Chromium a few seconds, so the seeds are listed and not generated.
-test "both versions of a random sheet read back as they were entered" {
-  set_time_limit(3m)
-  seed = each(0..20)
-  book = random_book(seed, Pattern.all[seed % Pattern.all.size])
+fn expect_both_versions(seed: Int, review_phrases: PhraseCount) {
+  book = random_book(seed, Pattern.all[seed % Pattern.all.size], review_phrases)
+  expect reviewed(book).is_empty() == (review_phrases == 0)
   tab = open_with(book)
   for is_practice in [false, true] {
     if is_practice { tab.click(role(:tab, "Practice")) }
@@ -239,4 +262,15 @@ test "both versions of a random sheet read back as they were entered" {
     expect_as_entered(tab, book, is_practice)
     tab.set_printing(false)
   }
+}
+
+// A book takes Chromium a few seconds, so the seeds are listed and not generated.
+test "both versions of a random sheet read back as they were entered" {
+  set_time_limit(3m)
+  expect_both_versions(each(0..20), 0)
+}
+
+test "so do its review phrases" {
+  set_time_limit(3m)
+  expect_both_versions(each(20..30), 3)
 }

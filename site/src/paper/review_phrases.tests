@@ -187,3 +187,52 @@ test "a backup that asks for more review phrases than the menu has is refused" {
   open_backup(tab, edited.bytes)
   expect tab.is_visible("Replace our book") == is_opened
 }
+
+test "a long review phrase keeps its cue and its heading from page to page, and fits the paper" {
+  set_time_limit(2m)
+  word = each("W", "go on ")
+  (title, translation) = (word.repeat(80)[..79] + "x", word.repeat(200)[..199] + "x")
+  var book = book_of(["GO ".repeat(90), "BED"], learned: "GO")
+  book.sheets[0].title = title
+  book.sheets[0].phrases[0].translation = translation
+  book.sheets[0].phrases[0].stretch_cue(Cue.of(:head_nod), none, Span { first: 4, last: 84 })
+  tab = open_with(book)
+  tab.type("Review phrases", "Up to 1 phrase")
+  tab.set_printing(true)
+  expect tab.texts(css(".gloss")) == ["BED"] + List.filled(90, Text("GO"))
+
+  // Eight small cards fit across, so the bar begins in the middle of a line and ends in another's.
+  expect printed_cues(tab)
+    == ([4] + List.filled(9, 8) + [5]).map(count => "Head nod:" + " GO".repeat(count))
+  (bars, tiles) = (tab.bounding_boxes(css(".page .bar")), tab.bounding_boxes(css(".tile")))
+  expect (bars[0].x - tiles[5].x).abs() < 1.0 and (bars[10].x - tiles[81].x).abs() < 1.0
+
+  page_count = tab.count(css(".page"))
+  again = "2 {translation} (continued) Review, from {title}"
+  expect page_count > 1
+  expect headings(tab)
+    == ["1", "2 {translation} Review, from {title}"] + List.filled(page_count - 1, again)
+
+  // 254 mm is 960 pixels, and 186 mm is 703.
+  expect not tab.overflows_horizontally(css(".printed"))
+  for page in tab.bounding_boxes(css(".printed")) {
+    expect (page.width.round(), page.height.round()) == (703.0, 960.0)
+  }
+}
+
+test "pages that review phrases fill to the foot still fit their paper, in both versions" {
+  set_time_limit(2m)
+  var book = book_of(["A ".repeat(37) + "," + "B ".repeat(61) + ",C D", "X"], learned: "A B")
+  book.sheets[0].title = each("Meals", "W".repeat(80), "ありがとうね ".repeat(11))
+  for i, edit phrase in book.sheets[0].phrases { phrase.translation = "word ".repeat(i * 20) }
+  book.sheets[1].review_phrases = 3
+  book.sheets[1].gaps.pattern = :translations
+  tab = open_with(book)
+  tab.click(role(:tab, "Both"))
+  for size in ["Small", "Medium", "Large"] {
+    tab.type("Cards", size)
+    tab.set_printing(true)
+    for page in tab.bounding_boxes(css(".printed")) { expect page.height.round() == 960.0 }
+    tab.set_printing(false)
+  }
+}

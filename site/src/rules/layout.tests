@@ -90,3 +90,26 @@ test "a sketch is only wanted for a learned sign that's in the strip" {
     expect not lay_out(book, 0).wants_a_sketch(book)
   }
 }
+
+test "review phrases have small cards, and are numbered on from the phrases that are printed" {
+  var book = book_of(["A,B", "X,,Y,"])
+  book.sheets[0].title = "Meals"
+  (book.sheets[1].card_size, book.sheets[1].review_phrases) = (:large, 1)
+  expect lay_out(book, 1).lines().map(line => (line.setting.section, line.setting.card_size)) == [
+    (:phrase(1, "", none), :large),
+    (:phrase(2, "", none), :large),
+    (:phrase(3, "", "Meals"), :small),
+    (:review, :small),
+  ]
+}
+
+test "a page leaves room for saying where a review phrase is from" {
+  var book = book_of(["A", "A"], learned: "A")
+  book.sheets[0].card_size = :small
+  book.sheets[1].phrases.clear()
+  book.sheets[1].review_phrases = 1
+  (title, extra) = each((Text("Meals"), 34), ("W".repeat(80), 3 * 34))
+  book.sheets[0].title = title
+  expect lay_out(book, 1).lines()[0].height(book)
+    == lay_out(book, 0).lines()[0].height(book) + extra
+}
