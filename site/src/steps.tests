@@ -72,9 +72,15 @@ pub fn review_up_to(tab: BrowserTab, sheet: Str, count: Int) {
 
 // The labels on each printed line but the strip's.
 pub fn printed_phrases(tab: BrowserTab) -> List<Text> {
-  List.filled_by(tab.count(css(".line:not(.review)")), i => {
-    tab.texts(css(".line:nth-of-type({i + 1}) .gloss")).join(" ")
-  })
+  var found = List<Text>()
+  for page in 1..=tab.count(css(".page")) {
+    lines = ".page:nth-of-type({page}) .line:not(.review)"
+    for line in 1..=tab.count(css(lines)) {
+      found.push(tab.texts(css("{lines}:nth-of-type({line}) .gloss")).join(" "))
+    }
+  }
+
+  found
 }
 
 pub fn headings(tab: BrowserTab) -> List<Text> { tab.texts(css(".line:not(.review) h3")) }

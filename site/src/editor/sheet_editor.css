@@ -47,7 +47,14 @@ header {
   left: 0.3rem;
 }
 
-.add-phrase {
+.more-phrases {
+  display: flex;
+  flex-wrap: wrap;
+  gap: 0.5rem;
+}
+
+.more-phrases > :global(button) {
+  flex: 1 1 9rem;
   height: 3rem;
   border: 2px dashed var(--border);
   border-radius: 14px;
@@ -55,7 +62,7 @@ header {
   color: var(--primary-text);
 }
 
-.add-phrase:hover { border-color: var(--primary) }
+.more-phrases > :global(button:enabled:hover) { border-color: var(--primary) }
 
 @media print {
   .editor { display: none }

@@ -6,6 +6,7 @@ import ../example/welcome { Welcome }
 import ../family
 import ../rules/phrase { Phrase }
 import ./phrase_editor { PhraseEditor }
+import ./reuse_menu { ReuseMenu }
 import ./sheet_list { SheetList }
 
 pub view SheetEditor() {
@@ -36,9 +37,10 @@ pub view SheetEditor() {
         <PhraseEditor phrase={phrase} number={number_of(phrase)}/>
       }
     </Sortable>
-    <button class="add-phrase" on.click={add_phrase()}>
-      <Icon name={icons.plus}/>"Add a phrase"
-    </button>
+    <div class="more-phrases">
+      <button on.click={add_phrase()}><Icon name={icons.plus}/>"Add a phrase"</button>
+      <ReuseMenu/>
+    </div>
   </section>
 }
 

@@ -140,6 +140,19 @@ pub fn Book.add_phrase(edit self, sheet_id: Int) -> Int {
   id
 }
 
+// Adds a copy of a phrase to the end of a sheet. Its cards get ids of their own, so no gap that was
+// chosen for the original's is chosen for them.
+pub fn Book.reuse_phrase(edit self, sheet_id: Int, phrase_id: Int) {
+  claim if is_sound(old self) { is_sound(self) }
+
+  (from, at) = @place_of(phrase_id) else return
+  index = @sheets.find_where(sheet => sheet.id == sheet_id) else return
+  var reused = copy @sheets[from].phrases[at]
+  reused.id = @new_id()
+  for edit card in reused.cards { card.id = @new_id() }
+  @sheets[index].put_last(reused)
+}
+
 pub fn Book.remove_phrase(edit self, id: Int) {
   claim if is_sound(old self) { is_sound(self) }
   claim keeps_described_signs(old @signs, @signs)

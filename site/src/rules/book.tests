@@ -35,6 +35,16 @@ test "cards typed into a phrase that has gone make no signs" {
   expect book == Book.blank()
 }
 
+test "a reused phrase only takes the place of a last one that has no cards and no translation" {
+  (typed, translation, count) =
+    each(("B", "", 2), ("", "Soon", 2), ("", " ", 1), (",", "", 2), (",B", "", 3))
+  var book = book_of([typed, "A"])
+  book.sheets[0].phrases[0].translation = translation
+  book.reuse_phrase(book.sheets[0].id, book.sheets[1].phrases[0].id)
+  expect book.sheets[0].phrases.size == count and book.is_sound()
+  expect book.sheets[0].phrases[count - 1].is_same_as(book.sheets[1].phrases[0])
+}
+
 // A word is drawn in its parts, so the test knows its label without having to take it apart.
 table Stem | spelling: Str {
   nothing  | ""
@@ -106,6 +116,7 @@ type Step =
   | add_sheet
   | remove_sheet(Id)
   | add_phrase(Id)
+  | reuse_phrase(Id, Id)
   | remove_phrase(Id)
   | add_card(Id, Label)
   | remove_card(Id, Id)
@@ -120,6 +131,7 @@ test "no run of changes leaves a book unsound" (steps: List<Step>) {
       :add_sheet => _ = book.add_sheet()
       :remove_sheet(id) => book.remove_sheet(id)
       :add_phrase(id) => _ = book.add_phrase(id)
+      :reuse_phrase(sheet, phrase) => book.reuse_phrase(sheet, phrase)
       :remove_phrase(id) => book.remove_phrase(id)
       :add_card(id, label) => book.add_cards(id, label.name)
       :remove_card(phrase, card) => book.remove_card(phrase, card)

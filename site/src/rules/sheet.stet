@@ -43,3 +43,12 @@ pub fn Sheet.signs(self) -> List<Int> {
 pub fn Sheet.shows(self, sign: Int) -> Bool {
   @phrases.any(phrase => phrase.cards.any(card => card.sign == sign))
 }
+
+// Adds a phrase to the end, in place of a last one that has no cards and no translation.
+pub fn Sheet.put_last(edit self, take phrase: Phrase) {
+  if @phrases.last() is some(last) and last.cards.is_empty() and last.translation.is_blank() {
+    _ = @phrases.pop()
+  }
+
+  @phrases.push(phrase)
+}
