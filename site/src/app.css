@@ -68,6 +68,9 @@ h1 {
   .workbench {
     grid-template-columns: repeat(2, minmax(0, 1fr));
     height: calc(100dvh - 3.5rem);
+
+    /* An auto row would be measured at each keystroke, which restyles every card in the preview. */
+    grid-template-rows: minmax(0, 1fr);
   }
 
   .workbench > :global(*) {

@@ -28,9 +28,9 @@ test "the page stands up to being used at random" {
 }
 
 // Two years of weekly lessons, with a busy sketch for every sign.
-fn large_book() -> Book {
+fn large_book(phrases: Size) -> Book {
   lessons = List.filled_by(100, week => {
-    List.filled_by(5, i => "YOU S{week * 5 + i} WANT S{(week * 3 + i) / 2}").join(",")
+    List.filled_by(phrases, i => "YOU S{week * 5 + i} WANT S{(week * 3 + i) / 2}").join(",")
   })
 
   var book = book_of(lessons.map(lesson => lesson[..]), learned: "YOU WANT")
@@ -46,8 +46,20 @@ fn large_book() -> Book {
 
 test "a book of 100 sheets and 500 signs can still be typed in" {
   set_time_limit(2m)
-  tab = open_with(large_book())
+  tab = open_with(large_book(5))
   tab.type("Sheet title", "Week one hundred")
   expect tab.texts(css(".page h2"))[0] == "Week one hundred"
   expect tab.count(css(".review .tile")) == 6
+}
+
+test "so can one whose sheets have six phrases each, and all review three more" {
+  set_time_limit(2m)
+  var book = large_book(6)
+  for edit sheet in book.sheets { sheet.review_phrases = 3 }
+  tab = open_with(book)
+  tab.type("Translation of phrase 1", "More, please")
+  expect tab.texts(css(".translation"))[0] == "More, please"
+  expect tab.count(css(".credit")) == 3 and tab.count(css(".review .tile")) == 6
+  tab.click("Reuse a phrase")
+  expect tab.count(role(:menuitem)) == 99 * 6
 }

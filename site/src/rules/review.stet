@@ -63,7 +63,8 @@ fn next_in_line(queue: [Int], sheet: Outline, learned: Set<Int>) -> List<Int> {
     }
   }
 
-  waiting = queue.filter(sign => not sheet.shows(sign))
+  shown = Set.of(sheet.signs)
+  waiting = queue.filter(sign => not shown.has(sign))
   var strip =
     waiting.filter(sign => not learned.has(sign)) + waiting.filter(sign => learned.has(sign))
   strip.truncate(sheet.review_size)
@@ -77,8 +78,9 @@ fn send_to_back(edit queue: List<Int>, signs: [Int]) {
     queue.has(sign) == ((old queue).has(sign) or signs.has(sign))
   }
 
-  for sign in signs {
-    queue.retain(other => other != sign)
-    queue.push(sign)
+  moved = Set.of(signs)
+  queue.retain(sign => not moved.has(sign))
+  for at, sign in signs {
+    if not signs[at + 1..].has(sign) { queue.push(sign) }
   }
 }
