@@ -4,7 +4,7 @@
 // another tab may have removed it.
 import json { Json }
 import unicode
-import ./phrase { Card, Phrase }
+import ./phrase { Card, Phrase, are_same }
 import ./sheet { Sheet }
 import ./sign { Sign, is_one_word, labels_in, match_key, spelling_key, stem }
 import ./soundness { is_consistent, is_sound }
@@ -106,6 +106,7 @@ pub fn Book.add_sheet(edit self) -> Int {
   claim if is_consistent(old self) { is_sound(self) }
   claim identical(@signs, old @signs)
   claim @sheets.size == old @sheets.size + 1 and identical(@sheets[..old @sheets.size], old @sheets)
+  claim @sheets[old @sheets.size].review_phrases == ((old @sheets).last()?.review_phrases else 0)
 
   id = @new_id()
   phrase = Phrase { id: @new_id() }
@@ -144,13 +145,40 @@ pub fn Book.add_phrase(edit self, sheet_id: Int) -> Int {
 // chosen for the original's is chosen for them.
 pub fn Book.reuse_phrase(edit self, sheet_id: Int, phrase_id: Int) {
   claim if is_sound(old self) { is_sound(self) }
+  claim identical(@signs, old @signs) and @sheets.size == old @sheets.size
+
+  // That sheet ends with the copy, and nothing else changes.
+  spec target = (old @sheets).find_where(sheet => sheet.id == sheet_id)
+  claim if old @place_of(phrase_id) is some((sheet, phrase)) and target is some(to) {
+    ends_with_copy((old @sheets)[to], @sheets[to], (old @sheets)[sheet].phrases[phrase])
+      and every other in 0..@sheets.size {
+        other == to or identical(@sheets[other], (old @sheets)[other])
+      }
+  } else {
+    identical(self, old self)
+  }
 
   (from, at) = @place_of(phrase_id) else return
   index = @sheets.find_where(sheet => sheet.id == sheet_id) else return
-  var reused = copy @sheets[from].phrases[at]
-  reused.id = @new_id()
-  for edit card in reused.cards { card.id = @new_id() }
+  reused = @sheets[from].phrases[at].renumbered(@next_id)
+  @next_id += 1 + reused.cards.size
   @sheets[index].put_last(reused)
+}
+
+// Whether a sheet has gained a copy of `original`, and has lost only a last phrase that had no
+// cards and no translation.
+spec fn ends_with_copy(was: Sheet, now: Sheet, original: Phrase) -> Bool {
+  added = now.phrases.last() else return false
+  had_blank =
+    was.phrases.last() is some(last) and last.cards.size == 0 and last.translation.is_blank()
+  are_same(added, original)
+    and added.translation == original.translation
+    and added.review == original.review
+    and identical(
+      now.phrases[..now.phrases.size - 1],
+      was.phrases[..was.phrases.size - Int(had_blank)],
+    )
+    and identical(Sheet { ..now, phrases: was.phrases }, was)
 }
 
 pub fn Book.remove_phrase(edit self, id: Int) {

@@ -7,10 +7,11 @@ import ./line { Line, Section, Setting }
 import ./measures { card_gap, page_width }
 import ./phrase { Card, Phrase }
 import ./reading {
-  heads_a_new_phrase, holds_one_phrase, is_a_run, is_joined_up, opens_only_cut_ends,
+  heads_a_new_phrase, holds_one_phrase, is_a_run, is_joined_up, names_its_source,
+  opens_only_cut_ends,
 }
-import ./review { Outline, has_no_repeats, review_for }
-import ./review_phrases { Place, review_phrases_of }
+import ./review { Outline, has_no_repeats, is_taught, review_for }
+import ./review_phrases { Place, are_all_different, are_well_chosen, is_among, review_phrases_of }
 import ./sheet { CardSize, Sheet }
 import ./tiles { Tile, are_in_order, follows, reminds_at_first_use, reminds_once, tiles_of }
 import ./wrap { Fit, start_of, wrap }
@@ -42,28 +43,43 @@ pub fn Layout.wants_a_sketch(self, book: Book) -> Bool {
   })
 }
 
-// Whether a sign is on a sheet that's earlier in the list, and isn't on this one.
-spec fn is_due(sign: Int, book: Book, index: Size) -> Bool {
+// Whether a sign is on a sheet that's earlier in the list, and isn't on this one, in its own
+// phrases or those that it reviews.
+spec fn is_due(sign: Int, book: Book, index: Size, review_phrases: [Place]) -> Bool {
   require index < book.sheets.size
 
   not book.sheets[index].shows(sign)
+    and not review_phrases.any(place => place.shows(sign, book.sheets))
     and any earlier in 0..index { book.sheets[earlier].shows(sign) }
 }
 
 pub fn lay_out(book: Book, index: Size) -> Layout {
   require index < book.sheets.size
 
-  // The sheet's own cards come in the order entered, then its review strip, and nothing else.
-  claim result.tiles().map(tile => tile.card) == book.sheets[index].cards() + result.strip
+  // A review phrase is an earlier sheet's phrase, and isn't the same as any other on this sheet.
+  claim every place in result.review_phrases { is_among(place, book.sheets, index) }
+  spec returning =
+    result.review_phrases.map(place => book.sheets[place.sheet].phrases[place.phrase])
+  claim are_all_different(result.review_phrases, book.sheets, index)
+  claim are_well_chosen(result.review_phrases, book.sheets, index)
+
+  // The sheet's own cards come in the order entered, then its review phrases', then its review
+  // strip, and nothing else.
+  claim result.tiles().map(tile => tile.card)
+    == book.sheets[index].cards() + returning.flat_map(phrase => phrase.cards) + result.strip
   claim reminds_at_first_use(result.tiles(), book.learned())
   claim reminds_once(result.tiles(), book.learned())
 
   // A line holds one phrase, and is under that phrase's heading.
   spec lines = result.lines()
-  spec sections = book.sheets[index].phrases + [Phrase { id: 0, cards: result.strip }]
+  spec sections = book.sheets[index].phrases + returning + [Phrase { id: 0, cards: result.strip }]
   claim every line in lines { holds_one_phrase(line, sections) }
   claim lines.is_empty() or lines[0].has_heading()
   claim every i in 1..lines.size { heads_a_new_phrase(lines[i - 1], lines[i]) }
+
+  // Only a review phrase says where it's from, and it has small cards.
+  spec names = result.review_phrases.map(place => book.sheets[place.sheet].name())
+  claim every line in lines { names_its_source(line, book.sheets[index], names) }
 
   // A cue that's cut by a break is open on both sides of it, and no other end is open.
   claim every line in lines { opens_only_cut_ends(line, sections) }
@@ -74,33 +90,51 @@ pub fn lay_out(book: Book, index: Size) -> Layout {
   // The strip has signs that are due, once each and with no cues. It's only short if it has them
   // all.
   spec reviewed = result.strip.map(card => card.sign)
-  claim every card in result.strip { is_due(card.sign, book, index) and card.cues.is_empty() }
+  claim every card in result.strip {
+    is_due(card.sign, book, index, result.review_phrases) and card.cues.is_empty()
+  }
+
   claim has_no_repeats(reviewed) and reviewed.size <= book.sheets[index].review_size
   claim reviewed.size == book.sheets[index].review_size or every sign: Int {
-    if is_due(sign, book, index) { reviewed.has(sign) }
+    if is_due(sign, book, index, result.review_phrases) { reviewed.has(sign) }
   }
 
   // A learned sign never goes ahead of one that's due and still unfamiliar, or takes its place.
   claim every at in 0..reviewed.size {
     if book.learned().has(reviewed[at]) {
       every sign: Int {
-        if is_due(sign, book, index) and not book.learned().has(sign) { reviewed[..at].has(sign) }
+        if is_due(sign, book, index, result.review_phrases) and not book.learned().has(sign) {
+          reviewed[..at].has(sign)
+        }
       }
     }
   }
 
   sheet = book.sheets[index]
-  chosen = review_phrases_of(book.sheets[..index + 1])
-  strip = strip_of(book, index, chosen)
+  chosen = review_phrases_of(book.sheets, index)
+  strip = strip_of(outlines_of(book, index, chosen), index, book.learned())
   review_phrases = chosen[index]
-  returning = review_phrases.map(place => copy place.phrase_in(book.sheets))
+  earlier = phrases_at(review_phrases, book.sheets)
   sources = review_phrases.map(place => Text(book.sheets[place.sheet].name()))
-
-  // The strip goes last, as if it were a phrase, so its unfamiliar signs get their reminders too.
-  phrases = sheet.phrases + returning + [Phrase { id: 0, cards: strip }]
+  phrases = in_printed_order(sheet, earlier, strip)
   tiles = tiles_of(phrases, book.learned())
   pages = pages_of(lines_of(tiles, phrases, sources, sheet, book), sheet, book)
   Layout { pages, review_phrases, strip }
+}
+
+fn phrases_at(places: [Place], sheets: [Sheet]) -> List<Phrase> {
+  claim identical(result, places.map(place => sheets[place.sheet].phrases[place.phrase]))
+
+  places.map(place => copy place.phrase_in(sheets))
+}
+
+// The strip goes last, as if it were a phrase, so its unfamiliar signs get their reminders too.
+fn in_printed_order(sheet: Sheet, review_phrases: [Phrase], strip: [Card]) -> List<Phrase> {
+  claim identical(result, sheet.phrases + review_phrases + [Phrase { id: 0, cards: strip }])
+  claim result.flat_map(phrase => phrase.cards)
+    == sheet.cards() + review_phrases.flat_map(phrase => phrase.cards) + strip
+
+  sheet.phrases + review_phrases + [Phrase { id: 0, cards: strip }]
 }
 
 fn lines_of(
@@ -116,6 +150,7 @@ fn lines_of(
     holds_one_phrase(line, phrases) and opens_only_cut_ends(line, phrases)
   }
 
+  claim every line in result { names_its_source(line, sheet, sources) }
   claim result.is_empty() or result[0].has_heading()
   claim every i in 1..result.size { heads_a_new_phrase(result[i - 1], result[i]) }
   claim every i in 1..result.size {
@@ -160,13 +195,36 @@ fn pages_of(lines: [Line], sheet: Sheet, book: Book) -> List<List<Line>> {
 }
 
 // A sign has no card of its own in the strip, so it borrows the sign's id, which no card has.
-fn strip_of(book: Book, index: Size, chosen: [List<Place>]) -> List<Card> {
-  outlines = List.filled_by(index + 1, i => outline_of(book.sheets, i, chosen[i]))
-  signs = review_for(outlines[index], outlines[..index], book.learned())
+fn strip_of(outlines: [Outline], index: Size, learned: Set<Int>) -> List<Card> {
+  signs = review_for(outlines[index], outlines[..index], learned)
   signs.map(sign => Card { id: sign, sign })
 }
 
+// `chosen` has the review phrases of each sheet up to the one at `index`.
+fn outlines_of(book: Book, index: Size, chosen: [List<Place>]) -> List<Outline> {
+  proved require index < book.sheets.size and chosen.size == index + 1
+  proved require every i in 0..=index {
+    every place in chosen[i] { is_among(place, book.sheets, i) }
+  }
+
+  claim result.size == index + 1 and result[index].review_size == book.sheets[index].review_size
+
+  // A review phrase brings no sign that an earlier sheet doesn't have.
+  claim every sign: Int {
+    is_due(sign, book, index, chosen[index])
+      == (is_taught(sign, result[..index]) and not result[index].shows(sign))
+  }
+
+  List.filled_by(index + 1, i => outline_of(book.sheets, i, chosen[i]))
+}
+
 fn outline_of(sheets: [Sheet], index: Size, review_phrases: [Place]) -> Outline {
+  claim result.review_size == sheets[index].review_size
+  claim every sign: Int {
+    result.shows(sign)
+      == (sheets[index].shows(sign) or review_phrases.any(place => place.shows(sign, sheets)))
+  }
+
   cards = review_phrases.flat_map(place => place.phrase_in(sheets).cards)
   signs = cards.map(card => card.sign) + sheets[index].signs()
   Outline { signs, review_size: sheets[index].review_size }
@@ -203,6 +261,7 @@ fn line_of(row: [Tile], phrases: [Phrase], sources: [Text], sheet: Sheet) -> Lin
   proved require is_a_run(row, phrases)
   claim identical(result.tiles, row)
   claim holds_one_phrase(result, phrases) and opens_only_cut_ends(result, phrases)
+  claim names_its_source(result, sheet, sources)
 
   first = row[0]
   phrase = phrases[first.phrase]

@@ -4,6 +4,7 @@
 // wrapping cards can't slide a cue onto another sign.
 import json { Json }
 import ./cue { Cue }
+import ./soundness { uses_in_phrase }
 
 // One use of a sign. `sign` is the sign's id in the book.
 pub data Card { key id: Int, sign: Int, cues: List<Cue> = [] }
@@ -95,6 +96,25 @@ pub fn Phrase.remove_card(edit self, id: Int) {
   claim @cards == (old @cards).filter(card => card.id != id)
 
   @cards.retain(card => card.id != id)
+}
+
+// A copy that has this id, and whose cards have the ones after it.
+pub fn Phrase.renumbered(self, id: Int) -> Phrase {
+  claim are_same(result, self) and result.translation == @translation and result.review == @review
+  claim every other: Int {
+    uses_in_phrase(result, other) == Int(id <= other <= id + @cards.size)
+  }
+
+  var cards = List<Card>()
+  for at, card in @cards {
+    invariant every other: Int {
+      cards.count(each => each.id == other) == Int(id < other <= id + at)
+    }
+
+    cards.push(Card { ..card, id: id + 1 + at })
+  }
+
+  Phrase { ..self, id, cards }
 }
 
 pub fn Phrase.has_cue_worded(self, words: Str) -> Bool {

@@ -6,6 +6,7 @@
 import ./cue { Cue }
 import ./line { Line }
 import ./phrase { Phrase }
+import ./sheet { Sheet }
 import ./tiles { Tile, are_in_order, follows, is_placed }
 
 // Whether these are the cards of one phrase from some point on, with none skipped.
@@ -34,6 +35,18 @@ pub spec fn holds_one_phrase(line: Line, phrases: [Phrase]) -> Bool {
   is_named_right
     and line.is_review() == (index == phrases.size - 1)
     and line.has_heading() == (line.tiles[0].position == 0)
+}
+
+// Whether a line of one of the sheet's own phrases has the sheet's size of cards and names no other
+// sheet, and a review phrase's has small cards and its own name from `sources`.
+pub spec fn names_its_source(line: Line, sheet: Sheet, sources: [Text]) -> Bool {
+  first = line.tiles.first() else return false
+  :phrase(_, _, source) = line.setting.section else return true
+  if first.phrase < sheet.phrases.size {
+    source is none and line.setting.card_size == sheet.card_size
+  } else {
+    source == sources.get(first.phrase - sheet.phrases.size) and line.setting.card_size == :small
+  }
 }
 
 // Whether a bar's end is open just where the next card of the phrase is off the line and has its

@@ -8,13 +8,15 @@ pub data Outline { signs: List<Int>, review_size: Size }
 
 pub fn Outline.shows(self, sign: Int) -> Bool { @signs.has(sign) }
 
-pub spec fn has_no_repeats(signs: [Int]) -> Bool {
-  every later in 0..signs.size {
-    every earlier in 0..later { signs[earlier] != signs[later] }
+pub spec fn has_no_repeats<T: Equal>(items: [T]) -> Bool {
+  every later in 0..items.size {
+    every earlier in 0..later { items[earlier] != items[later] }
   }
 }
 
-spec fn is_taught(sign: Int, sheets: [Outline]) -> Bool { sheets.any(sheet => sheet.shows(sign)) }
+pub spec fn is_taught(sign: Int, sheets: [Outline]) -> Bool {
+  sheets.any(sheet => sheet.shows(sign))
+}
 
 pub fn review_for(sheet: Outline, earlier: [Outline], learned: Set<Int>) -> List<Int> {
   claim every sign in result { is_taught(sign, earlier) and not sheet.shows(sign) }
@@ -81,6 +83,11 @@ fn send_to_back(edit queue: List<Int>, signs: [Int]) {
   moved = Set.of(signs)
   queue.retain(sign => not moved.has(sign))
   for at, sign in signs {
+    invariant every other: Int {
+      queue.has(other)
+        == if signs.has(other) { not signs[at..].has(other) } else { (old queue).has(other) }
+    }
+
     if not signs[at + 1..].has(sign) { queue.push(sign) }
   }
 }

@@ -10,7 +10,7 @@ const nod = Cue.of(:head_nod)
 // What each sheet reviews, with room for two phrases.
 fn reviewed(book: Book) -> List<Text> {
   sheets = book.sheets.map(sheet => Sheet { ..sheet, review_phrases: 2 })
-  review_phrases_of(sheets).map(places => {
+  review_phrases_of(sheets, sheets.size - 1).map(places => {
     places
       .map(place => labels(book, place.phrase_in(sheets).cards.map(card => card.sign)))
       .join(",")
@@ -75,7 +75,7 @@ fn spelled(phrase: Phrase) -> Text {
 test "phrases set to First go ahead, and then those that have waited longest" (seed: u64) {
   var rng = random.new(seed), shown = List<Text>(), latest = Map<Text, Place>()
   sheets = random_sheets(edit rng)
-  for index, chosen in review_phrases_of(sheets) {
+  for index, chosen in review_phrases_of(sheets, sheets.size - 1) {
     own = sheets[index].phrases.map(spelled)
     var due = latest.keys().filter(words => {
       words != "" and not own.has(words) and latest[words].phrase_in(sheets).review != :left_out
