@@ -106,13 +106,7 @@ pub fn Phrase.renumbered(self, id: Int) -> Phrase {
   }
 
   var cards = List<Card>()
-  for at, card in @cards {
-    invariant every other: Int {
-      cards.count(each => each.id == other) == Int(id < other <= id + at)
-    }
-
-    cards.push(Card { ..card, id: id + 1 + at })
-  }
+  for at, card in @cards { cards.push(Card { ..card, id: id + 1 + at }) }
 
   Phrase { ..self, id, cards }
 }

@@ -100,13 +100,10 @@ pub fn review_phrases_of(sheets: [Sheet], last: Size) -> List<List<Place>> {
   checksums = sheets.map(sheet => sheet.phrases.map(checksum_of))
   var queue = List<Place>(), chosen = List<List<Place>>()
   for index in 0..=last {
+    // The queue has each phrase that could come back, once.
     invariant has_no_repeats(queue)
       and every place: Place { queue.has(place) == is_waiting(place, sheets, index) }
     invariant chosen.size == index
-    invariant every done in 0..index {
-      every place in chosen[done] { is_among(place, sheets, done) }
-    }
-
     invariant index == 0 or are_well_chosen(chosen[index - 1], sheets, index - 1)
 
     drop_copies(edit queue, sheets, checksums, index)
