@@ -37,6 +37,7 @@ pub view PrintOptions(has_gaps: Bool) {
     <label>
       "Review strip"
       <select
+        name="review-strip"
         value={family.sheet.review_size}
         on.change={family.change_sheet(it => it.review_size = value)}
       >

@@ -5,7 +5,7 @@ import ../steps { open_with, saved_book }
 with test_tabs
 
 fn shown_size(tab: BrowserTab) -> List<Text> {
-  tab.texts(css("option[value=\"{tab.value("Review strip")}\"]"))
+  tab.texts(css("[name=review-strip] option[value=\"{tab.value("Review strip")}\"]"))
 }
 
 test "the menu shows whatever size the open sheet's strip has" {
