@@ -141,8 +141,8 @@ pub fn Book.add_phrase(edit self, sheet_id: Int) -> Int {
   id
 }
 
-// Adds a copy of a phrase to the end of a sheet. Its cards get ids of their own, so no gap that was
-// chosen for the original's is chosen for them.
+// Adds a ticked copy of a phrase to the end of a sheet. Its cards get ids of their own, so no gap
+// that was chosen for the original's is chosen for them.
 pub fn Book.reuse_phrase(edit self, sheet_id: Int, phrase_id: Int) {
   claim if is_sound(old self) { is_sound(self) }
   claim identical(@signs, old @signs) and @sheets.size == old @sheets.size
@@ -162,7 +162,7 @@ pub fn Book.reuse_phrase(edit self, sheet_id: Int, phrase_id: Int) {
   index = @sheets.find_where(sheet => sheet.id == sheet_id) else return
   reused = @sheets[from].phrases[at].renumbered(@next_id)
   @next_id += 1 + reused.cards.size
-  @sheets[index].put_last(reused)
+  @sheets[index].put_last(Phrase { ..reused, is_practiced: true })
 }
 
 // Whether a sheet has gained a copy of `original`, and has lost only a last phrase that had no
@@ -174,6 +174,7 @@ spec fn ends_with_copy(was: Sheet, now: Sheet, original: Phrase) -> Bool {
   are_same(added, original)
     and added.translation == original.translation
     and added.review == original.review
+    and added.is_practiced
     and identical(
       now.phrases[..now.phrases.size - 1],
       was.phrases[..was.phrases.size - Int(had_blank)],

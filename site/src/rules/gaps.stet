@@ -1,4 +1,4 @@
-// What the practice sheet leaves out. It only blanks things, and never moves them.
+// The practice sheet's gaps. They only blank things, and never move them.
 import json { Json }
 import ./sign { Sign }
 import ./tiles { Tile }

@@ -1,5 +1,4 @@
-// Lays a sheet out on pages. The full sheet and the practice sheet are drawn from one layout, so
-// either can be checked against the other card for card.
+// Lays a sheet out on pages. practice.stet does that for the full sheet and the practice sheet.
 import ./book { Book }
 import ./cue { Cue }
 import ./gaps { Gaps }
@@ -53,7 +52,8 @@ spec fn is_due(sign: Int, book: Book, index: Size, review_phrases: [Place]) -> B
     and any earlier in 0..index { book.sheets[earlier].shows(sign) }
 }
 
-pub fn lay_out(book: Book, index: Size) -> Layout {
+// `left_off` has the positions of the sheet's own phrases that aren't to be printed.
+pub fn lay_out(book: Book, index: Size, left_off: [Size] = []) -> Layout {
   require index < book.sheets.size
 
   // A review phrase is an earlier sheet's phrase, and isn't the same as any other on this sheet.
@@ -66,7 +66,9 @@ pub fn lay_out(book: Book, index: Size) -> Layout {
   // The sheet's own cards come in the order entered, then its review phrases', then its review
   // strip, and nothing else.
   claim result.tiles().map(tile => tile.card)
-    == book.sheets[index].cards() + returning.flat_map(phrase => phrase.cards) + result.strip
+    == emptied_at(left_off, book.sheets[index].phrases).flat_map(phrase => phrase.cards)
+      + returning.flat_map(phrase => phrase.cards)
+      + result.strip
   claim reminds_at_first_use(result.tiles(), book.learned())
   claim reminds_once(result.tiles(), book.learned())
 
@@ -116,8 +118,12 @@ pub fn lay_out(book: Book, index: Size) -> Layout {
   review_phrases = chosen[index]
   earlier = phrases_at(review_phrases, book.sheets)
   sources = review_phrases.map(place => Text(book.sheets[place.sheet].name()))
-  phrases = in_printed_order(sheet, earlier, strip)
-  tiles = tiles_of(phrases, book.learned())
+  phrases = in_printed_order(sheet.phrases, earlier, strip)
+
+  // A phrase that's left off still takes a number, but has no tiles. So it takes no reminder from a
+  // card that is printed.
+  printed = in_printed_order(emptied_at(left_off, sheet.phrases), earlier, strip)
+  tiles = tiles_of(printed, book.learned())
   pages = pages_of(lines_of(tiles, phrases, sources, sheet, book), sheet, book)
   Layout { pages, review_phrases, strip }
 }
@@ -128,13 +134,21 @@ fn phrases_at(places: [Place], sheets: [Sheet]) -> List<Phrase> {
   places.map(place => copy place.phrase_in(sheets))
 }
 
-// The strip goes last, as if it were a phrase, so its unfamiliar signs get their reminders too.
-fn in_printed_order(sheet: Sheet, review_phrases: [Phrase], strip: [Card]) -> List<Phrase> {
-  claim identical(result, sheet.phrases + review_phrases + [Phrase { id: 0, cards: strip }])
-  claim result.flat_map(phrase => phrase.cards)
-    == sheet.cards() + review_phrases.flat_map(phrase => phrase.cards) + strip
+fn emptied_at(positions: [Size], phrases: [Phrase]) -> List<Phrase> {
+  List.filled_by(phrases.size, at => {
+    if positions.has(at) { Phrase { ..phrases[at], cards: [] } } else { phrases[at] }
+  })
+}
 
-  sheet.phrases + review_phrases + [Phrase { id: 0, cards: strip }]
+// The strip goes last, as if it were a phrase, so its unfamiliar signs get their reminders too.
+fn in_printed_order(own: [Phrase], review_phrases: [Phrase], strip: [Card]) -> List<Phrase> {
+  claim identical(result, own + review_phrases + [Phrase { id: 0, cards: strip }])
+  claim result.flat_map(phrase => phrase.cards)
+    == own.flat_map(phrase => phrase.cards)
+      + review_phrases.flat_map(phrase => phrase.cards)
+      + strip
+
+  own + review_phrases + [Phrase { id: 0, cards: strip }]
 }
 
 fn lines_of(

@@ -24,6 +24,7 @@ pub data Phrase {
   cards: List<Card> = [],
   translation: Text = "",
   review: ReviewChoice = :in_turn,
+  is_practiced: Bool = true,  // Whether it's ticked, and so is on its own sheet's practice sheet.
 }
 
 pub Phrase is Json
