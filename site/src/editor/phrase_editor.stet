@@ -51,6 +51,15 @@ pub view PhraseEditor(phrase: Phrase, number: Int) {
           for choice in ReviewChoice.all { <option value={choice.name}>{choice.label}</option> }
         </select>
       </label>
+      <label>
+        <input
+          type="checkbox"
+          aria-label="On the practice sheet: phrase {number}"
+          checked={phrase.is_practiced}
+          on.change={family.change_phrase(id, it => it.is_practiced = checked)}
+        />
+        "On the practice sheet"
+      </label>
     </footer>
   </article>
 }

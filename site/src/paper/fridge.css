@@ -25,7 +25,8 @@
   padding: 1.75rem clamp(0.75rem, 2.5vw, 2.5rem) 3rem;
 }
 
-.nothing-yet {
+.nothing-yet,
+.all-left-off {
   display: grid;
   place-items: center;
   aspect-ratio: 1;
@@ -60,7 +61,8 @@
 @media print {
   .fridge { background: none }
 
-  .controls { display: none }
+  .controls,
+  .all-left-off { display: none }
 
   .door {
     display: block;

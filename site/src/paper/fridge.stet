@@ -2,7 +2,7 @@
 import icons { Icon }
 import widgets/tabs
 import ../family
-import ../rules/layout { lay_out }
+import ../rules/practice { lay_out_both }
 import ./pages { Pages }
 import ./print_options { PrintOptions }
 
@@ -14,8 +14,13 @@ table Printout | label: Str {
 
 var printout = Printout.full
 
-live layout = lay_out(family.book, family.sheet_index)
-live page_count = @layout.pages.size * if @printout == :both { 2 } else { 1 }
+live layouts = lay_out_both(family.book, family.sheet_index)
+
+live page_count = match @printout {
+  :full => @layouts.full.pages.size
+  :practice => @layouts.practice.pages.size
+  :both => @layouts.full.pages.size + @layouts.practice.pages.size
+}
 
 pub view Fridge() {
   <section class="fridge" aria-label="Preview">
@@ -34,24 +39,29 @@ pub view Fridge() {
         if @page_count == 0 { "Print" } else { "Print {@page_count.with_noun("page", "pages")}" }
       </button>
       <PrintOptions has_gaps={@printout != :full}/>
-      if @printout != :full and @layout.keeps_a_label(family.sheet.gaps, family.book) {
+      if @printout != :full and @layouts.practice.keeps_a_label(family.sheet.gaps, family.book) {
         <small class="kept-labels">
           "A reminder box keeps its label while it has nothing else to show, so add a sketch or a note to make it a gap."
         </small>
       }
-      if @printout != :full and @layout.wants_a_sketch(family.book) {
+      if @printout != :full and @layouts.practice.wants_a_sketch(family.book) {
         <small class="kept-labels">
           "A learned sign in the review strip keeps its label while it has nothing drawn, and a sketch would let it be a gap."
         </small>
       }
     </div>
     <tabs.Panel id="printout" class="door">
-      if @layout.pages.is_empty() {
+      if @layouts.full.pages.is_empty() {
         <p class="nothing-yet">"Your sheet will appear here once a phrase has a sign in it."</p>
       }
-      if @printout != :practice { <Pages layout={@layout} version={:full}/> }
+      if @printout != :practice { <Pages layout={@layouts.full} version={:full}/> }
       if @printout != :full {
-        <Pages layout={@layout} version={:practice(family.sheet.gaps)}/>
+        <Pages layout={@layouts.practice} version={:practice(family.sheet.gaps)}/>
+        if @layouts.practice.pages.is_empty() and not @layouts.full.pages.is_empty() {
+          <p class="all-left-off">
+            "Every phrase is left off the practice sheet. Tick “On the practice sheet” to bring one back."
+          </p>
+        }
       }
     </tabs.Panel>
   </section>
