@@ -187,6 +187,7 @@ fn expected(
   var readings = List<Reading>(), seen = Set<Int>()
   own = sheet.phrases.filter(each => not each.cards.is_empty())
   for number, phrase in own + reviewed(book) + [strip] {
+    if is_practice and number < own.size and not phrase.is_practiced { continue }
     is_review = phrase.id == strip.id
     credit = if number < own.size { "" } else { " Review, from Untitled sheet" }
     translation = if pattern == :translations { "gap" } else { phrase.translation }
@@ -244,16 +245,23 @@ fn expected(
 
 fn expect_as_entered(tab: BrowserTab, book: Book, is_practice: Bool) {
   tiles = tiles_on(tab)
+  own = book.sheets[1].phrases.filter(phrase => phrase.is_practiced or not is_practice)
   expect tiles.size
-    == book.sheets[1].cards().size
+    == own.sum(phrase => phrase.cards.size)
       + reviewed(book).sum(phrase => phrase.cards.size)
       + lay_out(book, 1).strip.size
   wanted = expected(book, is_practice, tiles, tab.bounding_boxes(css(".page")))
   for i, reading in read_paper(tab, tiles) { expect reading == wanted[i] }
 }
 
-fn expect_both_versions(seed: Int, review_phrases: PhraseCount) {
-  book = random_book(seed, Pattern.all[seed % Pattern.all.size], review_phrases)
+fn expect_both_versions(seed: Int, review_phrases: PhraseCount, unticks: Bool = false) {
+  var book = random_book(seed, Pattern.all[seed % Pattern.all.size], review_phrases)
+  if unticks {
+    for edit sheet in book.sheets {
+      for at, edit phrase in sheet.phrases { phrase.is_practiced = (seed + at) % 2 == 0 }
+    }
+  }
+
   expect reviewed(book).is_empty() == (review_phrases == 0)
   tab = open_with(book)
   for is_practice in [false, true] {
@@ -273,4 +281,9 @@ test "both versions of a random sheet read back as they were entered" {
 test "so do its review phrases" {
   set_time_limit(3m)
   expect_both_versions(each(20..30), 3)
+}
+
+test "so do both versions when every other phrase is unticked" {
+  set_time_limit(3m)
+  expect_both_versions(each(30..40), 3, unticks: true)
 }
