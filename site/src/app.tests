@@ -63,3 +63,18 @@ test "so can one whose sheets have six phrases each, and all review three more" 
   tab.click("Reuse a phrase")
   expect tab.count(role(:menuitem)) == 99 * 6
 }
+
+test "so can one that leaves a phrase off every practice sheet" {
+  set_time_limit(2m)
+  var book = large_book(6)
+  for edit sheet in book.sheets {
+    sheet.review_phrases = 3
+    sheet.phrases[0].is_practiced = false
+  }
+
+  tab = open_with(book)
+  tab.click(role(:tab, "Both"))
+  tab.type("Translation of phrase 2", "More, please")
+  expect tab.texts(css(".practice h3"))[0] == "2 More, please"
+  expect tab.count(css(".practice .credit")) == 3 and tab.count(css(".practice .review .tile")) == 6
+}

@@ -52,8 +52,8 @@ spec fn is_due(sign: Int, book: Book, index: Size, review_phrases: [Place]) -> B
     and any earlier in 0..index { book.sheets[earlier].shows(sign) }
 }
 
-// `left_off` has the positions of the sheet's own phrases that aren't to be printed.
-pub fn lay_out(book: Book, index: Size, left_off: [Size] = []) -> Layout {
+// The full sheet.
+pub fn lay_out(book: Book, index: Size) -> Layout {
   require index < book.sheets.size
 
   // A review phrase is an earlier sheet's phrase, and isn't the same as any other on this sheet.
@@ -66,9 +66,7 @@ pub fn lay_out(book: Book, index: Size, left_off: [Size] = []) -> Layout {
   // The sheet's own cards come in the order entered, then its review phrases', then its review
   // strip, and nothing else.
   claim result.tiles().map(tile => tile.card)
-    == emptied_at(left_off, book.sheets[index].phrases).flat_map(phrase => phrase.cards)
-      + returning.flat_map(phrase => phrase.cards)
-      + result.strip
+    == book.sheets[index].cards() + returning.flat_map(phrase => phrase.cards) + result.strip
   claim reminds_at_first_use(result.tiles(), book.learned())
   claim reminds_once(result.tiles(), book.learned())
 
@@ -112,10 +110,23 @@ pub fn lay_out(book: Book, index: Size, left_off: [Size] = []) -> Layout {
     }
   }
 
-  sheet = book.sheets[index]
   chosen = review_phrases_of(book.sheets, index)
   strip = strip_of(outlines_of(book, index, chosen), index, book.learned())
-  review_phrases = chosen[index]
+  arrange(book, index, chosen[index], strip, left_off: [])
+}
+
+// Puts a sheet on pages once its review has been chosen. `left_off` has the positions of its own
+// phrases that aren't to be printed.
+pub fn arrange(
+  book: Book,
+  index: Size,
+  review_phrases: [Place],
+  strip: [Card],
+  left_off: [Size],
+) -> Layout {
+  require index < book.sheets.size
+
+  sheet = book.sheets[index]
   earlier = phrases_at(review_phrases, book.sheets)
   sources = review_phrases.map(place => Text(book.sheets[place.sheet].name()))
   phrases = in_printed_order(sheet.phrases, earlier, strip)

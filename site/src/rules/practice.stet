@@ -1,7 +1,7 @@
 // Lays out both versions of a sheet. The practice sheet leaves off the phrases that are unticked,
 // and the rest keep their numbers, so either can be checked against the other.
 import ./book { Book }
-import ./layout { Layout, lay_out }
+import ./layout { Layout, arrange, lay_out }
 import ./phrase { Phrase }
 import ./sheet { Sheet }
 
@@ -14,7 +14,12 @@ pub fn lay_out_both(book: Book, index: Size) -> Layouts {
   ticked = all_ticked(book)
   left_off = unticked_positions(book.sheets[index].phrases)
   full = lay_out(ticked, index)
-  practice = if left_off.is_empty() { full } else { lay_out(ticked, index, left_off: left_off) }
+  practice = if left_off.is_empty() {
+    full
+  } else {
+    arrange(ticked, index, full.review_phrases, full.strip, left_off)
+  }
+
   Layouts { full, practice }
 }
 
