@@ -115,6 +115,32 @@ pub fn lay_out(book: Book, index: Size) -> Layout {
   arrange(book, index, chosen[index], strip, left_off: [])
 }
 
+// The cards of each phrase that isn't at one of these positions.
+pub spec fn cards_except(positions: [Size], phrases: [Phrase]) -> [Card] {
+  last = phrases.last() else return []
+  before = cards_except(positions, phrases[..phrases.size - 1])
+  if positions.has(phrases.size - 1) { before } else { before + last.cards }
+}
+
+// Whether a layout's lines keep the rules for headings and cues that `lay_out` claims.
+pub spec fn reads_well(layout: Layout, book: Book, index: Size) -> Bool {
+  sheet = book.sheets.get(index) else return false
+  places = layout.review_phrases
+  if not (every place in places { is_among(place, book.sheets, index) }) { return false }
+  returning = places.map(place => book.sheets[place.sheet].phrases[place.phrase])
+  sections = sheet.phrases + returning + [Phrase { id: 0, cards: layout.strip }]
+  names = places.map(place => book.sheets[place.sheet].name())
+  lines = layout.lines()
+  (every line in lines { holds_one_phrase(line, sections) })
+    and (every line in lines { names_its_source(line, sheet, names) })
+    and (every line in lines { opens_only_cut_ends(line, sections) })
+    and (lines.is_empty() or lines[0].has_heading())
+    and (every i in 1..lines.size { heads_a_new_phrase(lines[i - 1], lines[i]) })
+    and every i in 1..lines.size {
+      every cue: Cue { is_joined_up(lines[i - 1], lines[i], cue) }
+    }
+}
+
 // Puts a sheet on pages once its review has been chosen. `left_off` has the positions of its own
 // phrases that aren't to be printed.
 pub fn arrange(
@@ -125,6 +151,16 @@ pub fn arrange(
   left_off: [Size],
 ) -> Layout {
   require index < book.sheets.size
+  proved require every place in review_phrases { is_among(place, book.sheets, index) }
+  claim identical(result.review_phrases, review_phrases) and identical(result.strip, strip)
+  spec own = book.sheets[index].phrases
+  spec returning = review_phrases.map(place => book.sheets[place.sheet].phrases[place.phrase])
+  claim result.tiles().map(tile => tile.card)
+    == cards_except(left_off, own) + returning.flat_map(phrase => phrase.cards) + strip
+  claim every tile in result.tiles() { tile.phrase >= own.size or not left_off.has(tile.phrase) }
+  claim reminds_at_first_use(result.tiles(), book.learned())
+  claim reminds_once(result.tiles(), book.learned())
+  claim reads_well(result, book, index)
 
   sheet = book.sheets[index]
   earlier = phrases_at(review_phrases, book.sheets)
@@ -146,9 +182,20 @@ fn phrases_at(places: [Place], sheets: [Sheet]) -> List<Phrase> {
 }
 
 fn emptied_at(positions: [Size], phrases: [Phrase]) -> List<Phrase> {
-  List.filled_by(phrases.size, at => {
-    if positions.has(at) { Phrase { ..phrases[at], cards: [] } } else { phrases[at] }
-  })
+  claim result.flat_map(phrase => phrase.cards) == cards_except(positions, phrases)
+  claim positions.size > 0 or identical(result, phrases)
+  claim result.size == phrases.size and every at in 0..phrases.size {
+    if positions.has(at) { result[at].cards.size == 0 } else { identical(result[at], phrases[at]) }
+  }
+
+  var emptied = List<Phrase>()
+  for at, phrase in phrases {
+    invariant emptied.flat_map(each => each.cards) == cards_except(positions, phrases[..at])
+
+    emptied.push(if positions.has(at) { Phrase { ..phrase, cards: [] } } else { phrase })
+  }
+
+  emptied
 }
 
 // The strip goes last, as if it were a phrase, so its unfamiliar signs get their reminders too.

@@ -1,14 +1,46 @@
 // Lays out both versions of a sheet. The practice sheet leaves off the phrases that are unticked,
 // and the rest keep their numbers, so either can be checked against the other.
 import ./book { Book }
-import ./layout { Layout, arrange, lay_out }
+import ./layout { Layout, arrange, cards_except, lay_out, reads_well }
 import ./phrase { Phrase }
 import ./sheet { Sheet }
+import ./tiles { reminds_at_first_use, reminds_once }
 
 pub data Layouts { full: Layout, practice: Layout }
 
 pub fn lay_out_both(book: Book, index: Size) -> Layouts {
   require index < book.sheets.size
+  claim identical(result.full, lay_out(all_ticked(book), index))
+
+  // The practice sheet has the ticked phrases in order, and then the full sheet's review.
+  spec own = book.sheets[index].phrases
+  spec places = result.full.review_phrases
+  spec returning = places.map(place => book.sheets[place.sheet].phrases[place.phrase])
+  claim result.practice.review_phrases == places and result.practice.strip == result.full.strip
+  claim result.practice.tiles().map(tile => tile.card)
+    == own.filter(phrase => phrase.is_practiced).flat_map(phrase => phrase.cards)
+      + returning.flat_map(phrase => phrase.cards)
+      + result.full.strip
+  claim every tile in result.practice.tiles() {
+    tile.phrase >= own.size or own[tile.phrase].is_practiced
+  }
+
+  // A phrase has the same number and translation on both.
+  spec lines = result.practice.lines()
+  claim every line in lines {
+    every other in result.full.lines() {
+      if line.tiles.first()?.phrase == other.tiles.first()?.phrase {
+        line.setting.section == other.setting.section
+      }
+    }
+  }
+
+  // Leaving a phrase off never leaves the family without help for a sign that's still printed.
+  claim reminds_at_first_use(result.practice.tiles(), book.learned())
+  claim reminds_once(result.practice.tiles(), book.learned())
+
+  // Its headings and its cues keep the full sheet's rules.
+  claim reads_well(result.practice, all_ticked(book), index)
 
   // The layout is never shown a tick, so none can affect the full sheet or another sheet.
   ticked = all_ticked(book)
@@ -20,10 +52,64 @@ pub fn lay_out_both(book: Book, index: Size) -> Layouts {
     arrange(ticked, index, full.review_phrases, full.strip, left_off)
   }
 
+  proof has_ticked_cards(book.sheets[index].phrases, ticked.sheets[index].phrases, left_off)
+  proof flat_map_same(
+    full.review_phrases.map(place => book.sheets[place.sheet].phrases[place.phrase]),
+    phrase => phrase.cards,
+    full.review_phrases.map(place => ticked.sheets[place.sheet].phrases[place.phrase]),
+    phrase => phrase.cards,
+  )
+  prove if left_off.is_empty() {
+    ticked.sheets[index].cards()
+      == book.sheets[index].phrases
+        .filter(phrase => phrase.is_practiced)
+        .flat_map(phrase => phrase.cards)
+  }
+
   Layouts { full, practice }
 }
 
+// Emptying the unticked phrases leaves the cards of the ticked ones.
+proof fn has_ticked_cards(own: [Phrase], ticked: [Phrase], left_off: [Size]) {
+  require ticked.size == own.size,
+    every at in 0..own.size { identical(ticked[at].cards, own[at].cards) }
+  require every at in 0..own.size { left_off.has(at) == not own[at].is_practiced }
+  claim cards_except(left_off, ticked)
+    == own.filter(phrase => phrase.is_practiced).flat_map(phrase => phrase.cards)
+
+  if own.size > 0 {
+    has_ticked_cards(own[..own.size - 1], ticked[..own.size - 1], left_off)
+  }
+}
+
+// Whether two books are the same but for their ticks.
+spec fn differ_only_in_ticks(a: Book, b: Book) -> Bool {
+  identical(Book { ..a, sheets: b.sheets }, b)
+    and a.sheets.size == b.sheets.size
+    and every i, sheet in a.sheets {
+      others = b.sheets[i].phrases
+      identical(Sheet { ..sheet, phrases: others }, b.sheets[i])
+        and sheet.phrases.size == others.size
+        and every at, phrase in sheet.phrases {
+          identical(Phrase { ..phrase, is_practiced: others[at].is_practiced }, others[at])
+        }
+    }
+}
+
+// No tick changes a full sheet, or any practice sheet but its own.
+pub proof fn ticks_change_nothing_else(a: Book, b: Book, index: Size) {
+  require index < a.sheets.size, differ_only_in_ticks(a, b)
+  claim if lay_out_both(a, index) returns was and lay_out_both(b, index) returns now {
+    identical(now.full, was.full)
+      and if identical(a.sheets[index], b.sheets[index]) { identical(now.practice, was.practice) }
+  }
+
+  prove identical(all_ticked(a), all_ticked(b))
+}
+
 fn all_ticked(book: Book) -> Book {
+  claim differ_only_in_ticks(book, result)
+
   Book {
     ..book,
     sheets: book.sheets.map(sheet => Sheet {
@@ -34,6 +120,8 @@ fn all_ticked(book: Book) -> Book {
 }
 
 fn unticked_positions(phrases: [Phrase]) -> List<Size> {
+  claim every at in 0..phrases.size { result.has(at) == not phrases[at].is_practiced }
+
   var positions = List<Size>()
   for at, phrase in phrases {
     if not phrase.is_practiced { positions.push(at) }

@@ -100,6 +100,7 @@ pub spec fn differ_only_at(was: [Sheet], now: [Sheet], sheet: Int, phrase: Int) 
         after.id == before.id
           and after.translation == before.translation
           and after.review == before.review
+          and after.is_practiced == before.is_practiced
           and ((s == sheet and p == phrase) or after.cards == before.cards)
       }
   }
