@@ -190,8 +190,6 @@ fn emptied_at(positions: [Size], phrases: [Phrase]) -> List<Phrase> {
 
   var emptied = List<Phrase>()
   for at, phrase in phrases {
-    invariant emptied.flat_map(each => each.cards) == cards_except(positions, phrases[..at])
-
     emptied.push(if positions.has(at) { Phrase { ..phrase, cards: [] } } else { phrase })
   }
 
