@@ -57,6 +57,16 @@ pub fn printed_cues(tab: BrowserTab) -> List<Text> {
   })
 }
 
+// Each bar's row, counted up from the cards by how far above them it's really drawn. It takes every
+// row to be as tall as that bar, with a little space beneath.
+pub fn rows_of_bars(tab: BrowserTab) -> List<Int> {
+  tiles = tab.bounding_boxes(css(".tile"))
+  tab.bounding_boxes(css(".page .bar")).map(bar => {
+    below = tiles.first_where(tile => tile.y > bar.y) else panic("nothing is below a bar")
+    ((below.y - bar.y) / (bar.height * 74.0 / 64.0) - 1.0).round().to_int() else panic("no row")
+  })
+}
+
 pub fn add_cue(tab: BrowserTab, phrase: Int, words: Str) {
   tab.click("Add a facial cue to phrase {phrase}")
   tab.click(role(:menuitem, words))

@@ -1,0 +1,69 @@
+// A blank bar has only its row to say which cue it is, so rows are measured here from the paper.
+import test_tabs { BrowserTab, css, role }
+import ../rules/cue { Cue, Face }
+import ../rules/phrase { Phrase, Span }
+import ../rules/samples { book_of }
+import ../steps { open_sheet, open_with, printed_cues, printed_phrases, review_up_to, rows_of_bars }
+
+with test_tabs
+
+const today = "TODAY YOU WANT GO PARK PLAY"
+
+fn cover(edit phrase: Phrase, face: Face, first: Size, last: Size) {
+  phrase.stretch_cue(Cue.of(face), none, Span { first, last })
+}
+
+// The labels that a reader finds under each row of bars, from the lowest row up.
+fn read_rows(tab: BrowserTab) -> List<Text> {
+  var found = List<Text>()
+  rows = rows_of_bars(tab)
+  for i, bar in printed_cues(tab) {
+    while found.size <= rows[i] { found.push("") }
+    found[rows[i]].add(bar.cut(':').1 else "")
+  }
+
+  found.map(labels => Text(labels.trim()))
+}
+
+fn blank_the_cues(tab: BrowserTab) {
+  tab.click(role(:tab, "Practice"))
+  tab.type("Leave gaps for", "Facial cues")
+  expect tab.texts(css(".page .bar")).all(words => words == "gap")
+}
+
+test "two cues that a line break cuts don't swap rows, on either version or in review" {
+  var book = book_of([today, ""])
+  (book.sheets[0].title, book.sheets[1].title) = ("Park", "Later")
+  cover(edit book.sheets[0].phrases[0], :head_nod, 2, 5)
+  cover(edit book.sheets[0].phrases[0], :brows_up, 0, 3)
+  tab = open_with(book)
+  if each(false, true) { review_up_to(tab, "Later", 1) } else { open_sheet(tab, "Park") }
+  expect printed_phrases(tab) == ["TODAY YOU WANT", "GO PARK PLAY"]
+  expect read_rows(tab) == ["TODAY YOU WANT GO", "WANT GO PARK PLAY"]
+  blank_the_cues(tab)
+  expect read_rows(tab) == ["TODAY YOU WANT GO", "WANT GO PARK PLAY"]
+}
+
+test "a cue keeps its row over eight lines and a page break, and the pages fit their paper" {
+  labels = List.filled_by(24, i => "S{i + 1}")
+  var book = book_of([labels.join(" ")])
+  cover(edit book.sheets[0].phrases[0], :head_nod, 2, 23)
+  cover(edit book.sheets[0].phrases[0], :brows_up, 0, 21)
+  tab = open_with(book)
+  expect printed_phrases(tab).size == 8 and tab.is_enabled("Print 2 pages")
+  expect read_rows(tab) == [labels[..22].join(" "), labels[2..].join(" ")]
+
+  // 254 mm is 960 pixels.
+  tab.set_printing(true)
+  expect tab.bounding_boxes(css(".printed")).map(page => page.height.round()) == [960.0, 960.0]
+}
+
+test "a cue keeps its row even if that leaves an empty one beneath it" {
+  var book = book_of([today])
+  cover(edit book.sheets[0].phrases[0], :brows_up, 0, 1)
+  cover(edit book.sheets[0].phrases[0], :head_nod, 1, 4)
+  tab = open_with(book)
+  expect read_rows(tab) == ["TODAY YOU", "YOU WANT GO PARK"]
+  blank_the_cues(tab)
+  expect read_rows(tab) == ["TODAY YOU", "YOU WANT GO PARK"]
+}
