@@ -9,7 +9,7 @@ import ../rules/layout { lay_out }
 import ../rules/phrase { Card, Phrase, Span }
 import ../rules/samples { book_of }
 import ../rules/sheet { CardSize, PhraseCount, Sheet }
-import ../steps { open_with }
+import ../steps { open_with, rows_of_bars }
 
 with test_tabs
 
@@ -254,6 +254,25 @@ fn expect_as_entered(tab: BrowserTab, book: Book, is_practice: Bool) {
   for i, reading in read_paper(tab, tiles) { expect reading == wanted[i] }
 }
 
+// The bars that one line leaves open go on in the same rows of the next.
+fn expect_rows_kept(tab: BrowserTab) {
+  bars = pieces(tab, ".bar")
+  if bars.is_empty() { return }
+  (rows, tiles) = (rows_of_bars(tab), tiles_on(tab))
+  (open_before, open_after) = (pieces(tab, ".open-before"), pieces(tab, ".open-after"))
+  var cut = List<(Int, Int, Text)>(), resumed = List<(Int, Int, Text)>()
+
+  // A break is known by how many cards come before it.
+  for i, bar in bars {
+    first = tiles.count(tile => tile.y < bar.box.y)
+    next = first + tiles.count(tile => is_level(tile, tiles[first]))
+    if open_after.has(bar) { cut.push((next, rows[i], bar.text)) }
+    if open_before.has(bar) { resumed.push((first, rows[i], bar.text)) }
+  }
+
+  expect cut.sorted() == resumed.sorted()
+}
+
 fn expect_both_versions(seed: Int, review_phrases: PhraseCount, unticks: Bool = false) {
   var book = random_book(seed, Pattern.all[seed % Pattern.all.size], review_phrases)
   if unticks {
@@ -268,6 +287,7 @@ fn expect_both_versions(seed: Int, review_phrases: PhraseCount, unticks: Bool = 
     if is_practice { tab.click(role(:tab, "Practice")) }
     tab.set_printing(true)
     expect_as_entered(tab, book, is_practice)
+    expect_rows_kept(tab)
     tab.set_printing(false)
   }
 }

@@ -6,7 +6,7 @@ import ./line { Line, Section, Setting }
 import ./measures { card_gap, page_width }
 import ./phrase { Card, Phrase }
 import ./reading {
-  heads_a_new_phrase, holds_one_phrase, is_a_run, is_joined_up, names_its_source,
+  heads_a_new_phrase, holds_one_phrase, is_a_run, is_joined_up, keeps_its_lanes, names_its_source,
   opens_only_cut_ends,
 }
 import ./review { Outline, has_no_repeats, is_taught, review_for }
@@ -87,6 +87,9 @@ pub fn lay_out(book: Book, index: Size) -> Layout {
     every cue: Cue { is_joined_up(lines[i - 1], lines[i], cue) }
   }
 
+  // It goes on in the same lane, so even a blank bar reads as covering just its own signs.
+  claim every i in 1..lines.size { keeps_its_lanes(lines[i - 1], lines[i]) }
+
   // The strip has signs that are due, once each and with no cues. It's only short if it has them
   // all.
   spec reviewed = result.strip.map(card => card.sign)
@@ -136,6 +139,7 @@ pub spec fn reads_well(layout: Layout, book: Book, index: Size) -> Bool {
     and (every line in lines { opens_only_cut_ends(line, sections) })
     and (lines.is_empty() or lines[0].has_heading())
     and (every i in 1..lines.size { heads_a_new_phrase(lines[i - 1], lines[i]) })
+    and (every i in 1..lines.size { keeps_its_lanes(lines[i - 1], lines[i]) })
     and every i in 1..lines.size {
       every cue: Cue { is_joined_up(lines[i - 1], lines[i], cue) }
     }
@@ -223,6 +227,7 @@ fn lines_of(
   claim every line in result { names_its_source(line, sheet, sources) }
   claim result.is_empty() or result[0].has_heading()
   claim every i in 1..result.size { heads_a_new_phrase(result[i - 1], result[i]) }
+  claim every i in 1..result.size { keeps_its_lanes(result[i - 1], result[i]) }
   claim every i in 1..result.size {
     every cue: Cue { is_joined_up(result[i - 1], result[i], cue) }
   }

@@ -79,6 +79,18 @@ pub spec fn is_joined_up(above: Line, below: Line, cue: Cue) -> Bool {
     and below.bars.any(bar => bar.cue == cue and below.is_open_before(bar)) == is_cut
 }
 
+// Whether a reader who follows an open bar along its lane, over this break, comes to the same cue,
+// and finds that cue in no other lane. A blank bar has nothing else to go by.
+pub spec fn keeps_its_lanes(above: Line, below: Line) -> Bool {
+  every cut in above.bars {
+    every rest in below.bars {
+      if above.is_open_after(cut) and below.is_open_before(rest) {
+        (cut.lane == rest.lane) == (cut.cue == rest.cue)
+      }
+    }
+  }
+}
+
 // A row stays in one phrase if no card after its first begins a phrase.
 pub proof fn row_is_a_run(row: [Tile], start: Int, tiles: [Tile], phrases: [Phrase]) {
   require row.size > 0, 0 <= start, start + row.size <= tiles.size, are_in_order(tiles, phrases)
