@@ -94,6 +94,12 @@ h3:has(.credit) {
   text-wrap: wrap;
 }
 
+/* It holds the bars above it in their rows. */
+.empty-lane {
+  grid-column: 1;
+  height: calc(74 * var(--u));
+}
+
 .bar {
   --face-size: calc(52 * var(--u));
   --left-point: 0px;

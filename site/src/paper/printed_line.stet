@@ -21,6 +21,9 @@ pub view PrintedLine(line: Line, version: Version, is_at_top: Bool) {
       />
     }
     <div class="layers">
+      for lane in 0..line.lane_count() if not line.bars.any(bar => bar.lane == lane) {
+        <div class="empty-lane" style.grid-row={line.lane_count() - lane}></div>
+      }
       for i, bar in line.bars key i {
         <CueBar bar={bar} line={line} is_blank={version.blanks(:cues)}/>
       }

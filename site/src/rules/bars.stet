@@ -1,4 +1,5 @@
-// The bars that show cues over one line of cards.
+// The bars that show cues over cards. They get their lanes over a whole phrase, before it's cut
+// into lines, so no break can move one to another lane.
 import ./cue { Cue }
 import ./phrase { Card, Span, cues_of, runs_of }
 
@@ -37,24 +38,102 @@ pub spec fn are_apart(bars: [Bar]) -> Bool {
   }
 }
 
+// Whether a cue never changes lanes from one card to the next.
+pub spec fn are_level(bars: [Bar]) -> Bool {
+  every a in bars {
+    every b in bars {
+      a.cue != b.cue
+        or a.lane == b.lane
+        or a.span.last + 1 < b.span.first
+        or b.span.last + 1 < a.span.first
+    }
+  }
+}
+
+pub spec fn are_drawn_over(bars: [Bar], cards: [Card]) -> Bool {
+  cover_exactly(bars, cards) and are_apart(bars) and are_level(bars)
+}
+
+// Whether each part lies along one of the bars, in its lane, if the parts' cards begin at `start`.
+pub spec fn are_parts_of(parts: [Bar], bars: [Bar], start: Int) -> Bool {
+  every part in parts {
+    bars.any(bar => {
+      bar.cue == part.cue
+        and bar.lane == part.lane
+        and bar.span.first <= start + part.span.first
+        and start + part.span.last <= bar.span.last
+    })
+  }
+}
+
+// Whether the parts stay within a line, and leave out nothing that's over it.
+spec fn are_all_over(parts: [Bar], bars: [Bar], line: Span) -> Bool {
+  (every part in parts { line.first + part.span.last <= line.last }) and every bar in bars {
+    every i in line.first..=line.last {
+      if bar.span.has(i) {
+        parts.any(part => part.cue == bar.cue and part.span.has(i - line.first))
+      }
+    }
+  }
+}
+
 pub fn bars_over(cards: [Card]) -> List<Bar> {
-  claim cover_exactly(result, cards)
-  claim are_apart(result)
+  claim are_drawn_over(result, cards)
 
   var bars = List<Bar>()
-  for cue in cues_of(cards) { add_bars(edit bars, cards, cue) }
+  cues = cues_of(cards)
+  for done, cue in cues {
+    invariant every bar in bars { cues[..done].has(bar.cue) }
+
+    add_bars(edit bars, cards, cue)
+  }
 
   bars
 }
 
+// What's over the cards in `line`, with positions counted from its first.
+pub fn cut_to(bars: [Bar], line: Span) -> List<Bar> {
+  claim are_parts_of(result, bars, line.first) and are_all_over(result, bars, line)
+  claim if are_apart(bars) { are_apart(result) }
+
+  var parts = List<Bar>()
+  for bar in bars {
+    (first, last) = (max(bar.span.first, line.first), min(bar.span.last, line.last))
+    if first <= last {
+      parts.push(Bar { ..bar, span: Span { first: first - line.first, last: last - line.first } })
+    }
+  }
+
+  parts
+}
+
+// Cutting the bars along with their cards leaves each card under just its own.
+pub proof fn parts_cover_exactly(
+  parts: [Bar],
+  row: [Card],
+  bars: [Bar],
+  cards: [Card],
+  line: Span,
+) {
+  require cover_exactly(bars, cards),
+    line.last < cards.size,
+    row == cards[line.first..line.last + 1]
+  require are_parts_of(parts, bars, line.first), are_all_over(parts, bars, line)
+  claim cover_exactly(parts, row)
+}
+
 fn add_bars(edit bars: List<Bar>, cards: [Card], cue: Cue) {
-  proved require cover_no_more(bars, cards) and are_apart(bars)
-  claim cover_no_more(bars, cards) and are_apart(bars) and show_all_of(bars, cards, cue)
+  proved require cover_no_more(bars, cards) and are_apart(bars) and are_level(bars)
+  proved require every bar in bars { bar.cue != cue }
+  claim cover_no_more(bars, cards) and are_apart(bars) and are_level(bars)
+  claim show_all_of(bars, cards, cue)
   claim every bar in old bars { bars.has(bar) }
+  claim every bar in bars { bar.cue == cue or (old bars).has(bar) }
 
   runs = runs_of(cards, cue)
   for done, span in runs {
     invariant every i in 0..done { bars.any(bar => bar.cue == cue and bar.span == runs[i]) }
+    invariant every bar in bars { bar.cue != cue or runs[..done].has(bar.span) }
 
     bars.push(Bar { cue, span, lane: lane_above(bars, span) })
   }

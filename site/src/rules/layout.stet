@@ -1,10 +1,11 @@
 // Lays a sheet out on pages. practice.stet does that for the full sheet and the practice sheet.
+import ./bars { Bar, are_drawn_over, are_parts_of, bars_over, cut_to, parts_cover_exactly }
 import ./book { Book }
 import ./cue { Cue }
 import ./gaps { Gaps }
 import ./line { Line, Section, Setting }
 import ./measures { card_gap, page_width }
-import ./phrase { Card, Phrase }
+import ./phrase { Card, Phrase, Span }
 import ./reading {
   heads_a_new_phrase, holds_one_phrase, is_a_run, is_joined_up, keeps_its_lanes, names_its_source,
   opens_only_cut_ends,
@@ -233,13 +234,21 @@ fn lines_of(
   }
 
   rows = rows_of(tiles, phrases, sheet, book)
+  bars = phrases.map(phrase => bars_over(phrase.cards))
   var lines = List<Line>()
-  for row in rows { lines.push(line_of(row, phrases, sources, sheet)) }
+  for row in rows {
+    lines.push(line_of(row, bars[row[0].phrase], phrases, sources, sheet))
+  }
+
   proof flat_map_same(lines, line => line.tiles, rows, row => row)
   prove every i in 1..lines.size {
     every cue: Cue { is_joined_up(lines[i - 1], lines[i], cue) }
   } by {
     reading.neighbors_join_up(lines[i - 1], lines[i], phrases, cue)
+  }
+
+  prove every i in 1..lines.size { keeps_its_lanes(lines[i - 1], lines[i]) } by {
+    reading.neighbors_keep_lanes(lines[i - 1], lines[i], phrases, bars[rows[i][0].phrase])
   }
 
   lines
@@ -331,10 +340,10 @@ fn fit_down(line: Line, lines: [Line], room: Int, book: Book) -> Fit {
   Fit { size, needs: if whole <= room { max(size, whole) } else { size } }
 }
 
-// `sources` has a sheet's name for each review phrase.
-fn line_of(row: [Tile], phrases: [Phrase], sources: [Text], sheet: Sheet) -> Line {
-  proved require is_a_run(row, phrases)
-  claim identical(result.tiles, row)
+// `bars` are those of the row's whole phrase. `sources` has a sheet's name for each review phrase.
+fn line_of(row: [Tile], bars: [Bar], phrases: [Phrase], sources: [Text], sheet: Sheet) -> Line {
+  proved require is_a_run(row, phrases) and are_drawn_over(bars, phrases[row[0].phrase].cards)
+  claim identical(result.tiles, row) and are_parts_of(result.bars, bars, row[0].position)
   claim holds_one_phrase(result, phrases) and opens_only_cut_ends(result, phrases)
   claim names_its_source(result, sheet, sources)
 
@@ -343,7 +352,10 @@ fn line_of(row: [Tile], phrases: [Phrase], sources: [Text], sheet: Sheet) -> Lin
 
   // A phrase that has no cards yet isn't printed, so it doesn't take a number.
   number = phrases[..first.phrase].count(each => not each.cards.is_empty()) + 1
-  Line(row, Setting {
+  span = Span { first: first.position, last: first.position + row.size - 1 }
+  parts = cut_to(bars, span)
+  proof parts_cover_exactly(parts, row.map(tile => tile.card), bars, phrase.cards, span)
+  Line(row, parts, Setting {
     section: if first.phrase == phrases.size - 1 {
       :review
     } else {

@@ -34,6 +34,15 @@ test "a cue that's cut by a line break is left open on both sides of it" {
     == [(Span { first: 0, last: 0 }, true, false)]
 }
 
+test "a line leaves room for a lane that's empty on it" {
+  var book = book_of(["A A A A A A A"], learned: "A")
+  bare = lay_out(book, 0).lines()[1].height(book)
+  book.sheets[0].phrases[0].stretch_cue(Cue.of(:brows_up), none, Span { first: 0, last: 1 })
+  book.sheets[0].phrases[0].stretch_cue(Cue.of(:head_nod), none, Span { first: 1, last: 6 })
+  below = lay_out(book, 0).lines()[1]
+  expect below.bars.map(bar => bar.lane) == [1] and below.height(book) == bare + 2 * 74
+}
+
 test "a phrase moves to the next page whole" {
   book = book_of(["A,B,C,D,E F G H"])
   expect signs_by_line(book) == [["A", "B", "C", "D"], ["E F G", "H"]]

@@ -1,6 +1,6 @@
 // One printed line, with all of its layers: a heading, the cues' bars, the cards and their
 // meanings.
-import ./bars { Bar, are_apart, bars_over, cover_exactly }
+import ./bars { Bar, are_apart, cover_exactly }
 import ./book { Book }
 import ./cue { Cue }
 import ./measures
@@ -31,10 +31,11 @@ pub type Line {
 }
   claim cover_exactly(@bars, @tiles.map(tile => tile.card)) and are_apart(@bars)
 
-pub fn Line.new(take tiles: List<Tile>, take setting: Setting) -> Line {
-  claim result.tiles == tiles and result.setting == setting
+pub fn Line.new(take tiles: List<Tile>, take bars: List<Bar>, take setting: Setting) -> Line {
+  proved require cover_exactly(bars, tiles.map(tile => tile.card)) and are_apart(bars)
+  claim result.tiles == tiles and result.bars == bars and result.setting == setting
 
-  Line { bars: bars_over(tiles.map(tile => tile.card)), tiles, setting }
+  Line { tiles, bars, setting }
 }
 
 pub fn Line.has_heading(self) -> Bool { @tiles.first()?.position == 0 }
@@ -81,7 +82,7 @@ fn Line.heading_height(self, is_repeated: Bool) -> Size {
 }
 
 fn Line.lanes_height(self, widths: [Size]) -> Size {
-  var heights = List.filled(@lane_count(), Size(0))
+  var heights = List.filled(@lane_count(), Size(measures.lane_height))
   for bar in @bars {
     height = measures.bar_height(bar.cue, widths[bar.span.first..bar.span.last + 1].sum())
     heights[bar.lane] = max(heights[bar.lane], height)

@@ -59,9 +59,12 @@ pub fn meaning_height(sign: Sign, width: Size) -> Size {
   if sign.meaning.is_blank() { 0 } else { meaning_font.height_of(sign.meaning, width) + 8 }
 }
 
+// A lane is at least this tall, even one that's empty on its line.
+pub const lane_height = 74
+
 // A bar's face and its end marks take some of its width.
 pub fn bar_height(cue: Cue, width: Size) -> Size {
-  max(cue_font.height_of(cue.words, max(width - 85, 1)) + 8, 64) + 10
+  max(cue_font.height_of(cue.words, max(width - 85, 1)) + 18, lane_height)
 }
 
 // This includes the space above the heading, and leaves room beside it for the phrase's number.

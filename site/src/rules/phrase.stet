@@ -149,6 +149,8 @@ pub fn cues_of(cards: [Card]) -> List<Cue> {
     every cue in card.cues { result.has(cue) }
   }
 
+  claim every later in 0..result.size { not result[..later].has(result[later]) }
+
   var found = List<Cue>()
   for card in cards {
     for cue in card.cues {
@@ -165,7 +167,9 @@ pub fn runs_of(cards: [Card], cue: Cue) -> List<Span> {
   claim every i in 0..cards.size { cards[i].cues.has(cue) == result.any(run => run.has(i)) }
 
   // Runs that touch are one run.
-  claim every i in 1..result.size { result[i - 1].last + 1 < result[i].first }
+  claim every later in 0..result.size {
+    every earlier in 0..later { result[earlier].last + 1 < result[later].first }
+  }
 
   var runs = List<Span>()
   for i, card in cards {

@@ -3,6 +3,7 @@
 //
 // `phrases` is a sheet's own phrases, then its review phrases, and then its review strip as if it
 // were one more.
+import ./bars { Bar, are_drawn_over, are_parts_of }
 import ./cue { Cue }
 import ./line { Line }
 import ./phrase { Phrase }
@@ -105,4 +106,15 @@ pub proof fn neighbors_join_up(above: Line, below: Line, phrases: [Phrase], cue:
   require is_a_run(below.tiles, phrases), opens_only_cut_ends(below, phrases)
   require follows(above.tiles[above.tiles.size - 1], below.tiles[0], phrases)
   claim is_joined_up(above, below, cue)
+}
+
+// Both lines' bars are cut from their phrase's, where a cue is level and has its lane to itself.
+pub proof fn neighbors_keep_lanes(above: Line, below: Line, phrases: [Phrase], bars: [Bar]) {
+  require is_a_run(above.tiles, phrases), opens_only_cut_ends(above, phrases)
+  require is_a_run(below.tiles, phrases), opens_only_cut_ends(below, phrases)
+  require follows(above.tiles[above.tiles.size - 1], below.tiles[0], phrases)
+  require are_drawn_over(bars, phrases[below.tiles[0].phrase].cards)
+  require are_parts_of(below.bars, bars, below.tiles[0].position)
+  require below.has_heading() or are_parts_of(above.bars, bars, above.tiles[0].position)
+  claim keeps_its_lanes(above, below)
 }
