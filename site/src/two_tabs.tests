@@ -1,5 +1,6 @@
 // No tab saves over work from another tab that it hasn't shown.
 import json
+import random
 import test_tabs { BrowserTab, css, open_tab }
 import ./family
 import ./rules/book { Book }
@@ -83,5 +84,85 @@ test "once storage has been full, a tab only saves again if no other has saved s
   } else {
     add_signs(a, 1, "EAT")
     expect saved_sheets(b) == ["Meals: YOU WANT MILK MORE EAT"] and warning(a) == ""
+  }
+}
+
+test "a tab doesn't start saving again when the other undoes its change" {
+  (a, b) = (open_with(one_sheet("Meals", "YOU")), open_tab("/"))
+  add_with_no_room(a, "MORE")
+  add_signs(b, 1, "WANT")
+  b.click("Undo")
+  add_signs(a, 1, "EAT")
+  expect saved_sheets(b) == ["Meals: YOU"] and b.is_enabled("Redo")
+  expect cards(a) == "YOU MORE EAT" and warning(a).contains("Another tab")
+}
+
+type Step = add | undo | redo
+
+// Undo and Redo are only pressed if they're on offer.
+fn take_step(tab: BrowserTab, step: Step, label: Str) {
+  match step {
+    :add => add_signs(tab, 1, label)
+    :undo => if tab.is_enabled("Undo") { tab.click("Undo") }
+    :redo => if tab.is_enabled("Redo") { tab.click("Redo") }
+  }
+}
+
+test "nothing that a tab does erases a save that it wasn't told of" {
+  set_time_limit(2m)
+  tab = open_with(one_sheet("Meals", "YOU"))
+  add_signs(tab, 1, "WANT")
+  var theirs = saved_book(tab)
+  tab.set_storage_full(each(false, true))
+  for label in ["MORE", "MILK"] { add_signs(tab, 1, label) }
+  tab.click("Undo")
+  tab.set_storage_full(false)
+  bath = theirs.add_sheet()
+  theirs.change_sheet(bath, sheet => sheet.title = "Bath")
+  tab.store(:unsent, "book", json.encode(theirs), is_heard: false)
+  for step in [each(Step.all), :undo, :undo, :redo] {
+    take_step(tab, step, "EAT")
+    expect saved_sheets(tab).last() == "Bath: "
+  }
+}
+
+// What a tab's changes have come to.
+type Standing = saved | unsaved | overtaken
+
+// A run takes some seconds, so the seeds are listed and not generated.
+test "whatever two tabs do, each only saves over a book that it has shown" {
+  set_time_limit(3m)
+  var rng = random.new(each(0..6))
+  tabs = [open_with(one_sheet("Meals", "A")), open_tab("/")]
+  var standings = [Standing.saved, Standing.saved]
+  for number in 0..25 {
+    turn = rng.below(2)
+    (tab, other) = (tabs[turn], tabs[1 - turn])
+    (was_saved, was_shown, other_showed) = (saved_book(tab), cards(tab), cards(other))
+    if standings[turn] == :overtaken and rng.chance(0.3) {
+      tab.reload()
+      standings[turn] = :saved
+    } else {
+      has_room = rng.chance(0.7)
+      tab.set_storage_full(not has_room)
+      take_step(tab, Step.all[rng.below(Step.all.size)], "S{number}")
+      tab.set_storage_full(false)
+      if standings[turn] != :overtaken and cards(tab) != was_shown {
+        standings[turn] = if has_room or warning(tab) == "" { :saved } else { :unsaved }
+      }
+    }
+
+    has_saved = saved_book(tab) != was_saved
+    expect standings[turn] == :saved or not has_saved
+    if standings[1 - turn] != :saved {
+      expect cards(other) == other_showed
+      if has_saved { standings[1 - turn] = :overtaken }
+    }
+
+    for i, standing in standings {
+      expect standing != :saved or saved_sheets(tab) == ["Meals: {cards(tabs[i])}"]
+      expect (warning(tabs[i]) == "") == (standing == :saved)
+      expect warning(tabs[i]).contains("Another tab") == (standing == :overtaken)
+    }
   }
 }
