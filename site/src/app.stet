@@ -101,7 +101,12 @@ view Page() {
 }
 
 view Trouble() {
-  if family.has_save_failed {
+  if family.is_overtaken {
+    <p class="trouble" role="alert">
+      "This browser couldn't save your changes, and another tab has changed the book since. "
+      "Nothing more will be saved here, so download a backup and reload."
+    </p>
+  } else if family.has_save_failed {
     <p class="trouble" role="alert">
       "This browser couldn't save your changes. Download a backup before you leave."
     </p>

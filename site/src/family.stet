@@ -23,12 +23,22 @@ live saved = storage.slot(
   on.outside_change: forget_history(),
 )
 
+// The slot stops following other tabs once a save has failed.
+live other_tabs = storage.watch(book_key, on.outside_change: catch_up())
+
 live chosen_sheet = storage.slot("chosen-sheet", 0, area: :tab)
 
 var history = undo.History<Snapshot>.new(max_steps: 100)
 var last_field = ""
 
-pub live book = @saved.value
+// What stayed saved when this tab's latest save failed.
+var text_at_failure: Text? = none
+
+// If another tab saves after that, this one goes on with a book of its own, which is never saved.
+var own_book: Book? = none
+
+pub live book = @own_book else @saved.value
+pub live is_overtaken = @own_book is not none
 pub live is_unreadable = @saved.is_unreadable
 pub live has_read_a_book = @saved.found is not none
 pub live has_save_failed = @saved.has_failed
@@ -84,18 +94,34 @@ pub fn open_sheet(id: Int) { @chosen_sheet.set(id) }
 // Every change to the book goes through here. Changes that are made in one visit to a `field`, such
 // as the letters of a title, are undone together.
 pub fn change<R: Owned>(make_change: pure fn(edit Book) -> R, field: Str = "") -> R {
-  before = snapshot()
-
   // The sheet that's in view has to stay there, even if it stops being the latest.
-  if @chosen_sheet.value != before.sheet { open_sheet(before.sheet) }
-  set_aside_if_repeated()
-  answer = @saved.change(it => it.apply(make_change))
+  if @chosen_sheet.value != @sheet.id { open_sheet(@sheet.id) }
+  catch_up()
+  before = snapshot()
+  answer = save(it => it.apply(make_change))
   if @book != before.book {
     if field.is_empty() or field != @last_field { @history.record(before) }
     @last_field = field
   }
 
   answer
+}
+
+fn save<R: Owned>(make_change: pure fn(edit Book) -> R) -> R {
+  if edit @own_book is some(own) { return make_change(edit own) }
+  set_aside_if_repeated()
+  answer = @saved.change(make_change)
+  if @saved.has_failed { @text_at_failure = Storage.get(:unsent, book_key) }
+  answer
+}
+
+// Looks for another tab's save. That's done before each of this tab's too, since news can be late.
+fn catch_up() {
+  if not @saved.has_failed {
+    @saved.read_again()
+  } else if @own_book is none and Storage.get(:unsent, book_key) != @text_at_failure {
+    @own_book = @saved.value
+  }
 }
 
 pub fn replace_book(other: Book) {
@@ -127,11 +153,13 @@ fn field_of(id: Int, field: Str) -> Text {
 pub fn leave_field() { @last_field = "" }
 
 pub fn step_back() {
+  catch_up()
   var now = snapshot()
   if @history.undo(edit now) { go_to(now) }
 }
 
 pub fn step_forward() {
+  catch_up()
   var now = snapshot()
   if @history.redo(edit now) { go_to(now) }
 }
@@ -139,8 +167,7 @@ pub fn step_forward() {
 fn snapshot() -> Snapshot { Snapshot { book: @book, sheet: @sheet.id } }
 
 fn go_to(moment: Snapshot) {
-  set_aside_if_repeated()
-  @saved.set(moment.book)
+  save(it => it = copy moment.book)
   open_sheet(moment.sheet)
   @last_field = ""
 }

@@ -51,7 +51,7 @@ test "undoing a backup that was too large to keep doesn't erase another tab's sh
   (a, b) = (open_with(one_sheet("Meals", "YOU WANT MILK")), open_tab("/"))
   open_backup(a, json.encode(large).bytes)
   a.click("Replace our book")
-  expect warning(a).contains("couldn't save") and not warning(a).contains("Another tab")
+  expect warning(a).contains("couldn't save") and not warning(a).contains("another tab")
 
   add_bath(b)
   expect cards(a) == "GO"
@@ -62,8 +62,8 @@ test "undoing a backup that was too large to keep doesn't erase another tab's sh
   for (button, shown) in [("Undo", "YOU WANT MILK"), ("Redo", "GO")] {
     a.click(button)
     expect saved_sheets(b) == meals_and_bath and cards(a) == shown
-    expect warning(a).contains("Another tab has changed the book")
-    expect warning(a).contains("Download a backup") and warning(a).contains("reload")
+    expect warning(a).contains("another tab has changed the book")
+    expect warning(a).contains("download a backup and reload")
   }
 
   a.reload()
@@ -94,7 +94,7 @@ test "a tab doesn't start saving again when the other undoes its change" {
   b.click("Undo")
   add_signs(a, 1, "EAT")
   expect saved_sheets(b) == ["Meals: YOU"] and b.is_enabled("Redo")
-  expect cards(a) == "YOU MORE EAT" and warning(a).contains("Another tab")
+  expect cards(a) == "YOU MORE EAT" and warning(a).contains("another tab")
 }
 
 type Step = add | undo | redo
@@ -162,7 +162,7 @@ test "whatever two tabs do, each only saves over a book that it has shown" {
     for i, standing in standings {
       expect standing != :saved or saved_sheets(tab) == ["Meals: {cards(tabs[i])}"]
       expect (warning(tabs[i]) == "") == (standing == :saved)
-      expect warning(tabs[i]).contains("Another tab") == (standing == :overtaken)
+      expect warning(tabs[i]).contains("another tab") == (standing == :overtaken)
     }
   }
 }
