@@ -1,7 +1,7 @@
 // No tab saves over work from another tab that it hasn't shown.
 import json
 import random
-import test_tabs { BrowserTab, css, open_tab }
+import test_tabs { BrowserTab, css, open_tab, wait }
 import ./family
 import ./rules/book { Book }
 import ./rules/samples { book_of, labels }
@@ -165,4 +165,44 @@ test "whatever two tabs do, each only saves over a book that it has shown" {
       expect warning(tabs[i]).contains("another tab") == (standing == :overtaken)
     }
   }
+}
+
+fn click_if_offered(tab: BrowserTab, button: Str) {
+  if tab.is_visible(button) { tab.click(button) }
+}
+
+fn says_changed(tab: BrowserTab) -> Bool { tab.screen().contains("changed in another tab") }
+
+test "a question about the example can't erase the book that another tab has made since" {
+  (a, b) = (open_tab("/"), open_tab("/"))
+  a.click("WANT is learned")
+  a.click("Start our own book")
+  expect a.is_visible("Start empty")
+  b.click("Start our own book")
+  b.click("Start empty")
+  b.type("Sheet title", "Meals")
+  add_signs(b, 1, "YOU WANT MILK")
+
+  // The family may not be back in the first tab for a while.
+  wait(30s)
+  click_if_offered(a, "Start empty")
+  for tab in [a, b] {
+    expect (tab.value("Sheet title"), cards(tab)) == ("Meals", "YOU WANT MILK")
+  }
+
+  expect says_changed(a) and not says_changed(b)
+}
+
+test "a question about a backup can't erase a sheet that it didn't count, but can be asked afresh" {
+  (a, b) = (open_with(one_sheet("Meals", "YOU WANT MILK")), open_tab("/"))
+  park = json.encode(one_sheet("Park", "GO"))
+  open_backup(a, park.bytes)
+  add_bath(b)
+  click_if_offered(a, "Replace our book")
+  expect saved_sheets(b) == meals_and_bath and says_changed(a)
+
+  open_backup(a, park.bytes)
+  expect a.has_text(css("dialog"), "It takes the place of the 2 sheets and 5 signs here.")
+  a.click("Replace our book")
+  expect saved_sheets(b) == ["Park: GO"] and not says_changed(a)
 }
