@@ -2,6 +2,7 @@
 import json
 import random
 import test_tabs { BrowserTab, css, open_tab, wait }
+import ./example/lessons { example_book }
 import ./family
 import ./rules/book { Book }
 import ./rules/samples { book_of, labels }
@@ -205,4 +206,47 @@ test "a question about a backup can't erase a sheet that it didn't count, but ca
   expect a.has_text(css("dialog"), "It takes the place of the 2 sheets and 5 signs here.")
   a.click("Replace our book")
   expect saved_sheets(b) == ["Park: GO"] and not says_changed(a)
+}
+
+// An example that hasn't been changed is replaced with no question.
+table Replacement | button: Str {
+  unasked         | "Start our own book"
+  start_empty     | "Start empty"
+  backup          | "Replace our book"
+  after_failure   | "Replace our book"
+}
+
+type Meanwhile = nothing | edit_there | edit_and_undo | missed_save
+
+test "however a book is replaced, that only happens to the one that the family agreed to lose" {
+  set_time_limit(3m)
+  (way, meanwhile) = (each(Replacement.all), each(Meanwhile.all))
+
+  // With no question open, only a save that the tab has missed can come in between.
+  if way == :unasked and meanwhile is :edit_there | :edit_and_undo { return }
+  (a, b) = (open_with(example_book()), open_tab("/"))
+  if way == :start_empty {
+    a.click("WANT is learned")
+    a.click("Start our own book")
+  } else if way != :unasked {
+    if way == :after_failure { add_with_no_room(a, "MORE") }
+    open_backup(a, json.encode(one_sheet("Park", "")).bytes)
+  }
+
+  match meanwhile {
+    :nothing => {}
+    :edit_there => add_signs(b, 1, "DUCK")
+    :edit_and_undo => {
+      add_signs(b, 1, "DUCK")
+      b.click("Undo")
+    }
+    :missed_save =>
+      a.store(:unsent, "book", json.encode(one_sheet("Bath", "DUCK")), is_heard: false)
+  }
+
+  before = saved_book(b)
+  click_if_offered(a, way.button)
+  is_refused = meanwhile != :nothing
+  expect (saved_book(b) == before, cards(a) != "", says_changed(a))
+    == (is_refused, is_refused, is_refused)
 }
