@@ -4,10 +4,10 @@ import icons { Icon }
 import json
 import storage
 import uploads
-import widgets/dialog
 import widgets/menus
 import widgets/toasts
 import ./family
+import ./replacing { Question, replace_book }
 import ./rules/book { Book }
 
 pub view BackupButton() {
@@ -63,9 +63,8 @@ action restore(file: File) {
 
   detail =
     "The backup has {contents_of(book)}. It takes the place of the {contents_of(family.book)} here."
-  if await dialog.confirm("Open this backup?", detail: detail, accept: "Replace our book") {
-    family.replace_book(book)
-  }
+  question = Question { title: "Open this backup?", detail, accept: "Replace our book" }
+  _ = await replace_book(book, question)
 }
 
 // No family can use up half of all the ids, and a book that had none left couldn't be added to.

@@ -20,7 +20,7 @@ live saved = storage.slot(
   from_text: read_book,
   area: :unsent,
   shows_notice: false,
-  on.outside_change: forget_history(),
+  on.outside_change: follow_other_tab(),
 )
 
 // The slot stops following other tabs once a save has failed.
@@ -31,10 +31,13 @@ live chosen_sheet = storage.slot("chosen-sheet", 0, area: :tab)
 var history = undo.History<Snapshot>.new(max_steps: 100)
 var last_field = ""
 
-// What stayed saved when this tab's latest save failed.
-var text_at_failure: Text? = none
+// It goes up whenever another tab is found to have changed the book.
+pub var outside_changes = 0
 
-// If another tab saves after that, this one goes on with a book of its own, which is never saved.
+// While this tab's save has failed, this is what was saved when it last looked.
+var known_text: Text? = none
+
+// If another tab saves meanwhile, this one goes on with a book of its own, which is never saved.
 var own_book: Book? = none
 
 pub live book = @own_book else @saved.value
@@ -111,26 +114,31 @@ fn save<R: Owned>(make_change: pure fn(edit Book) -> R) -> R {
   if edit @own_book is some(own) { return make_change(edit own) }
   set_aside_if_repeated()
   answer = @saved.change(make_change)
-  if @saved.has_failed { @text_at_failure = Storage.get(:unsent, book_key) }
+  if @saved.has_failed { @known_text = Storage.get(:unsent, book_key) }
   answer
 }
 
 // Looks for another tab's save. That's done before each of this tab's too, since news can be late.
 fn catch_up() {
-  if not @saved.has_failed {
-    @saved.read_again()
-  } else if @own_book is none and Storage.get(:unsent, book_key) != @text_at_failure {
-    @own_book = @saved.value
-  }
+  if not @saved.has_failed { return @saved.read_again() }
+  text = Storage.get(:unsent, book_key)
+  if text == @known_text { return }
+  @known_text = text
+  @outside_changes += 1
+  @own_book = @book
 }
 
-pub fn replace_book(other: Book) {
+// `since` is what `outside_changes` was when the family saw what they would lose.
+pub fn replace_if_unchanged(other: Book, since: Int) -> Bool {
+  catch_up()
+  if @outside_changes != since { return false }
   change(it => {
     if not other.is_sound() { panic("a book that isn't sound can't be saved") }
     it = copy other
   })
 
   open_sheet(other.sheets.last()?.id else 0)
+  true
 }
 
 pub fn change_sheet(make_change: pure fn(edit Sheet), field: Str = "") {
@@ -172,8 +180,10 @@ fn go_to(moment: Snapshot) {
   @last_field = ""
 }
 
-// Undoing past another tab's change would erase it.
-fn forget_history() {
+fn follow_other_tab() {
+  @outside_changes += 1
+
+  // Undoing past its change would erase it.
   @history.clear()
   @last_field = ""
 }

@@ -1,22 +1,19 @@
 // Says that the example is only an example, for as long as it's the book that's open.
-import widgets/dialog
 import ../family
+import ../replacing { Question, replace_book }
 import ../rules/book { Book }
 import ./lessons { example_book }
 
+const losing_changes = Question {
+  title: "Start with an empty book?",
+  detail: "The example goes, along with the changes you've made to it.",
+  accept: "Start empty",
+}
+
 pub view Welcome() {
   fn start_afresh() {
-    if family.book != example_book() {
-      is_sure = await dialog.confirm(
-        "Start with an empty book?",
-        detail: "The example goes, along with the changes you've made to it.",
-        accept: "Start empty",
-      )
-      if not is_sure { return }
-    }
-
-    family.replace_book(Book.blank())
-    Window.focus("sheet-title")
+    question = if family.book == example_book() { none } else { some(losing_changes) }
+    if await replace_book(Book.blank(), question) { Window.focus("sheet-title") }
   }
 
   <aside class="welcome">
