@@ -1,0 +1,69 @@
+// Opening a sign changes nothing, even by a double click or a double tap.
+import json
+import test_tabs { BrowserTab, css, open_blank_tab, role, wait }
+import ../example/lessons { example_book }
+import ../rules/book { Book }
+import ../rules/samples { book_of }
+import ../steps { saved_book }
+
+with test_tabs
+
+const pad = css(".surface")
+
+type Device = laptop | phone
+
+fn open_on(device: Device, book: Book) -> BrowserTab {
+  tab = open_blank_tab()
+  if device == :phone { tab.add_touch_screen() }
+  if device == :phone { tab.resize(390, 844) } else { tab.resize(1366, 768) }
+  tab.visit("/")
+  tab.store(:unsent, "book", json.encode(book))
+  tab.reload()
+  tab
+}
+
+// Taps a point of the window, whatever is there.
+fn tap_at(tab: BrowserTab, x: F64, y: F64) {
+  page = tab.bounding_box(css("html"))
+  tab.finger_down(css("html"), x - page.x, y - page.y)
+  tab.finger_up()
+}
+
+// A finger doesn't come down in quite the same place twice.
+fn press_twice(tab: BrowserTab, device: Device, label: Str) {
+  card = "Sketch and describe {label}"
+  if device == :laptop { return tab.double_click(card) }
+  tab.focus(card)
+  box = tab.bounding_box(card)
+  (x, y) = (box.x + box.width / 2.0, box.y + box.height / 2.0)
+  tap_at(tab, x, y)
+  wait(200ms)
+  tap_at(tab, x + 9.0, y - 7.0)
+}
+
+test "a double press on a card draws nothing, and a separate press on the pad makes a dot" {
+  (device, label) = each((Device.laptop, "MILK"), (Device.phone, "WANT"))
+  book = book_of(["YOU WANT MORE MILK"])
+  tab = open_on(device, book)
+  press_twice(tab, device, label)
+  expect tab.is_visible(role(:dialog, "The sign {label}")) and saved_book(tab) == book
+  wait(1s)
+  if device == :phone { tab.tap(pad) } else { tab.click(pad) }
+  expect saved_book(tab).signs.values().sum(sign => sign.sketch.marks.size) == 1
+}
+
+fn expect_each_sign_just_opens(device: Device, book: Book) {
+  tab = open_on(device, book)
+  tab.click(role(:tab, "Our signs"))
+  for _, sign in book.signs {
+    wait(1s)
+    press_twice(tab, device, sign.label)
+    expect tab.is_visible(role(:dialog, "The sign {sign.label}")) and saved_book(tab) == book
+    tab.press("escape")
+  }
+}
+
+test "a double click on any of the example's signs changes nothing" {
+  set_time_limit(2m)
+  expect_each_sign_just_opens(:laptop, example_book())
+}
