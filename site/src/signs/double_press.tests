@@ -67,3 +67,28 @@ test "a double click on any of the example's signs changes nothing" {
   set_time_limit(2m)
   expect_each_sign_just_opens(:laptop, example_book())
 }
+
+// The cards fill the window, so some card is under each part of the dialog, and some are beside it.
+test "wherever a card is, a double press just opens it" {
+  set_time_limit(3m)
+  (device, count) = each((Device.laptop, 32), (Device.phone, 12))
+  var book = book_of([List.filled_by(count, i => "S{i}").join(" ")])
+  for _, edit sign in book.signs { sign.sketch.draw(:pen, [(100, 100), (300, 300)]) }
+  expect_each_sign_just_opens(device, book)
+}
+
+test "a press that's soon after, but somewhere else, draws, and so does a double click on the pad" {
+  tab = open_on(:laptop, book_of(["YOU WANT MORE MILK"]))
+  tab.click("Sketch and describe MILK")
+  tab.point_at(pad, 350.0, 350.0)
+  tab.double_click(pad)
+  expect tab.count(css(".surface .pen")) == 2
+}
+
+test "the keyboard works in a dialog that a double click opened" {
+  tab = open_on(:laptop, book_of(["YOU WANT MORE MILK"]))
+  tab.double_click("Sketch and describe MILK")
+  for key in ["space", "right", "space"] { tab.press_in(pad, key) }
+  tab.press_in("Done", "enter")
+  expect tab.count(css(".tile .pen")) == 1 and not tab.is_visible(css("dialog"))
+}
