@@ -22,23 +22,18 @@ fn open_on(device: Device, book: Book) -> BrowserTab {
   tab
 }
 
-// Taps a point of the window, whatever is there.
-fn tap_at(tab: BrowserTab, x: F64, y: F64) {
-  page = tab.bounding_box(css("html"))
-  tab.finger_down(css("html"), x - page.x, y - page.y)
-  tab.finger_up()
-}
-
 // A finger doesn't come down in quite the same place twice.
 fn press_twice(tab: BrowserTab, device: Device, label: Str) {
   card = "Sketch and describe {label}"
   if device == :laptop { return tab.double_click(card) }
   tab.focus(card)
   box = tab.bounding_box(card)
-  (x, y) = (box.x + box.width / 2.0, box.y + box.height / 2.0)
-  tap_at(tab, x, y)
+  tab.tap(card)
   wait(200ms)
-  tap_at(tab, x + 9.0, y - 7.0)
+  dialog = tab.bounding_box(css("dialog"))
+  (x, y) = (box.x + box.width / 2.0 + 9.0, box.y + box.height / 2.0 - 7.0)
+  tab.finger_down(css("dialog"), x - dialog.x, y - dialog.y)
+  tab.finger_up()
 }
 
 test "a double press on a card draws nothing, and a separate press on the pad makes a dot" {

@@ -1,5 +1,7 @@
 // Where a sign is described. Changes are saved as they're made, so closing it never loses any.
+import browser
 import widgets/dialog
+import ../double_press
 import ../family
 import ../rules/book { LabelProblem }
 import ../rules/sign { Sign }
@@ -7,7 +9,10 @@ import ../sketch/pad { SketchPad }
 
 var open_id: Int? = none
 
-pub fn open_sign(id: Int) { @open_id = id }
+pub fn open_sign(id: Int, click: PointerEvent) {
+  double_press.begin(click)
+  @open_id = id
+}
 
 // Another tab may remove the open sign, and after an undo its id may go to a different one.
 task close_if_gone {
@@ -40,7 +45,13 @@ view SignForm(sign: Sign) {
     @open_id = none
   }
 
-  <dialog.Dialog class="sign-dialog" aria-label="The sign {sign.label}" on.close={close()}>
+  <dialog.Dialog
+    class="sign-dialog"
+    aria-label="The sign {sign.label}"
+    on.mount={double_press.guard(element)}
+    on.pointerdown={double_press.note_press(event)}
+    on.close={close()}
+  >
     <form on.submit={if @problem is none { close() } else { Window.focus("sign-label") }}>
       <SketchPad
         sketch={sign.sketch}

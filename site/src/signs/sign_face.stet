@@ -9,7 +9,7 @@ pub view SignFace(sign: Sign) {
   <button
     class="open plain"
     aria-label="Sketch and describe {sign.label}"
-    on.click={open_sign(sign.id)}
+    on.click={open_sign(sign.id, event)}
   >
     if sign.sketch.is_blank() {
       <span class="picture unsketched"><Icon name={icons.pencil}/>"Sketch it"</span>

@@ -1,6 +1,7 @@
 // The pad that a sign is sketched on, with its tools.
 import icons { Icon }
 import extra/undo
+import ../double_press
 import ../rules/geometry { Coordinate, Point, pad_size }
 import ../rules/sketch { Backdrop, Handshape, Sketch, Tool }
 import ./drawing { Drawing }
@@ -130,7 +131,8 @@ view Surface(sketch: Sketch, tool: Tool, on.draw: Sketch) {
   var stroke: Stroke? = none
   var cursor: Point = (pad_size / 2, pad_size / 2)
 
-  live shown = with_stroke(sketch, @stroke)
+  live is_stray = @stroke?.holder is some(:pointer(_)) and double_press.is_left_over
+  live shown = with_stroke(sketch, if @is_stray { none } else { @stroke })
 
   // A second finger, or the side of a hand, doesn't take over the stroke.
   fn begin(holder: Holder, at: Point) {
