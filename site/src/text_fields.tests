@@ -1,6 +1,8 @@
 // The keyboard's undo and redo in a text field are the browser's own.
+import json
 import test_tabs { BrowserTab, css, open_tab }
-import ./steps { open_sheet, saved_book }
+import ./rules/samples { book_of }
+import ./steps { open_backup, open_sheet, open_with, saved_book }
 
 with test_tabs
 
@@ -27,4 +29,63 @@ test "the keyboard's redo doesn't put one sheet's title into another's" {
   expect titles(tab) == ["Meals", "Bath"]
   tab.reload()
   expect tab.texts(css(".sheet-name")) == ["Meals", "Bath"]
+}
+
+table Field   | label: Str                         | is_in_dialog: Bool {
+  sheet_title | "Sheet title"                      | false
+  translation | "Translation of phrase 1"          | false
+  signs       | "Signs to add to phrase 1"         | false
+  sign_label  | "Teacher's label"                  | true
+  meaning     | "Meaning, to print under the card" | true
+  note        | "Reminder of how to sign it"       | true
+}
+
+// The ways that another sheet, phrase and sign can take the place of those in view.
+type Swap = deleted_sheet | backup | undone_backup | other_tabs_backup
+
+fn replace_book(tab: BrowserTab) {
+  open_backup(tab, json.encode(book_of(["C", "D"])).bytes)
+  tab.click("Replace our book")
+}
+
+// The backup's things have the same ids as the book's, as any two books' may.
+test "no field's undo or redo brings in what was typed for something else" {
+  set_time_limit(5m)
+  (field, swap) = (each(Field.all), each(Swap.all))
+  tab = open_with(book_of(["A", "B"]))
+  if swap == :undone_backup { replace_book(tab) }
+  if field.is_in_dialog { tab.click(css(".sign-card .open")) }
+
+  // That leaves the browser something to undo and something to redo.
+  for text in ["Q1", "Q2"] { tab.type(field.label, text) }
+  for key in ["ctrl+z", "ctrl+shift+z"] { tab.press(key) }
+  expect tab.value(field.label) == "Q2"
+  tab.press("ctrl+z")
+  expect tab.value(field.label) != "Q2"
+
+  if field.is_in_dialog and swap != :other_tabs_backup { tab.click("Done") }
+  match swap {
+    :deleted_sheet => tab.click("Delete this sheet")
+    :backup => replace_book(tab)
+    :undone_backup => while tab.is_enabled("Undo") { tab.click("Undo") }
+    :other_tabs_backup => replace_book(open_tab("/"))
+  }
+
+  if field.is_in_dialog and not tab.is_visible(css("dialog")) { tab.click(css(".sign-card .open")) }
+  (text, book) = (tab.value(field.label), saved_book(tab))
+  expect not text.contains("Q")
+  tab.focus(field.label)
+  for key in ["ctrl+y", "ctrl+z", "ctrl+z", "ctrl+z", "ctrl+shift+z", "ctrl+shift+z"] {
+    tab.press(key)
+    expect tab.value(field.label) == text and saved_book(tab) == book
+  }
+}
+
+test "another tab's edit leaves a field its focus and its undo" {
+  (a, b) = (open_with(book_of(["A"])), open_tab("/"))
+  a.type(title, "Meals")
+  b.type("Translation of phrase 1", "Hello")
+  expect a.is_focused(title)
+  a.press("ctrl+z")
+  expect titles(a) == [""]
 }
