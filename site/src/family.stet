@@ -10,9 +10,10 @@ import ./rules/sheet { Sheet }
 import ./rules/sign { Sign }
 
 // Undo goes back to the sheet where the change was made, so that it can be seen.
-data Snapshot { book: Book, sheet: Int }
+data Snapshot { book: Book, edition: Int, sheet: Int }
 
 pub const book_key = "book"
+const edition_key = "edition"
 
 live saved = storage.slot(
   book_key,
@@ -30,6 +31,10 @@ live chosen_sheet = storage.slot("chosen-sheet", 0, area: :tab)
 
 var history = undo.History<Snapshot>.new(max_steps: 100)
 var last_field = ""
+
+// Two books may have the same ids, so this changes whenever one takes the other's place. The browser
+// keeps undo steps for each text field, so a field needs a key that has both this and an id.
+pub var edition = saved_edition()
 
 // It goes up whenever another tab is found to have changed the book.
 pub var outside_changes = 0
@@ -92,15 +97,19 @@ fn set_aside_if_repeated() {
   }
 }
 
+// It's kept beside the book, since a tab couldn't otherwise tell another's edit from a new book.
+fn saved_edition() -> Int { Storage.get(:unsent, edition_key)?.to_int() else 0 }
+
 pub fn open_sheet(id: Int) { @chosen_sheet.set(id) }
 
 // Every change to the book goes through here. Changes that are made in one visit to a `field`, such
 // as the letters of a title, are undone together.
-pub fn change<R: Owned>(make_change: pure fn(edit Book) -> R, field: Str = "") -> R {
+pub fn change<R: Owned>(make_change: pure fn(edit Book) -> R, field: Str = "", is_new_book: Bool = false) -> R {
   // The sheet that's in view has to stay there, even if it stops being the latest.
   if @chosen_sheet.value != @sheet.id { open_sheet(@sheet.id) }
   catch_up()
   before = snapshot()
+  if is_new_book { @edition += 1 }
   answer = save(it => it.apply(make_change))
   if @book != before.book {
     if field.is_empty() or field != @last_field { @history.record(before) }
@@ -113,6 +122,7 @@ pub fn change<R: Owned>(make_change: pure fn(edit Book) -> R, field: Str = "") -
 fn save<R: Owned>(make_change: pure fn(edit Book) -> R) -> R {
   if edit @own_book is some(own) { return make_change(edit own) }
   set_aside_if_repeated()
+  if saved_edition() != @edition { _ = Storage.set(:unsent, edition_key, "{@edition}") }
   answer = @saved.change(make_change)
   if @saved.has_failed { @known_text = Storage.get(:unsent, book_key) }
   answer
@@ -132,10 +142,13 @@ fn catch_up() {
 pub fn replace_if_unchanged(other: Book, since: Int) -> Bool {
   catch_up()
   if @outside_changes != since { return false }
-  change(it => {
-    if not other.is_sound() { panic("a book that isn't sound can't be saved") }
-    it = copy other
-  })
+  change(
+    it => {
+      if not other.is_sound() { panic("a book that isn't sound can't be saved") }
+      it = copy other
+    },
+    is_new_book: true,
+  )
 
   open_sheet(other.sheets.last()?.id else 0)
   true
@@ -172,9 +185,10 @@ pub fn step_forward() {
   if @history.redo(edit now) { go_to(now) }
 }
 
-fn snapshot() -> Snapshot { Snapshot { book: @book, sheet: @sheet.id } }
+fn snapshot() -> Snapshot { Snapshot { book: @book, edition: @edition, sheet: @sheet.id } }
 
 fn go_to(moment: Snapshot) {
+  @edition = moment.edition
   save(it => it = copy moment.book)
   open_sheet(moment.sheet)
   @last_field = ""
@@ -182,6 +196,7 @@ fn go_to(moment: Snapshot) {
 
 fn follow_other_tab() {
   @outside_changes += 1
+  @edition = saved_edition()
 
   // Undoing past its change would erase it.
   @history.clear()

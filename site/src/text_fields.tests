@@ -15,6 +15,7 @@ test "the keyboard's redo doesn't put one sheet's title into another's" {
   (redo, stays_on_bath) = (each("ctrl+shift+z", "ctrl+y"), each(false, true))
   tab = open_tab("/")
   tab.click("Start our own book")
+  expect tab.is_focused(title)
   tab.type(title, "Meals")
   tab.press("ctrl+z")
   expect tab.value(title) == ""

@@ -34,7 +34,7 @@ pub view SheetEditor() {
       on.move={move_phrase(value)}
     >
       view row(phrase) {
-        <PhraseEditor phrase={phrase} number={number_of(phrase)}/>
+        <PhraseEditor key={family.edition} phrase={phrase} number={number_of(phrase)}/>
       }
     </Sortable>
     <div class="more-phrases">
@@ -53,6 +53,7 @@ view Title() {
 
   <header>
     <input
+      key={(family.edition, family.sheet.id)}
       id="sheet-title"
       class="title"
       aria-label="Sheet title"

@@ -16,6 +16,13 @@ task drop_orphans {
   @drafts.retain((id, _) => family.book.has_phrase(id))
 }
 
+// So may any id in another book.
+task drop_with_book {
+  restart on family.edition
+
+  @drafts.clear()
+}
+
 pub view SignField(phrase: Int, number: Int) {
   live typed = Text(@drafts.get(phrase) else "")
 

@@ -23,7 +23,7 @@ task close_if_gone {
 
 pub view SignDialog() {
   if @open_id is some(id) and family.book.signs.get(id) is some(sign) {
-    <SignForm key={id} sign={sign}/>
+    <SignForm key={(family.edition, id)} sign={sign}/>
   }
 }
 
