@@ -90,3 +90,17 @@ test "another tab's edit leaves a field its focus and its undo" {
   a.press("ctrl+z")
   expect titles(a) == [""]
 }
+
+// No other field that Undo changes can be in view while it's pressed.
+test "after the Undo or Redo button, a field's own undo and redo don't repeat its text" {
+  set_time_limit(2m)
+  (field, is_redone) = (each(Field.sheet_title, Field.translation), each(false, true))
+  tab = open_with(book_of(["A"]))
+  tab.type(field.label, "Meals")
+  tab.click("Undo")
+  if is_redone { tab.click("Redo") }
+  before = saved_book(tab)
+  tab.focus(field.label)
+  for key in ["ctrl+z", "ctrl+shift+z"] { tab.press(key) }
+  expect saved_book(tab) == before
+}
