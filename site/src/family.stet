@@ -32,9 +32,13 @@ live chosen_sheet = storage.slot("chosen-sheet", 0, area: :tab)
 var history = undo.History<Snapshot>.new(max_steps: 100)
 var last_field = ""
 
-// Two books may have the same ids, so this changes whenever one takes the other's place. The browser
-// keeps undo steps for each text field, so a field needs a key that has both this and an id.
+// Two books may have the same ids, so this changes whenever one takes the other's place. The
+// browser keeps undo steps for each text field, so a field needs a key that has both this and an
+// id.
 pub var edition = saved_edition()
+
+// Undo and Redo change a field's text under those steps, so one that's in view needs this too.
+pub var jumps = 0
 
 // It goes up whenever another tab is found to have changed the book.
 pub var outside_changes = 0
@@ -104,7 +108,11 @@ pub fn open_sheet(id: Int) { @chosen_sheet.set(id) }
 
 // Every change to the book goes through here. Changes that are made in one visit to a `field`, such
 // as the letters of a title, are undone together.
-pub fn change<R: Owned>(make_change: pure fn(edit Book) -> R, field: Str = "", is_new_book: Bool = false) -> R {
+pub fn change<R: Owned>(
+  make_change: pure fn(edit Book) -> R,
+  field: Str = "",
+  is_new_book: Bool = false,
+) -> R {
   // The sheet that's in view has to stay there, even if it stops being the latest.
   if @chosen_sheet.value != @sheet.id { open_sheet(@sheet.id) }
   catch_up()
@@ -142,13 +150,10 @@ fn catch_up() {
 pub fn replace_if_unchanged(other: Book, since: Int) -> Bool {
   catch_up()
   if @outside_changes != since { return false }
-  change(
-    it => {
-      if not other.is_sound() { panic("a book that isn't sound can't be saved") }
-      it = copy other
-    },
-    is_new_book: true,
-  )
+  change(it => {
+    if not other.is_sound() { panic("a book that isn't sound can't be saved") }
+    it = copy other
+  }, is_new_book: true)
 
   open_sheet(other.sheets.last()?.id else 0)
   true
@@ -185,10 +190,13 @@ pub fn step_forward() {
   if @history.redo(edit now) { go_to(now) }
 }
 
-fn snapshot() -> Snapshot { Snapshot { book: @book, edition: @edition, sheet: @sheet.id } }
+fn snapshot() -> Snapshot {
+  Snapshot { book: @book, edition: @edition, sheet: @sheet.id }
+}
 
 fn go_to(moment: Snapshot) {
   @edition = moment.edition
+  @jumps += 1
   save(it => it = copy moment.book)
   open_sheet(moment.sheet)
   @last_field = ""

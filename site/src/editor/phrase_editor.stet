@@ -15,6 +15,7 @@ pub view PhraseEditor(phrase: Phrase, number: Int) {
     <header>
       <span class="phrase-number">"{number}"</span>
       <input
+        key={family.jumps}
         aria-label="Translation of phrase {number}"
         placeholder="What it means, in your own words"
         maxlength="200"

@@ -53,7 +53,7 @@ view Title() {
 
   <header>
     <input
-      key={(family.edition, family.sheet.id)}
+      key={(family.edition, family.sheet.id, family.jumps)}
       id="sheet-title"
       class="title"
       aria-label="Sheet title"
