@@ -1,5 +1,8 @@
 # Reviews
 
+Five of the seven bugs below have been fixed. The owner has kept the other two, about capitals and
+the pen in high contrast, as limits in README.md, and has left the questions as they are.
+
 ## 2027-01-09, at ede6fb0
 
 I drove the built page in headless Chromium with real mouse and key events, and found three bugs.
