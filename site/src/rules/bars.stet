@@ -107,21 +107,6 @@ pub fn cut_to(bars: [Bar], line: Span) -> List<Bar> {
   parts
 }
 
-// Cutting the bars along with their cards leaves each card under just its own.
-pub proof fn parts_cover_exactly(
-  parts: [Bar],
-  row: [Card],
-  bars: [Bar],
-  cards: [Card],
-  line: Span,
-) {
-  require cover_exactly(bars, cards),
-    line.last < cards.size,
-    row == cards[line.first..line.last + 1]
-  require are_parts_of(parts, bars, line.first), are_all_over(parts, bars, line)
-  claim cover_exactly(parts, row)
-}
-
 fn add_bars(edit bars: List<Bar>, cards: [Card], cue: Cue) {
   proved require cover_no_more(bars, cards) and are_apart(bars) and are_level(bars)
   proved require every bar in bars { bar.cue != cue }

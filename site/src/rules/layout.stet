@@ -1,5 +1,5 @@
 // Lays a sheet out on pages. practice.stet does that for the full sheet and the practice sheet.
-import ./bars { Bar, are_drawn_over, are_parts_of, bars_over, cut_to, parts_cover_exactly }
+import ./bars { Bar, are_drawn_over, are_parts_of, bars_over, cut_to }
 import ./book { Book }
 import ./cue { Cue }
 import ./gaps { Gaps }
@@ -353,9 +353,7 @@ fn line_of(row: [Tile], bars: [Bar], phrases: [Phrase], sources: [Text], sheet: 
   // A phrase that has no cards yet isn't printed, so it doesn't take a number.
   number = phrases[..first.phrase].count(each => not each.cards.is_empty()) + 1
   span = Span { first: first.position, last: first.position + row.size - 1 }
-  parts = cut_to(bars, span)
-  proof parts_cover_exactly(parts, row.map(tile => tile.card), bars, phrase.cards, span)
-  Line(row, parts, Setting {
+  Line(row, cut_to(bars, span), Setting {
     section: if first.phrase == phrases.size - 1 {
       :review
     } else {

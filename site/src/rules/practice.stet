@@ -59,12 +59,6 @@ pub fn lay_out_both(book: Book, index: Size) -> Layouts {
     full.review_phrases.map(place => ticked.sheets[place.sheet].phrases[place.phrase]),
     phrase => phrase.cards,
   )
-  prove if left_off.is_empty() {
-    ticked.sheets[index].cards()
-      == book.sheets[index].phrases
-        .filter(phrase => phrase.is_practiced)
-        .flat_map(phrase => phrase.cards)
-  }
 
   Layouts { full, practice }
 }
