@@ -3,7 +3,9 @@ import test_tabs { BrowserTab, becomes_true, css, open_tab, role }
 import ./example/lessons { example_book }
 import ./rules/samples { book_of }
 import ./rules/sketch { Hand }
-import ./steps { add_signs, cards, open_backup, open_blank, open_with, saved_book, saved_labels }
+import ./steps {
+  add_signs, cards, open_backup, open_blank, open_with, printed_phrases, saved_book, saved_labels,
+}
 
 with test_tabs
 
@@ -250,4 +252,18 @@ test "a book that's damaged while it's open isn't called the example, and is off
   tab.store(:unsent, "book", "damaged")
   expect tab.is_visible(offer) and tab.has_text(css(".trouble"), offer)
   expect cards(tab) == "A" and not tab.has_text(css(".trouble"), "example")
+}
+
+// It has each field that a book has, and each Review choice.
+const every_field: Str = embed "backups/every_field.json"
+
+test "a book is saved and downloaded under the names that it has always had" {
+  tab = open_blank()
+  open_backup(tab, every_field.bytes)
+  tab.click("Replace our book")
+  expect tab.stored(:unsent, "book") == Text(every_field)
+  expect tab.value("Review strip") == "9" and printed_phrases(tab) == ["BATH", "MORE"]
+  tab.click("Backup")
+  tab.click("Download a backup")
+  expect tab.downloads()[0].text() == every_field
 }

@@ -185,3 +185,15 @@ test "each visit to a field is one step to undo, however the field is left" {
 
   expect tab.is_disabled("Undo")
 }
+
+test "Undo goes back exactly 100 steps" {
+  set_time_limit(2m)
+  tab = open_with(book_of(["YOU WANT MILK"]))
+  for _ in 0..101 { tab.click("MILK is learned") }
+  for _ in 0..100 {
+    expect tab.is_enabled("Undo")
+    tab.click("Undo")
+  }
+
+  expect tab.is_disabled("Undo") and saved_book(tab) == book_of(["YOU WANT MILK"], learned: "MILK")
+}

@@ -104,3 +104,13 @@ test "after the Undo or Redo button, a field's own undo and redo don't repeat it
   for key in ["ctrl+z", "ctrl+shift+z"] { tab.press(key) }
   expect saved_book(tab) == before
 }
+
+test "the Undo button leaves labels that aren't added yet, and the keyboard's undo of them" {
+  tab = open_with(book_of(["A"]))
+  tab.click("A is learned")
+  tab.type(Field.signs.label, "DUCK")
+  tab.click("Undo")
+  expect tab.value(Field.signs.label) == "DUCK"
+  tab.press_in(Field.signs.label, "ctrl+z")
+  expect tab.value(Field.signs.label) == ""
+}

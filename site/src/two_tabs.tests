@@ -250,3 +250,17 @@ test "however a book is replaced, that only happens to the one that the family a
   expect (saved_book(b) == before, cards(a) != "", says_changed(a))
     == (is_refused, is_refused, is_refused)
 }
+
+test "an overtaken tab can open a backup and undo that, and saves neither" {
+  (a, b) = (open_with(one_sheet("Meals", "YOU WANT MILK")), open_tab("/"))
+  add_with_no_room(a, "MORE")
+  add_bath(b)
+  expect saved_sheets(b) == meals_and_bath
+
+  open_backup(a, json.encode(one_sheet("Park", "GO")).bytes)
+  a.click("Replace our book")
+  expect a.texts(css(".sheet-name")) == ["Park"] and cards(a) == "GO"
+  expect warning(a).contains("another tab") and saved_sheets(b) == meals_and_bath
+  a.click("Undo")
+  expect cards(a) == "YOU WANT MILK MORE" and saved_sheets(b) == meals_and_bath
+}

@@ -114,3 +114,20 @@ test "long phrases and many sheets fit a phone's screen" {
     and menu.y + menu.height <= 740.0
   expect not tab.overflows_horizontally(role(:menu))
 }
+
+test "labels that weren't added go at a reload, and with the empty phrase that a copy replaces" {
+  field = "Signs to add to phrase 1"
+  var book = book_of(["YOU WANT MILK", ""])
+  (book.sheets[0].title, book.sheets[1].title) = ("Meals", "Bath")
+  tab = open_with(book)
+  tab.type(field, "DUCK")
+  expect tab.value(field) == "DUCK"
+  tab.reload()
+  expect tab.value(field) == ""
+
+  tab.type(field, "DUCK")
+  reuse_called(tab, "YOU WANT MILK")
+  expect tab.count(css(".phrase")) == 1 and cards(tab) == "YOU WANT MILK" and tab.value(field) == ""
+  tab.click("Undo")
+  expect cards(tab) == "" and tab.value(field) == ""
+}

@@ -173,3 +173,10 @@ test "a new phrase doesn't get what was typed for one that was undone" {
   tab.click("Add a phrase")
   expect tab.value("Signs to add to phrase 2") == ""
 }
+
+test "at most eight labels are suggested, shortest first" {
+  tab = open_with(book_of([List.filled_by(10, i => "A" + "B".repeat(9 - i)).join(" ")]))
+  tab.type("Signs to add to phrase 1", "a")
+  expect tab.texts(css("[role=listbox] [role=option]"))
+    == ["A", "AB", "ABB", "ABBB", "ABBBB", "ABBBBB", "ABBBBBB", "ABBBBBBB"]
+}

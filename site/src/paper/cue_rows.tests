@@ -67,3 +67,19 @@ test "a cue keeps its row even if that leaves an empty one beneath it" {
   blank_the_cues(tab)
   expect read_rows(tab) == ["TODAY YOU", "YOU WANT GO PARK"]
 }
+
+test "a cue that starts after the break is stacked as it is over the whole phrase" {
+  var book = book_of([today])
+  cover(edit book.sheets[0].phrases[0], :brows_up, 0, 1)
+  cover(edit book.sheets[0].phrases[0], :head_nod, 1, 4)
+  cover(edit book.sheets[0].phrases[0], :smile, 4, 5)
+  tab = open_with(book)
+  expect printed_phrases(tab) == ["TODAY YOU WANT", "GO PARK PLAY"]
+  expect printed_cues(tab) == [
+    "Eyebrows raised: TODAY YOU",
+    "Head nod: YOU WANT",
+    "Head nod: GO PARK",
+    "Big smile: PARK PLAY",
+  ]
+  expect rows_of_bars(tab) == [0, 1, 1, 2]
+}

@@ -1,7 +1,7 @@
 import test_tabs { BrowserTab, css, role }
 import ../rules/gaps { Gaps, Pattern }
 import ../rules/samples { book_of }
-import ../steps { add_signs, open_blank, open_with, printed, reminded, saved_book }
+import ../steps { add_signs, open_blank, open_with, printed, printed_phrases, reminded, saved_book }
 
 with test_tabs
 
@@ -209,4 +209,15 @@ test "under any gaps, each review card shows its label, a drawing or a note" {
   expect tab.count(css(".meaning")) == if pattern == :translations { 0 } else { labeled }
   expect tab.count(css(".review .pen")) == 2 and tab.texts(css(".help p")) == ["Tap twice"]
   expect tab.count(css(".gap-switch")) == 3 and tab.is_visible(why_review_stays)
+}
+
+test "a note of more than 120 characters gets a wider box" {
+  set_time_limit(2m)
+  tab = open_with(book_of(["YOU WANT MILK"]))
+  write_note(tab, "YOU", "tap ".repeat(29) + "chin")
+  expect printed_phrases(tab) == ["YOU WANT MILK"]
+  narrow = tab.bounding_boxes(css(".reminder"))[0].width
+  write_note(tab, "YOU", "tap ".repeat(29) + "chin.")
+  expect printed_phrases(tab) == ["YOU WANT", "MILK"]
+  expect tab.bounding_boxes(css(".reminder"))[0].width > narrow
 }

@@ -236,3 +236,22 @@ test "pages that review phrases fill to the foot still fit their paper, in both 
     tab.set_printing(false)
   }
 }
+
+test "a gap that was chosen in a review phrase doesn't pass to a later copy of it" {
+  var book = book_of(["EAT FINISH", "GO", "SLEEP"], learned: "EAT FINISH GO SLEEP")
+  for i, title in ["Meals", "Bath", "Bed"] { book.sheets[i].title = title }
+  (book.sheets[2].review_size, book.sheets[2].review_phrases) = (0, 1)
+  tab = open_with(book)
+  tab.click(role(:tab, "Practice"))
+  tab.click("Leave a gap for FINISH")
+  expect printed_phrases(tab) == ["gap", "gap gap"]
+
+  open_sheet(tab, "Bath")
+  tab.click("Reuse a phrase")
+  tab.click(role(:menuitem, "EAT FINISH"))
+  review_up_to(tab, "Bed", 2)
+  expect printed_phrases(tab) == ["gap", "gap", "gap FINISH"] and strip(tab) == ""
+  expect headings(tab) == ["1", "2 Review, from Bath", "3 Review, from Bath"]
+  tab.click(role(:tab, "Full sheet"))
+  expect printed_phrases(tab) == ["SLEEP", "GO", "EAT FINISH"]
+}

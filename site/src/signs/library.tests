@@ -1,4 +1,4 @@
-import test_tabs { css, role }
+import test_tabs { css, open_tab, role }
 import ../rules/samples { book_of }
 import ../steps { open_blank, open_with, reminded }
 
@@ -37,4 +37,22 @@ test "an empty book says where signs come from" {
   tab = open_blank()
   tab.click(role(:tab, "Our signs"))
   expect tab.is_visible("The signs that you put on your sheets will gather here.")
+}
+
+test "a sign is found by its meaning, and outlasts the only sheet that it was on" {
+  tab = open_tab("/")
+  tab.click(role(:tab, "Our signs"))
+  tab.type("Find a sign", "all done")
+  expect tab.texts(css(".library .label")) == ["FINISH"] and not tab.is_visible("Delete FINISH")
+
+  tab.click(role(:tab, "Sheets"))
+  tab.click("Delete this sheet")
+  expect tab.has_text(css(".toasts"), "Deleted “Snack time”. Undo brings it back.")
+  expect tab.texts(css(".sheet-name")) == ["Story time"]
+
+  tab.click(role(:tab, "Our signs"))
+  tab.type("Find a sign", "all done")
+  expect tab.texts(css(".library .label")) == ["FINISH"]
+  expect tab.texts(css(".library small")) == ["On no sheet. Delete"]
+  expect tab.is_enabled("Delete FINISH")
 }
