@@ -6,7 +6,10 @@ import widgets/shortcuts
 import widgets/tabs
 import widgets/toasts
 import widgets/tooltips
-import ./family
+import ./family/current
+import ./family/family
+import ./family/history
+import ./family/saving
 import ./backup { BackupButton }
 import ./editor/sheet_editor { SheetEditor }
 import ./paper/fridge { Fridge }
@@ -17,7 +20,7 @@ import ./signs/sign_dialog { SignDialog }
 const config = site.Config { base: "./" }
 
 // Nothing saves but an edit, whose soundness is proved, undo and redo, and the choice of a sheet.
-claim never uses Storage.set except [family.change, family.go_to, family.open_sheet]
+claim never uses Storage.set except [family.change, history.go_to, current.open_sheet]
 
 table Screen | label: Str {
   sheets     | "Sheets"
@@ -36,8 +39,8 @@ var keys = shortcuts.Listener()
 
 fn run(command: Command) {
   match command {
-    :undo => family.step_back()
-    :redo => family.step_forward()
+    :undo => history.step_back()
+    :redo => history.step_forward()
   }
 }
 
@@ -45,7 +48,7 @@ view Page() {
   <div
     class="app"
     on.keydown={if @keys.press(event, commands) is some(command) { run(command) }}
-    on.focusin={family.leave_field()}
+    on.focusin={history.leave_field()}
   >
     <header class="top">
       <h1><Icon name={icons.hand}/><span>"Family Sign Practice Sheets"</span></h1>
@@ -64,7 +67,7 @@ view Page() {
           class="ghost icon"
           aria-label="Undo"
           data-tip="Undo"
-          disabled={not family.can_undo}
+          disabled={not history.can_undo}
           on.click={run(:undo)}
         >
           <Icon name={icons.undo_2}/>
@@ -73,7 +76,7 @@ view Page() {
           class="ghost icon"
           aria-label="Redo"
           data-tip="Redo"
-          disabled={not family.can_redo}
+          disabled={not history.can_redo}
           on.click={run(:redo)}
         >
           <Icon name={icons.redo_2}/>
@@ -101,22 +104,22 @@ view Page() {
 }
 
 view Trouble() {
-  if family.is_overtaken {
-    <p class="trouble" role="alert">
+  match saving.standing {
+    :overtaken(_, _) => <p class="trouble" role="alert">
       "This browser couldn't save your changes, and another tab has changed the book since. "
       "Nothing more will be saved here, so download a backup and reload."
     </p>
-  } else if family.has_save_failed {
-    <p class="trouble" role="alert">
+    :unsaved(_) => <p class="trouble" role="alert">
       "This browser couldn't save your changes. Download a backup before you leave."
     </p>
-  } else if family.is_unreadable {
-    <p class="trouble" role="alert">
-      "The book that was saved here couldn't be read. "
+    :saved => if saving.is_unreadable {
+      <p class="trouble" role="alert">
+        "The book that was saved here couldn't be read. "
 
-      // A tab that was already open goes on showing the book that it had.
-      if not family.has_read_a_book { "What's shown is only the example. " }
-      "To get the saved one, press Backup and then “Download the unreadable book”. If you have a backup, open it."
-    </p>
+        // A tab that was already open goes on showing the book that it had.
+        if not saving.has_read_a_book { "What's shown is only the example. " }
+        "To get the saved one, press Backup and then “Download the unreadable book”. If you have a backup, open it."
+      </p>
+    }
   }
 }

@@ -6,8 +6,10 @@ import storage
 import uploads
 import widgets/menus
 import widgets/toasts
-import ./family
-import ./replacing { Question, replace_book }
+import ./family/family
+import ./family/replacing { Question, replace_book }
+import ./family/saving
+import ./family/unreadable
 import ./rules/book { Book }
 
 pub view BackupButton() {
@@ -35,12 +37,12 @@ pub view BackupButton() {
 
 // This is drawn afresh each time that Backup is opened, so it needn't follow this tab's saves.
 view UnreadableBook() {
-  var unreadable = family.unreadable_text()
+  var offered = unreadable.latest_text()
 
   live other_tabs =
-    storage.watch(family.book_key, on.outside_change: @unreadable = family.unreadable_text())
+    storage.watch(saving.book_key, on.outside_change: @offered = unreadable.latest_text())
 
-  if @unreadable is some(text) {
+  if @offered is some(text) {
     <button on.click={Files.download(File([text], "family-sign-book-unreadable.json"))}>
       <Icon name={icons.file_warning}/>"Download the unreadable book"
     </button>

@@ -3,7 +3,8 @@ import icons { Icon }
 import extra/panes/divider { Divider }
 import widgets/menus
 import ../face { FaceIcon }
-import ../family
+import ../family/current
+import ../family/family
 import ../rules/cue { Cue }
 import ../rules/phrase { End, Phrase, Span, cues_of, runs_of }
 
@@ -59,7 +60,7 @@ view CueBar(phrase: Phrase, cue: Cue, lane_id: HtmlName, run: Span, scrolled: In
     stretch(phrase.id, cue, run, span)
 
     // If this bar has joined another, the end that was held is now on a different grip.
-    cards = family.sheet.phrases.first_where(each => each.id == phrase.id)?.cards else return
+    cards = current.sheet.phrases.first_where(each => each.id == phrase.id)?.cards else return
     runs = runs_of(cards, cue)
     at = runs.find_where(each => each.has(span.first)) else return
     Window.focus_match("#{lane_id} [data-end={end.name}]", at)

@@ -4,7 +4,7 @@ import unicode
 import widgets/dialog
 import widgets/menus
 import ../face { FaceIcon }
-import ../family
+import ../family/family
 import ../rules/cue { Cue, cue_meant, ready_made }
 import ../rules/phrase { Phrase, cues_of }
 import ../rules/sign { labels_in }

@@ -1,7 +1,8 @@
 // One phrase: its translation, its cards and the field that adds more.
 import icons { Icon }
 import extra/sortable { Sortable }
-import ../family
+import ../family/family
+import ../family/text_fields { undoable }
 import ../rules/phrase { Card, Phrase, ReviewChoice }
 import ../signs/sign_face { SignFace }
 import ./cue_lanes { CueLanes }
@@ -15,7 +16,7 @@ pub view PhraseEditor(phrase: Phrase, number: Int) {
     <header>
       <span class="phrase-number">"{number}"</span>
       <input
-        key={family.jumps}
+        key={undoable(id)}
         aria-label="Translation of phrase {number}"
         placeholder="What it means, in your own words"
         maxlength="200"

@@ -1,7 +1,8 @@
 // Copies a phrase from another sheet to the end of this one.
 import icons { Icon }
 import widgets/menus
-import ../family
+import ../family/current
+import ../family/family
 import ../rules/phrase { Phrase }
 import ../rules/sheet { Sheet }
 
@@ -25,10 +26,10 @@ view Choice(phrase: Phrase) {
 }
 
 fn has_any_to_reuse(sheet: Sheet) -> Bool {
-  sheet.id != family.sheet.id and sheet.phrases.any(phrase => not phrase.cards.is_empty())
+  sheet.id != current.sheet.id and sheet.phrases.any(phrase => not phrase.cards.is_empty())
 }
 
 fn reuse(phrase: Int) {
-  sheet = family.sheet.id
+  sheet = current.sheet.id
   family.change(book => book.reuse_phrase(sheet, phrase))
 }

@@ -3,7 +3,9 @@ import icons { Icon }
 import extra/sortable { Sortable }
 import widgets/toasts
 import ../example/welcome { Welcome }
-import ../family
+import ../family/current
+import ../family/family
+import ../family/text_fields { subject, undoable }
 import ../rules/phrase { Phrase }
 import ./phrase_editor { PhraseEditor }
 import ./reuse_menu { ReuseMenu }
@@ -11,7 +13,7 @@ import ./sheet_list { SheetList }
 
 pub view SheetEditor() {
   fn add_phrase() {
-    sheet = family.sheet.id
+    sheet = current.sheet.id
     id = family.change(book => book.add_phrase(sheet))
     Window.focus("add-signs-{id}")
   }
@@ -27,14 +29,14 @@ pub view SheetEditor() {
     <Sortable
       class="phrases"
       label="Phrases"
-      items={family.sheet.phrases}
+      items={current.sheet.phrases}
       id={phrase => phrase.id}
       name={phrase => "phrase {number_of(phrase)}"}
       by_handle_only
       on.move={move_phrase(value)}
     >
       view row(phrase) {
-        <PhraseEditor key={family.edition} phrase={phrase} number={number_of(phrase)}/>
+        <PhraseEditor key={subject(phrase.id)} phrase={phrase} number={number_of(phrase)}/>
       }
     </Sortable>
     <div class="more-phrases">
@@ -46,21 +48,21 @@ pub view SheetEditor() {
 
 view Title() {
   fn delete_sheet() {
-    (id, name) = (family.sheet.id, Text(family.sheet.name()))
+    (id, name) = (current.sheet.id, Text(current.sheet.name()))
     family.change(book => book.remove_sheet(id))
     toasts.show("Deleted “{name}”. Undo brings it back.")
   }
 
   <header>
     <input
-      key={(family.edition, family.sheet.id, family.jumps)}
+      key={undoable(current.sheet.id)}
       id="sheet-title"
       class="title"
       aria-label="Sheet title"
       placeholder="Name this sheet"
       maxlength="80"
       autocomplete="off"
-      value={family.sheet.title}
+      value={current.sheet.title}
       on.input={family.change_sheet(sheet => sheet.title = copy value, field: "title")}
     />
     <button
@@ -75,5 +77,5 @@ view Title() {
 }
 
 fn number_of(phrase: Phrase) -> Int {
-  (family.sheet.phrases.find_where(other => other.id == phrase.id) else 0) + 1
+  (current.sheet.phrases.find_where(other => other.id == phrase.id) else 0) + 1
 }

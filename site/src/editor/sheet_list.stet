@@ -1,11 +1,12 @@
 // The family's sheets, earliest first. A sheet's review strip comes from the ones before it here.
 import icons { Icon }
 import extra/sortable { Sortable }
-import ../family
+import ../family/current
+import ../family/family
 
 pub view SheetList() {
   fn add_sheet() {
-    family.open_sheet(family.change(book => book.add_sheet()))
+    current.open_sheet(family.change(book => book.add_sheet()))
     Window.focus("sheet-title")
   }
 
@@ -22,8 +23,8 @@ pub view SheetList() {
       view row(sheet) {
         <button
           class="sheet-name plain"
-          aria-current={if sheet.id == family.sheet.id { "true" }}
-          on.click={family.open_sheet(sheet.id)}
+          aria-current={if sheet.id == current.sheet.id { "true" }}
+          on.click={current.open_sheet(sheet.id)}
         >
           {sheet.name()}
         </button>

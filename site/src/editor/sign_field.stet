@@ -1,30 +1,29 @@
 // The field where labels are typed. It only ever suggests signs that the family has entered.
 import text_search
 import widgets/combobox { Combobox }
-import ../family
+import ../family/current
+import ../family/family
+import ../family/text_fields { Subject, subject }
 
 const most_suggestions = 8
 
-// What's typed but not yet added, by its phrase's id. It's kept here, since a field goes whenever
+// What's typed but not yet added, by its phrase. It's kept here, since a field goes whenever
 // another sheet or screen is shown.
-var drafts = Map<Int, Text>()
+var drafts = Map<Subject, Text>()
 
-// After an undo, a phrase's id may go to a new one.
+// A draft goes with its phrase, whose id may go to a new one after an undo.
 task drop_orphans {
-  run while @drafts.any((id, _) => not family.book.has_phrase(id))
+  run while @drafts.any((phrase, _) => not is_in_book(phrase))
 
-  @drafts.retain((id, _) => family.book.has_phrase(id))
+  @drafts.retain((phrase, _) => is_in_book(phrase))
 }
 
-// So may any id in another book.
-task drop_with_book {
-  restart on family.edition
-
-  @drafts.clear()
+fn is_in_book(phrase: Subject) -> Bool {
+  phrase == subject(phrase.id) and family.book.has_phrase(phrase.id)
 }
 
 pub view SignField(phrase: Int, number: Int) {
-  live typed = Text(@drafts.get(phrase) else "")
+  live typed = Text(@drafts.get(subject(phrase)) else "")
 
   // The last word is the one that's still being typed.
   live unfinished = Text(@typed.cut_last(' ').1 else @typed)
@@ -33,10 +32,10 @@ pub view SignField(phrase: Int, number: Int) {
   fn add(labels: Text) {
     id = phrase
     family.change(book => book.add_cards(id, labels))
-    _ = @drafts.swap_remove(id)
+    _ = @drafts.swap_remove(subject(id))
 
     // In a long phrase, the new cards may be out of sight.
-    last_card = family.sheet.phrases.first_where(each => each.id == id)?.cards.last()
+    last_card = current.sheet.phrases.first_where(each => each.id == id)?.cards.last()
     if last_card is some(card) { Window.scroll_into_view("card-{card.id}") }
   }
 
@@ -50,7 +49,7 @@ pub view SignField(phrase: Int, number: Int) {
       no_options=""
       text={@typed}
       options={@suggestions}
-      on.input={@drafts[phrase] = value}
+      on.input={@drafts[subject(phrase)] = value}
       on.pick={add("{@typed.strip_suffix(@unfinished) else ""}{value}")}
     >
       view row(label) { {label} }

@@ -1,6 +1,6 @@
 // Says that the example is only an example, for as long as it's the book that's open.
-import ../family
-import ../replacing { Question, replace_book }
+import ../family/family
+import ../family/replacing { Question, replace_book }
 import ../rules/book { Book }
 import ./lessons { example_book }
 

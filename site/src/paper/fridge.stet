@@ -1,7 +1,8 @@
 // The preview, which shows the open sheet just as it will be printed.
 import icons { Icon }
 import widgets/tabs
-import ../family
+import ../family/current
+import ../family/family
 import ../rules/practice { lay_out_both }
 import ./pages { Pages }
 import ./print_options { PrintOptions }
@@ -14,7 +15,7 @@ table Printout | label: Str {
 
 var printout = Printout.full
 
-live layouts = lay_out_both(family.book, family.sheet_index)
+live layouts = lay_out_both(family.book, current.sheet_index)
 
 live page_count = match @printout {
   :full => @layouts.full.pages.size
@@ -39,7 +40,7 @@ pub view Fridge() {
         if @page_count == 0 { "Print" } else { "Print {@page_count.with_noun("page", "pages")}" }
       </button>
       <PrintOptions has_gaps={@printout != :full}/>
-      if @printout != :full and @layouts.practice.keeps_a_label(family.sheet.gaps, family.book) {
+      if @printout != :full and @layouts.practice.keeps_a_label(current.sheet.gaps, family.book) {
         <small class="kept-labels">
           "A reminder box keeps its label while it has nothing else to show, so add a sketch or a note to make it a gap."
         </small>
@@ -56,7 +57,7 @@ pub view Fridge() {
       }
       if @printout != :practice { <Pages layout={@layouts.full} version={:full}/> }
       if @printout != :full {
-        <Pages layout={@layouts.practice} version={:practice(family.sheet.gaps)}/>
+        <Pages layout={@layouts.practice} version={:practice(current.sheet.gaps)}/>
         if @layouts.practice.pages.is_empty() and not @layouts.full.pages.is_empty() {
           <p class="all-left-off">
             "Every phrase is left off the practice sheet. Tick “On the practice sheet” to bring one back."

@@ -1,5 +1,6 @@
 // A sheet as it's printed. Everything about what goes where has been settled in rules/layout.
-import ../family
+import ../family/current
+import ../family/family
 import ../rules/layout { Layout }
 import ../rules/line { Line }
 import ./printed_line { PrintedLine }
@@ -19,7 +20,7 @@ view PrintedPage(lines: [Line], version: Version, number: Int, count: Int) {
   >
     <div class="printed">
       <header>
-        <h2>{family.sheet.name()}</h2>
+        <h2>{current.sheet.name()}</h2>
         <span class="version">{version.title()}</span>
       </header>
       for i, line in lines key i {

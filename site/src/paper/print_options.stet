@@ -1,5 +1,6 @@
 // How the open sheet is laid out. Each sheet keeps its own choices.
-import ../family
+import ../family/current
+import ../family/family
 import ../rules/gaps { Gaps, Pattern }
 import ../rules/sheet { CardSize, most_review_phrases }
 
@@ -7,7 +8,7 @@ const usual_sizes: List<Size> = [0, 3, 6, 9]
 
 // A book that was edited by hand may have another size.
 live review_sizes = (
-  usual_sizes.filter(size => size != family.sheet.review_size) + [family.sheet.review_size]
+  usual_sizes.filter(size => size != current.sheet.review_size) + [current.sheet.review_size]
 ).sorted()
 
 pub view PrintOptions(has_gaps: Bool) {
@@ -15,7 +16,7 @@ pub view PrintOptions(has_gaps: Bool) {
     <label>
       "Cards"
       <select
-        value={family.sheet.card_size}
+        value={current.sheet.card_size}
         on.change={family.change_sheet(it => it.card_size = value)}
       >
         for size in CardSize.all { <option value={size.name}>{size.label}</option> }
@@ -24,7 +25,7 @@ pub view PrintOptions(has_gaps: Bool) {
     <label>
       "Review phrases"
       <select
-        value={family.sheet.review_phrases}
+        value={current.sheet.review_phrases}
         on.change={family.change_sheet(it => it.review_phrases = value)}
       >
         for count in 0..=most_review_phrases {
@@ -38,7 +39,7 @@ pub view PrintOptions(has_gaps: Bool) {
       "Review strip"
       <select
         name="review-strip"
-        value={family.sheet.review_size}
+        value={current.sheet.review_size}
         on.change={family.change_sheet(it => it.review_size = value)}
       >
         for size in @review_sizes {
@@ -52,7 +53,7 @@ pub view PrintOptions(has_gaps: Bool) {
       <label>
         "Leave gaps for"
         <select
-          value={family.sheet.gaps.pattern}
+          value={current.sheet.gaps.pattern}
           on.change={family.change_sheet(it => it.gaps = Gaps { pattern: value })}
         >
           for pattern in Pattern.all { <option value={pattern.name}>{pattern.label}</option> }

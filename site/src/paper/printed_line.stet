@@ -1,7 +1,7 @@
 // One line on paper. It's a grid with a column for each card, and a bar is placed by the columns of
 // its first and last cards, so the two can't drift apart.
 import ../face { FaceIcon }
-import ../family
+import ../family/family
 import ../rules/bars { Bar }
 import ../rules/gaps { needs_label }
 import ../rules/line { Line, Section, continued, credit }

@@ -1,6 +1,6 @@
 // Every sign in the book, and how many of them the family has learned.
 import text_search
-import ../family
+import ../family/family
 import ../rules/sign { Sign }
 import ./sign_face { SignFace }
 

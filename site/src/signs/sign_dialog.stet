@@ -2,7 +2,8 @@
 import browser
 import widgets/dialog
 import ../double_press
-import ../family
+import ../family/family
+import ../family/text_fields { subject }
 import ../rules/book { LabelProblem }
 import ../rules/sign { Sign }
 import ../sketch/pad { SketchPad }
@@ -23,7 +24,7 @@ task close_if_gone {
 
 pub view SignDialog() {
   if @open_id is some(id) and family.book.signs.get(id) is some(sign) {
-    <SignForm key={(family.edition, id)} sign={sign}/>
+    <SignForm key={subject(id)} sign={sign}/>
   }
 }
 

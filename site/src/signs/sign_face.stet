@@ -1,6 +1,6 @@
 // A sign's card on the screen. Pressing it opens the sign, and its foot says whether it's learned.
 import icons { Icon }
-import ../family
+import ../family/family
 import ../rules/sign { Sign }
 import ../sketch/drawing { Drawing }
 import ./sign_dialog { open_sign }

@@ -2,12 +2,12 @@
 import json
 import random
 import test_tabs { BrowserTab, css, open_tab, wait }
-import ./example/lessons { example_book }
+import ../example/lessons { example_book }
 import ./family
-import ./rules/book { Book }
-import ./rules/samples { book_of, labels }
-import ./rules/sign { Sign }
-import ./steps { add_signs, cards, open_backup, open_with, saved_book }
+import ../rules/book { Book }
+import ../rules/samples { book_of, labels }
+import ../rules/sign { Sign }
+import ../steps { add_signs, cards, open_backup, open_with, saved_book }
 
 with test_tabs
 

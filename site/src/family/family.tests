@@ -1,6 +1,6 @@
 import test_tabs { css, open_tab, role }
-import ./rules/samples { book_of, labels }
-import ./steps { add_cue, add_signs, cards, open_blank, open_with, printed_cues, saved_book }
+import ../rules/samples { book_of, labels }
+import ../steps { add_cue, add_signs, cards, open_blank, open_with, printed_cues, saved_book }
 
 with test_tabs
 

@@ -2,29 +2,41 @@
 import runs
 import widgets/dialog
 import widgets/toasts
+import ../rules/book { Book }
+import ./current
 import ./family
-import ./rules/book { Book }
+import ./saving
 
 pub data Question { title: Text, detail: Text, accept: Text }
 
 // Returns whether the book was replaced. The question is withdrawn if another tab changes the book.
 pub fn replace_book(other: Book, question: Question?) -> Bool {
   say_changed.stop()
-  seen = family.outside_changes
+  seen = saving.outside_changes
   if question is some(asked) {
     is_declined = await runs.race(
       () => not await dialog.confirm(asked.title, detail: asked.detail, accept: asked.accept),
       () => {
-        await until family.outside_changes != seen
+        await until saving.outside_changes != seen
         false
       },
     )
     if is_declined { return false }
   }
 
-  is_replaced = family.replace_if_unchanged(other, since: seen)
-  if not is_replaced { say_changed() }
-  is_replaced
+  saving.catch_up()
+  is_unchanged = saving.outside_changes == seen
+  if is_unchanged { put_in_place(other) } else { say_changed() }
+  is_unchanged
+}
+
+fn put_in_place(other: Book) {
+  family.change(it => {
+    if not other.is_sound() { panic("a book that isn't sound can't be saved") }
+    it = copy other
+  }, is_new_book: true)
+
+  current.open_sheet(other.sheets.last()?.id else 0)
 }
 
 // It doesn't fade, since the family is in the other tab when it appears.

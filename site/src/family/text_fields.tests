@@ -1,8 +1,8 @@
 // The keyboard's undo and redo in a text field are the browser's own.
 import json
 import test_tabs { BrowserTab, css, open_tab }
-import ./rules/samples { book_of }
-import ./steps { open_backup, open_sheet, open_with, saved_book }
+import ../rules/samples { book_of }
+import ../steps { open_backup, open_sheet, open_with, saved_book }
 
 with test_tabs
 
