@@ -49,7 +49,7 @@ test "a book of 100 sheets and 500 signs can still be typed in" {
   tab = open_with(large_book(5))
   tab.type("Sheet title", "Week one hundred")
   expect tab.texts(css(".page h2"))[0] == "Week one hundred"
-  expect tab.count(css(".review .tile")) == 6
+  expect tab.count(css(".strip .tile")) == 6
 }
 
 test "so can one whose sheets have six phrases each, and all review three more" {
@@ -59,7 +59,7 @@ test "so can one whose sheets have six phrases each, and all review three more" 
   tab = open_with(book)
   tab.type("Translation of phrase 1", "More, please")
   expect tab.texts(css(".translation"))[0] == "More, please"
-  expect tab.count(css(".credit")) == 3 and tab.count(css(".review .tile")) == 6
+  expect tab.count(css(".credit")) == 3 and tab.count(css(".strip .tile")) == 6
   tab.click("Reuse a phrase")
   expect tab.count(role(:menuitem)) == 99 * 6
 }
@@ -76,5 +76,5 @@ test "so can one that leaves a phrase off every practice sheet" {
   tab.click(role(:tab, "Both"))
   tab.type("Translation of phrase 2", "More, please")
   expect tab.texts(css(".practice h3"))[0] == "2 More, please"
-  expect tab.count(css(".practice .credit")) == 3 and tab.count(css(".practice .review .tile")) == 6
+  expect tab.count(css(".practice .credit")) == 3 and tab.count(css(".practice .strip .tile")) == 6
 }

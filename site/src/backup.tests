@@ -116,7 +116,7 @@ test "a backup that has no ids left to give out is refused" {
   expect tab.has_text(css(".toasts"), "That file isn't a backup from this page.")
 }
 
-type Number = next_id | sheet_id | review_size | angle
+type Number = next_id | sheet_id | strip_size | angle
 
 test "whatever extreme number a backup holds, the book that's then open can be added to" {
   var book = book_of(["OLD", "A"])
@@ -124,7 +124,7 @@ test "whatever extreme number a backup holds, the book that's then open can be a
   match each(Number.all) {
     :next_id => book.next_id = extreme
     :sheet_id => (book.sheets[1].id, book.next_id) = (extreme, max(book.next_id, extreme + 1))
-    :review_size => book.sheets[1].review_size = extreme.clamp(0, 1 << 56)
+    :strip_size => book.sheets[1].strip_size = extreme.clamp(0, 1 << 56)
     :angle => for _, edit sign in book.signs {
       sign.sketch.marks.push(:hand(Hand { shape: :fist, at: (0, 400), angle: extreme }))
     }

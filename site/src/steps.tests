@@ -57,13 +57,13 @@ pub fn printed_cues(tab: BrowserTab) -> List<Text> {
   })
 }
 
-// Each bar's row, counted up from the cards by how far above them it's really drawn. It takes every
-// row to be as tall as that bar, with a little space beneath.
-pub fn rows_of_bars(tab: BrowserTab) -> List<Int> {
+// Each bar's lane, counted up from the cards by how far above them it's really drawn. It takes
+// every lane to be as tall as that bar, with a little space beneath.
+pub fn lanes_of_bars(tab: BrowserTab) -> List<Int> {
   tiles = tab.bounding_boxes(css(".tile"))
   tab.bounding_boxes(css(".page .bar")).map(bar => {
     below = tiles.first_where(tile => tile.y > bar.y) else panic("nothing is below a bar")
-    ((below.y - bar.y) / (bar.height * 74.0 / 64.0) - 1.0).round().to_int() else panic("no row")
+    ((below.y - bar.y) / (bar.height * 74.0 / 64.0) - 1.0).round().to_int() else panic("no lane")
   })
 }
 
@@ -84,7 +84,7 @@ pub fn review_up_to(tab: BrowserTab, sheet: Str, count: Int) {
 pub fn printed_phrases(tab: BrowserTab) -> List<Text> {
   var found = List<Text>()
   for page in 1..=tab.count(css(".page")) {
-    lines = ".page:nth-of-type({page}) .line:not(.review)"
+    lines = ".page:nth-of-type({page}) .line:not(.strip)"
     for line in 1..=tab.count(css(lines)) {
       found.push(tab.texts(css("{lines}:nth-of-type({line}) .gloss")).join(" "))
     }
@@ -93,9 +93,9 @@ pub fn printed_phrases(tab: BrowserTab) -> List<Text> {
   found
 }
 
-pub fn headings(tab: BrowserTab) -> List<Text> { tab.texts(css(".line:not(.review) h3")) }
+pub fn headings(tab: BrowserTab) -> List<Text> { tab.texts(css(".line:not(.strip) h3")) }
 
-pub fn strip(tab: BrowserTab) -> Text { tab.texts(css(".review .gloss")).join(" ") }
+pub fn strip(tab: BrowserTab) -> Text { tab.texts(css(".strip .gloss")).join(" ") }
 
 pub fn open_backup(tab: BrowserTab, contents: [u8]) {
   tab.add_file("backup.json", "application/json", contents)

@@ -18,7 +18,7 @@ test "the menu has every phrase with cards on the other sheets, under its sheet'
   var book = four_lessons()
   _ = book.add_phrase(book.sheets[0].id)
   _ = book.add_sheet()
-  book.sheets[0].phrases[1].review = :left_out
+  book.sheets[0].phrases[1].review = :never_reviewed
   tab = open_with(book)
   open_sheet(tab, "Bath")
   tab.click(button)

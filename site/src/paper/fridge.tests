@@ -38,7 +38,7 @@ test "each pattern blanks what it says" {
   expect printed(tab) == "WANT gap gap gap BARE gap"
   tab.type("Leave gaps for", "Every sign")
   expect printed(tab) == "gap gap gap gap BARE gap"
-  expect tab.count(css(".review .pen")) == 1
+  expect tab.count(css(".strip .pen")) == 1
   tab.type("Leave gaps for", "Facial cues")
   expect printed_cues(tab) == ["gap: MORE MILK"]
   expect tab.attribute(css(".page .bar"), "data-face") is none

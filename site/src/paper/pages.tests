@@ -28,7 +28,7 @@ test "an unfamiliar sign has one reminder, across phrases, pages and the review 
   expect tab.texts(css(".page-number")) == ["Page 1 of 2", "Page 2 of 2"]
   expect printed(tab) == "A B C A D E F G B H A OLD KNOWN"
   expect reminded(tab) == "A B D E F G H OLD"
-  expect tab.texts(css(".review .gloss")) == ["OLD", "KNOWN"]
+  expect tab.texts(css(".strip .gloss")) == ["OLD", "KNOWN"]
   expect tab.texts(css(".count")) == ["1", "2", "3", "4", "5", "6", "7"]
 }
 

@@ -7,8 +7,8 @@ import ../rules/sheet { CardSize, most_review_phrases }
 const usual_sizes: List<Size> = [0, 3, 6, 9]
 
 // A book that was edited by hand may have another size.
-live review_sizes = (
-  usual_sizes.filter(size => size != current.sheet.review_size) + [current.sheet.review_size]
+live strip_sizes = (
+  usual_sizes.filter(size => size != current.sheet.strip_size) + [current.sheet.strip_size]
 ).sorted()
 
 pub view PrintOptions(has_gaps: Bool) {
@@ -39,10 +39,10 @@ pub view PrintOptions(has_gaps: Bool) {
       "Review strip"
       <select
         name="review-strip"
-        value={current.sheet.review_size}
-        on.change={family.change_sheet(it => it.review_size = value)}
+        value={current.sheet.strip_size}
+        on.change={family.change_sheet(it => it.strip_size = value)}
       >
-        for size in @review_sizes {
+        for size in @strip_sizes {
           <option value={size}>
             if size == 0 { "None" } else { "Up to {size.with_noun("sign", "signs")}" }
           </option>

@@ -17,15 +17,15 @@ test "the menu shows whatever size the open sheet's strip has" {
     (Size(1 << 56), "Up to 72,057,594,037,927,936 signs"),
   )
   var book = book_of(["A", "B"])
-  (book.sheets[0].title, book.sheets[0].review_size) = ("Earlier", size)
-  book.sheets[1].review_size = 7
+  (book.sheets[0].title, book.sheets[0].strip_size) = ("Earlier", size)
+  book.sheets[1].strip_size = 7
   tab = open_with(book)
   expect shown_size(tab) == ["Up to 7 signs"]
   tab.click(role(:button, "Earlier"))
   expect shown_size(tab) == [words] and saved_book(tab) == book
 
   tab.type("Review strip", "Up to 3 signs")
-  expect shown_size(tab) == ["Up to 3 signs"] and saved_book(tab).sheets[0].review_size == 3
+  expect shown_size(tab) == ["Up to 3 signs"] and saved_book(tab).sheets[0].strip_size == 3
   tab.click("Undo")
   expect shown_size(tab) == [words]
 }

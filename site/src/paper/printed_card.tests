@@ -7,7 +7,7 @@ with test_tabs
 
 const why_labels_stay = "A reminder box keeps its label while it has nothing else to show, so add a sketch or a note to make it a gap."
 
-const why_review_stays = "A learned sign in the review strip keeps its label while it has nothing drawn, and a sketch would let it be a gap."
+const why_strip_stays = "A learned sign in the review strip keeps its label while it has nothing drawn, and a sketch would let it be a gap."
 
 fn practicing(labels: Str) -> BrowserTab {
   tab = open_blank()
@@ -83,7 +83,7 @@ test "pressing a box that needs its label changes nothing, and a later card is s
   expect printed(tab) == "BED TIME BED" and tab.is_enabled("Undo")
 }
 
-test "a review box that was blanked by hand has its label back while its note is only spaces" {
+test "a box in the strip that was blanked by hand has its label back while its note is only spaces" {
   tab = practicing("NOW")
   write_note(tab, "NOW", "Drop both hands")
   tab.click("New sheet")
@@ -134,7 +134,7 @@ test "under any gaps, each box shows its label, a drawing or a note" {
 }
 
 // MILK is in the review strip, and has everything but a drawing.
-fn reviewing_milk() -> BrowserTab {
+fn milk_in_strip() -> BrowserTab {
   var book = book_of(["MILK", "BED"], learned: "MILK")
   edit milk = book.signs[book.sheets[0].signs()[0]]
   (milk.meaning, milk.note, milk.sketch.backdrop) = ("milk", "Squeeze a fist", :body)
@@ -153,36 +153,36 @@ fn sketch_milk(tab: BrowserTab, tool: Str) {
   tab.click(role(:tab, "Sheets"))
 }
 
-test "a learned review card with nothing drawn can't be blanked, and only the preview says why" {
-  tab = reviewing_milk()
-  press_card(tab, 1, line: ".review")
-  expect printed(tab) == "BED MILK" and tab.texts(css(".review .meaning")) == ["milk"]
-  expect tab.is_disabled("Undo") and tab.is_visible(why_review_stays)
+test "a learned card in the strip with nothing drawn can't be blanked, and only the preview says why" {
+  tab = milk_in_strip()
+  press_card(tab, 1, line: ".strip")
+  expect printed(tab) == "BED MILK" and tab.texts(css(".strip .meaning")) == ["milk"]
+  expect tab.is_disabled("Undo") and tab.is_visible(why_strip_stays)
   tab.click(role(:tab, "Full sheet"))
-  expect not tab.is_visible(why_review_stays)
+  expect not tab.is_visible(why_strip_stays)
   tab.click(role(:tab, "Both"))
-  expect tab.is_visible(why_review_stays)
+  expect tab.is_visible(why_strip_stays)
   tab.set_printing(true)
-  expect printed(tab) == "BED MILK BED MILK" and not tab.is_visible(why_review_stays)
+  expect printed(tab) == "BED MILK BED MILK" and not tab.is_visible(why_strip_stays)
 }
 
-test "a line lets a learned review card be a gap, and erasing it brings the label back" {
-  tab = reviewing_milk()
+test "a line lets a learned card in the strip be a gap, and erasing it brings the label back" {
+  tab = milk_in_strip()
   sketch_milk(tab, "Pen")
-  expect not tab.is_visible(why_review_stays)
-  press_card(tab, 1, line: ".review")
-  expect printed(tab) == "BED gap" and tab.count(css(".review .pen")) == 1
+  expect not tab.is_visible(why_strip_stays)
+  press_card(tab, 1, line: ".strip")
+  expect printed(tab) == "BED gap" and tab.count(css(".strip .pen")) == 1
   expect tab.count(css(".meaning")) == 0
 
   sketch_milk(tab, "Eraser")
-  expect printed(tab) == "BED MILK" and tab.texts(css(".review .meaning")) == ["milk"]
-  expect tab.is_visible(why_review_stays) and not tab.is_visible(why_labels_stay)
+  expect printed(tab) == "BED MILK" and tab.texts(css(".strip .meaning")) == ["milk"]
+  expect tab.is_visible(why_strip_stays) and not tab.is_visible(why_labels_stay)
   before = saved_book(tab)
-  press_card(tab, 1, line: ".review")
+  press_card(tab, 1, line: ".strip")
   expect saved_book(tab) == before
 }
 
-test "under any gaps, each review card shows its label, a drawing or a note" {
+test "under any gaps, each card in the strip shows its label, a drawing or a note" {
   set_time_limit(2m)
   var book =
     book_of(["new-bare new-noted new-drawn BARE NOTED DRAWN", ""], learned: "BARE NOTED DRAWN")
@@ -207,8 +207,8 @@ test "under any gaps, each review card shows its label, a drawing or a note" {
 
   labeled = tab.texts(css(".gloss")).count(label => label != "gap")
   expect tab.count(css(".meaning")) == if pattern == :translations { 0 } else { labeled }
-  expect tab.count(css(".review .pen")) == 2 and tab.texts(css(".help p")) == ["Tap twice"]
-  expect tab.count(css(".gap-switch")) == 3 and tab.is_visible(why_review_stays)
+  expect tab.count(css(".strip .pen")) == 2 and tab.texts(css(".help p")) == ["Tap twice"]
+  expect tab.count(css(".gap-switch")) == 3 and tab.is_visible(why_strip_stays)
 }
 
 test "a note of more than 120 characters gets a wider box" {

@@ -27,7 +27,7 @@ h3 {
 }
 
 /* The review strip is set apart, so that nobody reads it as a phrase. */
-.review h3 {
+.strip h3 {
   margin-top: calc(50 * var(--u));
   padding-top: calc(25 * var(--u));
   background: repeating-linear-gradient(90deg, var(--rule) 0 1%, transparent 0 2%) top / 100%
@@ -94,7 +94,7 @@ h3:has(.credit) {
   text-wrap: wrap;
 }
 
-/* It holds the bars above it in their rows. */
+/* It holds the bars above it in their lanes. */
 .empty-lane {
   grid-column: 1;
   height: calc(74 * var(--u));

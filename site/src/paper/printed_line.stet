@@ -12,7 +12,7 @@ import ../rules/version { Version }
 pub view PrintedLine(line: Line, version: Version, is_at_top: Bool) {
   is_headed = line.has_heading() or is_at_top
 
-  <section class="line" class.review={line.is_review()} class.goes-on={not is_headed}>
+  <section class="line" class.strip={line.is_in_strip()} class.goes-on={not is_headed}>
     if is_headed {
       <Heading
         section={line.setting.section}
@@ -50,7 +50,7 @@ view Heading(section: Section, is_blank: Bool, is_repeated: Bool) {
         }
         if source is some(name) { <small class="credit">{credit(name)}</small> }
       }
-      :review => {
+      :strip => {
         "Review"
         <small>"Single signs from earlier sheets"</small>
       }
@@ -81,13 +81,13 @@ view CueBar(bar: Bar, line: Line, is_blank: Bool) {
 // A card, and its meaning beneath it.
 view Column(tile: Tile, column: Int, line: Line, version: Version) {
   sign = family.book.sign(tile.card.sign)
-  gap = version.gap_at(tile, sign, line.is_review())
+  gap = version.gap_at(tile, sign, line.is_in_strip())
   size = line.size_of(tile, family.book)
   row = line.lane_count() + 1
 
   <div class="slot" style.grid-column={column} style.grid-row={row}>
     <PrintedCard sign={sign} has_reminder={tile.has_reminder} gap={gap} size={size}/>
-    if version is :practice(_) and not needs_label(tile, sign, line.is_review()) {
+    if version is :practice(_) and not needs_label(tile, sign, line.is_in_strip()) {
       <button
         class="gap-switch plain"
         aria-label="Leave a gap for {sign.label}"

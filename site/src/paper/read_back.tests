@@ -9,7 +9,7 @@ import ../rules/layout { lay_out }
 import ../rules/phrase { Card, Phrase, Span }
 import ../rules/samples { book_of }
 import ../rules/sheet { CardSize, PhraseCount, Sheet }
-import ../steps { open_with, rows_of_bars }
+import ../steps { open_with, lanes_of_bars }
 
 with test_tabs
 
@@ -188,7 +188,7 @@ fn expected(
   own = sheet.phrases.filter(each => not each.cards.is_empty())
   for number, phrase in own + reviewed(book) + [strip] {
     if is_practice and number < own.size and not phrase.is_practiced { continue }
-    is_review = phrase.id == strip.id
+    is_in_strip = phrase.id == strip.id
     credit = if number < own.size { "" } else { " Review, from Untitled sheet" }
     translation = if pattern == :translations { "gap" } else { phrase.translation }
     for position, card in phrase.cards {
@@ -201,11 +201,11 @@ fn expected(
         or (pattern == :learned and sign.is_learned)
         or (pattern == :every_other and position % 2 == 0)
       is_wanted =
-        sheet.gaps.chosen.get(card.id) else (fits_pattern and (strokes > 0 or not is_review))
+        sheet.gaps.chosen.get(card.id) else (fits_pattern and (strokes > 0 or not is_in_strip))
       keeps_label =
-        strokes == 0 and (is_reminder or is_review) and not (is_reminder and sign.note != "")
+        strokes == 0 and (is_reminder or is_in_strip) and not (is_reminder and sign.note != "")
       is_gap = is_practice and is_wanted and not keeps_label
-      keeps_sketch = not is_gap or is_reminder or is_review
+      keeps_sketch = not is_gap or is_reminder or is_in_strip
       hides_meaning = sign.meaning == "" or pattern == :translations or (is_gap and keeps_sketch)
 
       at = readings.size
@@ -213,7 +213,7 @@ fn expected(
       ends_line = at == tiles.size - 1 or not is_level(tiles[at], tiles[at + 1])
       is_continued = pages.any(page => tiles[at - position].y < page.y < tiles[at].y)
       readings.push(Reading {
-        heading: if is_review {
+        heading: if is_in_strip {
           "Review Single signs from earlier sheets"
         } else if not is_continued {
           "{number + 1} {translation}{credit}"
@@ -254,11 +254,11 @@ fn expect_as_entered(tab: BrowserTab, book: Book, is_practice: Bool) {
   for i, reading in read_paper(tab, tiles) { expect reading == wanted[i] }
 }
 
-// The bars that one line leaves open go on in the same rows of the next.
-fn expect_rows_kept(tab: BrowserTab) {
+// The bars that one line leaves open go on in the same lanes of the next.
+fn expect_lanes_kept(tab: BrowserTab) {
   bars = pieces(tab, ".bar")
   if bars.is_empty() { return }
-  (rows, tiles) = (rows_of_bars(tab), tiles_on(tab))
+  (lanes, tiles) = (lanes_of_bars(tab), tiles_on(tab))
   (open_before, open_after) = (pieces(tab, ".open-before"), pieces(tab, ".open-after"))
   var cut = List<(Int, Int, Text)>(), resumed = List<(Int, Int, Text)>()
 
@@ -266,8 +266,8 @@ fn expect_rows_kept(tab: BrowserTab) {
   for i, bar in bars {
     first = tiles.count(tile => tile.y < bar.box.y)
     next = first + tiles.count(tile => is_level(tile, tiles[first]))
-    if open_after.has(bar) { cut.push((next, rows[i], bar.text)) }
-    if open_before.has(bar) { resumed.push((first, rows[i], bar.text)) }
+    if open_after.has(bar) { cut.push((next, lanes[i], bar.text)) }
+    if open_before.has(bar) { resumed.push((first, lanes[i], bar.text)) }
   }
 
   expect cut.sorted() == resumed.sorted()
@@ -287,7 +287,7 @@ fn expect_both_versions(seed: Int, review_phrases: PhraseCount, unticks: Bool = 
     if is_practice { tab.click(role(:tab, "Practice")) }
     tab.set_printing(true)
     expect_as_entered(tab, book, is_practice)
-    expect_rows_kept(tab)
+    expect_lanes_kept(tab)
     tab.set_printing(false)
   }
 }

@@ -111,7 +111,7 @@ test "editing, moving or deleting an earlier sheet shows at once" {
   tab.focus("Move Meals")
   for key in ["space", "right", "right", "right", "space"] { tab.press(key) }
   expect tab.texts(css(".sheet-name")) == ["Bath", "Bed", "Park", "Meals"]
-  expect printed_phrases(tab)[1..] == ["BATH TIME", "DUCK WHERE"] and tab.count(css(".review")) == 0
+  expect printed_phrases(tab)[1..] == ["BATH TIME", "DUCK WHERE"] and tab.count(css(".strip")) == 0
 
   tab.click("Undo")
   expect printed_phrases(tab)[1..] == ["YOU WANT MILK", "EAT FINISH PLEASE"]
@@ -240,7 +240,7 @@ test "pages that review phrases fill to the foot still fit their paper, in both 
 test "a gap that was chosen in a review phrase doesn't pass to a later copy of it" {
   var book = book_of(["EAT FINISH", "GO", "SLEEP"], learned: "EAT FINISH GO SLEEP")
   for i, title in ["Meals", "Bath", "Bed"] { book.sheets[i].title = title }
-  (book.sheets[2].review_size, book.sheets[2].review_phrases) = (0, 1)
+  (book.sheets[2].strip_size, book.sheets[2].review_phrases) = (0, 1)
   tab = open_with(book)
   tab.click(role(:tab, "Practice"))
   tab.click("Leave a gap for FINISH")

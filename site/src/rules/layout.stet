@@ -10,7 +10,7 @@ import ./reading {
   heads_a_new_phrase, holds_one_phrase, is_a_run, is_joined_up, keeps_its_lanes, names_its_source,
   opens_only_cut_ends,
 }
-import ./review { Outline, has_no_repeats, is_taught, review_for }
+import ./strip { Outline, has_no_repeats, is_taught, strip_signs }
 import ./review_phrases { Place, are_all_different, are_well_chosen, is_among, review_phrases_of }
 import ./sheet { CardSize, Sheet }
 import ./tiles { Tile, are_in_order, follows, reminds_at_first_use, reminds_once, tiles_of }
@@ -31,7 +31,7 @@ pub fn Layout.tiles(self) -> List<Tile> { @lines().flat_map(line => line.tiles) 
 // Whether the practice sheet keeps any reminder's label because its box would be empty without it.
 pub fn Layout.keeps_a_label(self, gaps: Gaps, book: Book) -> Bool {
   @pages.any(page => page.any(line => {
-    line.tiles.any(tile => gaps.refuses_gap(tile, book.sign(tile.card.sign), line.is_review()))
+    line.tiles.any(tile => gaps.refuses_gap(tile, book.sign(tile.card.sign), line.is_in_strip()))
   }))
 }
 
@@ -45,7 +45,7 @@ pub fn Layout.wants_a_sketch(self, book: Book) -> Bool {
 
 // Whether a sign is on a sheet that's earlier in the list, and isn't on this one, in its own
 // phrases or those that it reviews.
-spec fn is_due(sign: Int, book: Book, index: Size, review_phrases: [Place]) -> Bool {
+spec fn is_sign_due(sign: Int, book: Book, index: Size, review_phrases: [Place]) -> Bool {
   require index < book.sheets.size
 
   not book.sheets[index].shows(sign)
@@ -93,22 +93,22 @@ pub fn lay_out(book: Book, index: Size) -> Layout {
 
   // The strip has signs that are due, once each and with no cues. It's only short if it has them
   // all.
-  spec reviewed = result.strip.map(card => card.sign)
+  spec in_strip = result.strip.map(card => card.sign)
   claim every card in result.strip {
-    is_due(card.sign, book, index, result.review_phrases) and card.cues.is_empty()
+    is_sign_due(card.sign, book, index, result.review_phrases) and card.cues.is_empty()
   }
 
-  claim has_no_repeats(reviewed) and reviewed.size <= book.sheets[index].review_size
-  claim reviewed.size == book.sheets[index].review_size or every sign: Int {
-    if is_due(sign, book, index, result.review_phrases) { reviewed.has(sign) }
+  claim has_no_repeats(in_strip) and in_strip.size <= book.sheets[index].strip_size
+  claim in_strip.size == book.sheets[index].strip_size or every sign: Int {
+    if is_sign_due(sign, book, index, result.review_phrases) { in_strip.has(sign) }
   }
 
   // A learned sign never goes ahead of one that's due and still unfamiliar, or takes its place.
-  claim every at in 0..reviewed.size {
-    if book.learned().has(reviewed[at]) {
+  claim every at in 0..in_strip.size {
+    if book.learned().has(in_strip[at]) {
       every sign: Int {
-        if is_due(sign, book, index, result.review_phrases) and not book.learned().has(sign) {
-          reviewed[..at].has(sign)
+        if is_sign_due(sign, book, index, result.review_phrases) and not book.learned().has(sign) {
+          in_strip[..at].has(sign)
         }
       }
     }
@@ -116,7 +116,7 @@ pub fn lay_out(book: Book, index: Size) -> Layout {
 
   chosen = review_phrases_of(book.sheets, index)
   strip = strip_of(outlines_of(book, index, chosen), index, book.learned())
-  arrange(book, index, chosen[index], strip, left_off: [])
+  arrange(book, index, chosen[index], strip, unticked: [])
 }
 
 // The cards of each phrase that isn't at one of these positions.
@@ -146,14 +146,14 @@ pub spec fn reads_well(layout: Layout, book: Book, index: Size) -> Bool {
     }
 }
 
-// Puts a sheet on pages once its review has been chosen. `left_off` has the positions of its own
+// Puts a sheet on pages once its review has been chosen. `unticked` has the positions of its own
 // phrases that aren't to be printed.
 pub fn arrange(
   book: Book,
   index: Size,
   review_phrases: [Place],
   strip: [Card],
-  left_off: [Size],
+  unticked: [Size],
 ) -> Layout {
   require index < book.sheets.size
   proved require every place in review_phrases { is_among(place, book.sheets, index) }
@@ -161,8 +161,8 @@ pub fn arrange(
   spec own = book.sheets[index].phrases
   spec returning = review_phrases.map(place => book.sheets[place.sheet].phrases[place.phrase])
   claim result.tiles().map(tile => tile.card)
-    == cards_except(left_off, own) + returning.flat_map(phrase => phrase.cards) + strip
-  claim every tile in result.tiles() { tile.phrase >= own.size or not left_off.has(tile.phrase) }
+    == cards_except(unticked, own) + returning.flat_map(phrase => phrase.cards) + strip
+  claim every tile in result.tiles() { tile.phrase >= own.size or not unticked.has(tile.phrase) }
   claim reminds_at_first_use(result.tiles(), book.learned())
   claim reminds_once(result.tiles(), book.learned())
   claim reads_well(result, book, index)
@@ -174,7 +174,7 @@ pub fn arrange(
 
   // A phrase that's left off still takes a number, but has no tiles. So it takes no reminder from a
   // card that is printed.
-  printed = in_printed_order(emptied_at(left_off, sheet.phrases), earlier, strip)
+  printed = in_printed_order(emptied_at(unticked, sheet.phrases), earlier, strip)
   tiles = tiles_of(printed, book.learned())
   pages = pages_of(lines_of(tiles, phrases, sources, sheet, book), sheet, book)
   Layout { pages, review_phrases, strip }
@@ -233,14 +233,14 @@ fn lines_of(
     every cue: Cue { is_joined_up(result[i - 1], result[i], cue) }
   }
 
-  rows = rows_of(tiles, phrases, sheet, book)
+  groups = groups_of(tiles, phrases, sheet, book)
   bars = phrases.map(phrase => bars_over(phrase.cards))
   var lines = List<Line>()
-  for row in rows {
-    lines.push(line_of(row, bars[row[0].phrase], phrases, sources, sheet))
+  for group in groups {
+    lines.push(line_of(group, bars[group[0].phrase], phrases, sources, sheet))
   }
 
-  proof flat_map_same(lines, line => line.tiles, rows, row => row)
+  proof flat_map_same(lines, line => line.tiles, groups, group => group)
   prove every i in 1..lines.size {
     every cue: Cue { is_joined_up(lines[i - 1], lines[i], cue) }
   } by {
@@ -248,27 +248,27 @@ fn lines_of(
   }
 
   prove every i in 1..lines.size { keeps_its_lanes(lines[i - 1], lines[i]) } by {
-    reading.neighbors_keep_lanes(lines[i - 1], lines[i], phrases, bars[rows[i][0].phrase])
+    reading.neighbors_keep_lanes(lines[i - 1], lines[i], phrases, bars[groups[i][0].phrase])
   }
 
   lines
 }
 
-fn rows_of(tiles: [Tile], phrases: [Phrase], sheet: Sheet, book: Book) -> List<List<Tile>> {
+fn groups_of(tiles: [Tile], phrases: [Phrase], sheet: Sheet, book: Book) -> List<List<Tile>> {
   proved require are_in_order(tiles, phrases)
-  claim identical(result.flat_map(row => row), tiles)
-  claim every row in result { is_a_run(row, phrases) }
+  claim identical(result.flat_map(group => group), tiles)
+  claim every group in result { is_a_run(group, phrases) }
   claim result.is_empty() or result[0][0].position == 0
   claim every i in 1..result.size {
     follows(result[i - 1][result[i - 1].size - 1], result[i][0], phrases)
   }
 
-  rows = wrap(tiles, tiles.map(tile => fit_across(tile, sheet, book)), line_room)
-  prove every r in 0..rows.size { is_a_run(rows[r], phrases) } by {
-    reading.row_is_a_run(rows[r], start_of(rows, r), tiles, phrases)
+  groups = wrap(tiles, tiles.map(tile => fit_across(tile, sheet, book)), line_room)
+  prove every r in 0..groups.size { is_a_run(groups[r], phrases) } by {
+    reading.group_is_a_run(groups[r], start_of(groups, r), tiles, phrases)
   }
 
-  rows
+  groups
 }
 
 fn pages_of(lines: [Line], sheet: Sheet, book: Book) -> List<List<Line>> {
@@ -280,7 +280,7 @@ fn pages_of(lines: [Line], sheet: Sheet, book: Book) -> List<List<Line>> {
 
 // A sign has no card of its own in the strip, so it borrows the sign's id, which no card has.
 fn strip_of(outlines: [Outline], index: Size, learned: Set<Int>) -> List<Card> {
-  signs = review_for(outlines[index], outlines[..index], learned)
+  signs = strip_signs(outlines[index], outlines[..index], learned)
   signs.map(sign => Card { id: sign, sign })
 }
 
@@ -291,11 +291,11 @@ fn outlines_of(book: Book, index: Size, chosen: [List<Place>]) -> List<Outline> 
     every place in chosen[i] { is_among(place, book.sheets, i) }
   }
 
-  claim result.size == index + 1 and result[index].review_size == book.sheets[index].review_size
+  claim result.size == index + 1 and result[index].strip_size == book.sheets[index].strip_size
 
   // A review phrase brings no sign that an earlier sheet doesn't have.
   claim every sign: Int {
-    is_due(sign, book, index, chosen[index])
+    is_sign_due(sign, book, index, chosen[index])
       == (is_taught(sign, result[..index]) and not result[index].shows(sign))
   }
 
@@ -303,7 +303,7 @@ fn outlines_of(book: Book, index: Size, chosen: [List<Place>]) -> List<Outline> 
 }
 
 fn outline_of(sheets: [Sheet], index: Size, review_phrases: [Place]) -> Outline {
-  claim result.review_size == sheets[index].review_size
+  claim result.strip_size == sheets[index].strip_size
   claim every sign: Int {
     result.shows(sign)
       == (sheets[index].shows(sign) or review_phrases.any(place => place.shows(sign, sheets)))
@@ -311,7 +311,7 @@ fn outline_of(sheets: [Sheet], index: Size, review_phrases: [Place]) -> Outline 
 
   cards = review_phrases.flat_map(place => place.phrase_in(sheets).cards)
   signs = cards.map(card => card.sign) + sheets[index].signs()
-  Outline { signs, review_size: sheets[index].review_size }
+  Outline { signs, strip_size: sheets[index].strip_size }
 }
 
 fn card_size_of(tile: Tile, sheet: Sheet) -> CardSize {
@@ -340,27 +340,28 @@ fn fit_down(line: Line, lines: [Line], room: Int, book: Book) -> Fit {
   Fit { size, needs: if whole <= room { max(size, whole) } else { size } }
 }
 
-// `bars` are those of the row's whole phrase. `sources` has a sheet's name for each review phrase.
-fn line_of(row: [Tile], bars: [Bar], phrases: [Phrase], sources: [Text], sheet: Sheet) -> Line {
-  proved require is_a_run(row, phrases) and are_drawn_over(bars, phrases[row[0].phrase].cards)
-  claim identical(result.tiles, row) and are_parts_of(result.bars, bars, row[0].position)
+// `bars` are those of the group's whole phrase. `sources` has a sheet's name for each review
+// phrase.
+fn line_of(group: [Tile], bars: [Bar], phrases: [Phrase], sources: [Text], sheet: Sheet) -> Line {
+  proved require is_a_run(group, phrases) and are_drawn_over(bars, phrases[group[0].phrase].cards)
+  claim identical(result.tiles, group) and are_parts_of(result.bars, bars, group[0].position)
   claim holds_one_phrase(result, phrases) and opens_only_cut_ends(result, phrases)
   claim names_its_source(result, sheet, sources)
 
-  first = row[0]
+  first = group[0]
   phrase = phrases[first.phrase]
 
   // A phrase that has no cards yet isn't printed, so it doesn't take a number.
   number = phrases[..first.phrase].count(each => not each.cards.is_empty()) + 1
-  span = Span { first: first.position, last: first.position + row.size - 1 }
-  Line(row, cut_to(bars, span), Setting {
+  span = Span { first: first.position, last: first.position + group.size - 1 }
+  Line(group, cut_to(bars, span), Setting {
     section: if first.phrase == phrases.size - 1 {
-      :review
+      :strip
     } else {
       :phrase(number, phrase.translation, sources.get(first.phrase - sheet.phrases.size))
     },
     card_size: card_size_of(first, sheet),
     cues_before: phrase.cards.get(first.position - 1)?.cues else [],
-    cues_after: phrase.cards.get(first.position + row.size)?.cues else [],
+    cues_after: phrase.cards.get(first.position + group.size)?.cues else [],
   })
 }

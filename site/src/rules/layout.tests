@@ -21,7 +21,7 @@ test "each phrase and the review strip begin a line of their own" {
   book = book_of(["OLD", "A,,B"])
   expect signs_by_line(book, 1) == [["A", "B", "OLD"]]
   sections = lay_out(book, 1).pages[0].map(line => line.setting.section)
-  expect sections == [:phrase(1, "", none), :phrase(2, "", none), :review]
+  expect sections == [:phrase(1, "", none), :phrase(2, "", none), :strip]
 }
 
 test "a cue that's cut by a line break is left open on both sides of it" {
@@ -68,7 +68,7 @@ test "every line has one phrase's cards, under that phrase's translation" (lengt
   var book = book_of([lengths.map(length => "A ".repeat(length)).join(",")])
   for edit phrase in book.sheets[0].phrases { phrase.translation = "{phrase.id}" }
   for line in lay_out(book, 0).pages.flat_map(page => page) {
-    :phrase(_, translation, _) = line.setting.section else panic("the first sheet has no review")
+    :phrase(_, translation, _) = line.setting.section else panic("the first sheet has no strip")
     phrase = book.sheets[0].phrases.first_where(each => each.translation == translation)
     expect line.tiles.all(tile => phrase?.cards.has(tile.card) == true)
     expect line.has_heading() == (phrase?.cards.first() == line.tiles[0].card)
@@ -84,11 +84,11 @@ test "a label only counts as kept where a gap was asked for" {
   }
 
   // No pattern blanks a sign in the strip that has no sketch, but a hand may have.
-  (new, review) = (layout.tiles()[1].card.id, layout.strip[0].id)
+  (new, in_strip) = (layout.tiles()[1].card.id, layout.strip[0].id)
   var gaps = Gaps { pattern: :every_sign }
   gaps.chosen[new] = false
   expect not layout.keeps_a_label(gaps, book)
-  gaps.chosen[review] = true
+  gaps.chosen[in_strip] = true
   expect layout.keeps_a_label(gaps, book)
 }
 
@@ -108,7 +108,7 @@ test "review phrases have small cards, and are numbered on from the phrases that
     (:phrase(1, "", none), :large),
     (:phrase(2, "", none), :large),
     (:phrase(3, "", "Meals"), :small),
-    (:review, :small),
+    (:strip, :small),
   ]
 }
 

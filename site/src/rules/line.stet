@@ -9,7 +9,7 @@ import ./tiles { Tile }
 
 // What a line is a part of: a phrase, or the review strip. A review phrase has the name of the
 // sheet that it's from as its `source`, and is otherwise like any phrase.
-pub type Section = phrase(number: Size, translation: Text, source: Text?) | review
+pub type Section = phrase(number: Size, translation: Text, source: Text?) | strip
 
 pub fn continued(translation: Str) -> Text { "{translation} (continued)" }
 
@@ -40,7 +40,7 @@ pub fn Line.new(take tiles: List<Tile>, take bars: List<Bar>, take setting: Sett
 
 pub fn Line.has_heading(self) -> Bool { @tiles.first()?.position == 0 }
 
-pub fn Line.is_review(self) -> Bool { @setting.section == :review }
+pub fn Line.is_in_strip(self) -> Bool { @setting.section == :strip }
 
 pub fn Line.lane_count(self) -> Int { @bars.map(bar => bar.lane + 1).max() else 0 }
 
@@ -77,7 +77,7 @@ fn Line.heading_height(self, is_repeated: Bool) -> Size {
     :phrase(_, translation, source) => measures.heading_height(
       if is_repeated { continued(translation) } else { translation }
     ) + if source is some(name) { measures.credit_height(credit(name)) } else { 0 }
-    :review => measures.heading_height("") + measures.line_gap
+    :strip => measures.heading_height("") + measures.line_gap
   }
 }
 

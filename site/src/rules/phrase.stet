@@ -1,4 +1,4 @@
-// A phrase is a row of cards, and the translation that the family typed for it.
+// A phrase is a list of cards, and the translation that the family typed for it.
 //
 // Each card carries its own cues, and a cue has no position of its own. So moving, removing or
 // wrapping cards can't slide a cue onto another sign.
@@ -14,10 +14,11 @@ pub Card is Json
 pub table ReviewChoice | label: Str {
   in_turn              | "In turn"
   first                | "First"
-  left_out             | "Never"
+  never_reviewed       | "Never"
 }
 
-pub ReviewChoice is Json
+// Saved books have the name that Never had first.
+pub ReviewChoice is Json { never_reviewed as "left_out" }
 
 pub data Phrase {
   key id: Int,

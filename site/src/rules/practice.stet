@@ -44,15 +44,15 @@ pub fn lay_out_both(book: Book, index: Size) -> Layouts {
 
   // The layout is never shown a tick, so none can affect the full sheet or another sheet.
   ticked = all_ticked(book)
-  left_off = unticked_positions(book.sheets[index].phrases)
+  unticked = unticked_positions(book.sheets[index].phrases)
   full = lay_out(ticked, index)
-  practice = if left_off.is_empty() {
+  practice = if unticked.is_empty() {
     full
   } else {
-    arrange(ticked, index, full.review_phrases, full.strip, left_off)
+    arrange(ticked, index, full.review_phrases, full.strip, unticked)
   }
 
-  proof has_ticked_cards(book.sheets[index].phrases, ticked.sheets[index].phrases, left_off)
+  proof has_ticked_cards(book.sheets[index].phrases, ticked.sheets[index].phrases, unticked)
   proof flat_map_same(
     full.review_phrases.map(place => book.sheets[place.sheet].phrases[place.phrase]),
     phrase => phrase.cards,
@@ -64,15 +64,15 @@ pub fn lay_out_both(book: Book, index: Size) -> Layouts {
 }
 
 // Emptying the unticked phrases leaves the cards of the ticked ones.
-proof fn has_ticked_cards(own: [Phrase], ticked: [Phrase], left_off: [Size]) {
+proof fn has_ticked_cards(own: [Phrase], ticked: [Phrase], unticked: [Size]) {
   require ticked.size == own.size,
     every at in 0..own.size { identical(ticked[at].cards, own[at].cards) }
-  require every at in 0..own.size { left_off.has(at) == not own[at].is_practiced }
-  claim cards_except(left_off, ticked)
+  require every at in 0..own.size { unticked.has(at) == not own[at].is_practiced }
+  claim cards_except(unticked, ticked)
     == own.filter(phrase => phrase.is_practiced).flat_map(phrase => phrase.cards)
 
   if own.size > 0 {
-    has_ticked_cards(own[..own.size - 1], ticked[..own.size - 1], left_off)
+    has_ticked_cards(own[..own.size - 1], ticked[..own.size - 1], unticked)
   }
 }
 

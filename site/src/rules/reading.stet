@@ -8,7 +8,7 @@ import ./cue { Cue }
 import ./line { Line }
 import ./phrase { Phrase }
 import ./sheet { Sheet }
-import ./tiles { Tile, are_in_order, follows, is_placed }
+import ./tiles { Tile, are_in_order, follows }
 
 // Whether these are the cards of one phrase from some point on, with none skipped.
 pub spec fn is_a_run(tiles: [Tile], phrases: [Phrase]) -> Bool {
@@ -30,11 +30,11 @@ pub spec fn holds_one_phrase(line: Line, phrases: [Phrase]) -> Bool {
     :phrase(number, translation, _) => index < phrases.size - 1
       and translation == phrases[index].translation
       and number == phrases[..index].count(phrase => phrase.cards.size > 0) + 1
-    :review => index == phrases.size - 1
+    :strip => index == phrases.size - 1
   }
 
   is_named_right
-    and line.is_review() == (index == phrases.size - 1)
+    and line.is_in_strip() == (index == phrases.size - 1)
     and line.has_heading() == (line.tiles[0].position == 0)
 }
 
@@ -92,12 +92,12 @@ pub spec fn keeps_its_lanes(above: Line, below: Line) -> Bool {
   }
 }
 
-// A row stays in one phrase if no card after its first begins a phrase.
-pub proof fn row_is_a_run(row: [Tile], start: Int, tiles: [Tile], phrases: [Phrase]) {
-  require row.size > 0, 0 <= start, start + row.size <= tiles.size, are_in_order(tiles, phrases)
-  require every i in 0..row.size { identical(row[i], tiles[start + i]) }
-  require every i in 1..row.size { row[i].position != 0 }
-  claim is_a_run(row, phrases)
+// A group of tiles stays in one phrase if no card after its first begins a phrase.
+pub proof fn group_is_a_run(group: [Tile], start: Int, tiles: [Tile], phrases: [Phrase]) {
+  require group.size > 0, 0 <= start, start + group.size <= tiles.size, are_in_order(tiles, phrases)
+  require every i in 0..group.size { identical(group[i], tiles[start + i]) }
+  require every i in 1..group.size { group[i].position != 0 }
+  claim is_a_run(group, phrases)
 }
 
 // Each line's bars cover its own cards exactly, so a cut cue has a bar at both edges of the break.

@@ -3,7 +3,7 @@
 // Phrases wait in a queue, and go to its back whenever a sheet has them, for review or as its own.
 // Of phrases that are the same, only the latest copy can be in the queue.
 import ./phrase { Phrase, are_same }
-import ./review { has_no_repeats }
+import ./strip { has_no_repeats }
 import ./sheet { Sheet }
 
 // Which sheet a phrase is on, and where.
@@ -33,14 +33,14 @@ spec fn is_waiting(place: Place, sheets: [Sheet], count: Int) -> Bool {
   if not is_among(place, sheets, count) or count > sheets.size { return false }
   phrase = sheets[place.sheet].phrases[place.phrase]
   phrase.cards.size > 0
-    and phrase.review != :left_out
+    and phrase.review != :never_reviewed
     and not is_on(phrase, sheets[place.sheet].phrases[place.phrase + 1..])
     and every later in place.sheet + 1..count { not is_on(phrase, sheets[later].phrases) }
 }
 
 // Whether this phrase is waiting on a sheet that's earlier than `index`, and isn't the same as one
 // of that sheet's own.
-spec fn is_due(place: Place, sheets: [Sheet], index: Int) -> Bool {
+spec fn is_phrase_due(place: Place, sheets: [Sheet], index: Int) -> Bool {
   sheet = sheets.get(index) else return false
   is_waiting(place, sheets, index)
     and not is_on(sheets[place.sheet].phrases[place.phrase], sheet.phrases)
@@ -54,15 +54,17 @@ spec fn goes_first(place: Place, sheets: [Sheet]) -> Bool {
 // more are due. One that's in turn never goes ahead of one that's set to First, or takes its place.
 pub spec fn are_well_chosen(places: [Place], sheets: [Sheet], index: Int) -> Bool {
   sheet = sheets.get(index) else return false
-  (every place in places { is_due(place, sheets, index) })
+  (every place in places { is_phrase_due(place, sheets, index) })
     and has_no_repeats(places)
     and places.size <= sheet.review_phrases
     and (places.size == sheet.review_phrases or every place: Place {
-      if is_due(place, sheets, index) { places.has(place) }
+      if is_phrase_due(place, sheets, index) { places.has(place) }
     })
     and every at in 0..places.size {
       goes_first(places[at], sheets) or every place: Place {
-        if is_due(place, sheets, index) and goes_first(place, sheets) { places[..at].has(place) }
+        if is_phrase_due(place, sheets, index) and goes_first(place, sheets) {
+          places[..at].has(place)
+        }
       }
     }
 }
@@ -82,7 +84,7 @@ pub spec fn are_all_different(places: [Place], sheets: [Sheet], index: Int) -> B
 
 // Of two phrases that are the same, one isn't the latest copy.
 proof fn due_phrases_differ(a: Place, b: Place, sheets: [Sheet], index: Int) {
-  require is_due(a, sheets, index), is_due(b, sheets, index), a != b
+  require is_phrase_due(a, sheets, index), is_phrase_due(b, sheets, index), a != b
   claim not are_same(sheets[a.sheet].phrases[a.phrase], sheets[b.sheet].phrases[b.phrase])
 }
 
@@ -135,7 +137,7 @@ fn drop_copies(edit queue: List<Place>, sheets: [Sheet], checksums: [List<Int>],
   proved require has_no_repeats(queue)
     and every place: Place { queue.has(place) == is_waiting(place, sheets, index) }
   claim has_no_repeats(queue)
-    and every place: Place { queue.has(place) == is_due(place, sheets, index) }
+    and every place: Place { queue.has(place) == is_phrase_due(place, sheets, index) }
 
   (own, own_checksums) = (sheets[index].phrases, checksums[index])
   queue.retain(place => {
@@ -182,7 +184,7 @@ fn send_to_back(edit queue: List<Place>, places: [Place]) {
 fn add_own(edit queue: List<Place>, sheets: [Sheet], index: Size) {
   proved require index < sheets.size
   proved require has_no_repeats(queue)
-    and every place: Place { queue.has(place) == is_due(place, sheets, index) }
+    and every place: Place { queue.has(place) == is_phrase_due(place, sheets, index) }
   claim has_no_repeats(queue)
     and every place: Place { queue.has(place) == is_waiting(place, sheets, index + 1) }
 
@@ -193,7 +195,7 @@ fn add_own(edit queue: List<Place>, sheets: [Sheet], index: Size) {
         == (is_waiting(place, sheets, index + 1) and (place.sheet < index or place.phrase < at))
     }
 
-    if phrase.cards.is_empty() or phrase.review == :left_out { continue }
+    if phrase.cards.is_empty() or phrase.review == :never_reviewed { continue }
     if not has_copy(own[at + 1..], phrase) { queue.push(Place { sheet: index, phrase: at }) }
   }
 }

@@ -40,9 +40,9 @@ test "a cue makes another phrase, but the order of cues and the translation don'
 
 test "the latest earlier copy's choice is the one that counts" {
   var book = book_of(["A,B,C", "", "A,C", ""])
-  book.sheets[0].phrases[0].review = :left_out
+  book.sheets[0].phrases[0].review = :never_reviewed
   book.sheets[0].phrases[2].review = :first
-  book.sheets[2].phrases[1].review = :left_out
+  book.sheets[2].phrases[1].review = :never_reviewed
   expect reviewed(book) == ["", "C,B", "B", "B,A"]
 }
 
@@ -78,7 +78,9 @@ test "phrases set to First go ahead, and then those that have waited longest" (s
   for index, chosen in review_phrases_of(sheets, sheets.size - 1) {
     own = sheets[index].phrases.map(spelled)
     var due = latest.keys().filter(words => {
-      words != "" and not own.has(words) and latest[words].phrase_in(sheets).review != :left_out
+      words != ""
+        and not own.has(words)
+        and latest[words].phrase_in(sheets).review != :never_reviewed
     })
 
     due.sort_by(

@@ -21,11 +21,12 @@ pub data Sheet {
   phrases: List<Phrase> = [],
   card_size: CardSize = :medium,
   gaps: Gaps = Gaps {},
-  review_size: Size = 6,            // The most signs that its review strip may have.
+  strip_size: Size = 6,             // The most signs that its review strip may have.
   review_phrases: PhraseCount = 0,  // The most phrases that it may bring back.
 }
 
-pub Sheet is Json
+// Saved books have the name that the strip's size had first.
+pub Sheet is Json { strip_size as "review_size" }
 
 pub fn Sheet.name(self) -> Str {
   if @title.is_blank() { "Untitled sheet" } else { @title }

@@ -19,32 +19,33 @@ pub fn Version.blanks(self, pattern: Pattern) -> Bool {
   self is :practice(gaps) and gaps.pattern == pattern
 }
 
-pub fn Version.gap_at(self, tile: Tile, sign: Sign, is_review: Bool) -> Gap {
+pub fn Version.gap_at(self, tile: Tile, sign: Sign, is_in_strip: Bool) -> Gap {
   claim if self == :full { result == :nothing }
   claim if self is :practice(gaps) {
     (result != :nothing)
-      == (is_gap_wanted(gaps, tile, sign, is_review) and not would_be_empty(tile, sign, is_review))
+      == (is_gap_wanted(gaps, tile, sign, is_in_strip)
+        and not would_be_empty(tile, sign, is_in_strip))
   }
 
   // A blanked card keeps its sketch if it's a reminder box or is in the review strip, and only
   // then.
-  claim if result != :nothing { (result == :label) == (tile.has_reminder or is_review) }
+  claim if result != :nothing { (result == :label) == (tile.has_reminder or is_in_strip) }
   claim if tile.has_reminder { shows_something(sign, result) }
 
-  // A review card has no phrase to be guessed from, so it shows its label, a drawing or a note.
-  // Only a reminder box prints a note.
-  claim if is_review and result != :nothing {
+  // A card in the strip has no phrase to be guessed from, so it shows its label, a drawing or a
+  // note. Only a reminder box prints a note.
+  claim if is_in_strip and result != :nothing {
     result == :label and (is_drawn(sign) or (tile.has_reminder and not sign.note.is_blank()))
   }
 
   // Only a hand can blank one that has no drawing.
-  claim if is_review and result != :nothing and not is_drawn(sign) {
+  claim if is_in_strip and result != :nothing and not is_drawn(sign) {
     self is :practice(gaps) and gaps.chosen.get(tile.card.id) == true
   }
 
   match self {
     :full => :nothing
-    :practice(gaps) => gaps.gap_at(tile, sign, is_review)
+    :practice(gaps) => gaps.gap_at(tile, sign, is_in_strip)
   }
 }
 

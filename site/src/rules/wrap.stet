@@ -1,53 +1,55 @@
-// Breaks a run of things into rows. Words, cards and lines of cards all wrap by this one rule.
+// Breaks things into groups that fit: words and cards into lines, and lines into pages.
 
-// A thing takes up `size`, but only joins a row that still has `needs` to spare. Needing more than
-// its size makes it break early, to start a row or to stay with what follows it. If it's the first
-// in its row, it takes up `lead` as well.
+// A thing takes up `size`, but only joins a group that still has `needs` to spare. Needing more
+// than its size makes it break early, to start a group or to stay with what follows it. If it's the
+// first in its group, it takes up `lead` as well.
 pub data Fit { size: Int, needs: Int, lead: Size = 0 } where 0 <= size <= needs
 
 pub fn Fit.of(size: Size) -> Fit { Fit { size, needs: size } }
 
-// How many items come before this row.
-pub spec fn start_of<T>(rows: [List<T>], row: Int) -> Int {
-  require 0 <= row <= rows.size
+// How many items come before this group.
+pub spec fn start_of<T>(groups: [List<T>], group: Int) -> Int {
+  require 0 <= group <= groups.size
 
-  rows[..row].sum(each => each.size)
+  groups[..group].sum(each => each.size)
 }
 
-// Whether a row has the items from `start` on, and only its first needs more than the room.
-pub spec fn is_row<T>(row: [T], start: Int, items: [T], fits: [Fit], room: Int) -> Bool {
+// Whether a group has the items from `start` on, and only its first needs more than the room.
+pub spec fn is_group<T>(group: [T], start: Int, items: [T], fits: [Fit], room: Int) -> Bool {
   0 <= start
-    and start + row.size <= items.size
+    and start + group.size <= items.size
     and fits.size == items.size
-    and (every i in 0..row.size { identical(row[i], items[start + i]) })
-    and every i in 1..row.size { fits[start + i].needs <= room }
+    and (every i in 0..group.size { identical(group[i], items[start + i]) })
+    and every i in 1..group.size { fits[start + i].needs <= room }
 }
 
-// `fits` has one Fit for each item. Something that's larger than `room` gets a row to itself.
+// `fits` has one Fit for each item. Something that's larger than `room` gets a group to itself.
 pub fn wrap<T: Copy + Owned>(items: [T], fits: [Fit], room: Int) -> List<List<T>> {
   require fits.size == items.size
-  claim identical(result.flat_map(row => row), items)
-  claim every row in result { row.size > 0 }
+  claim identical(result.flat_map(group => group), items)
+  claim every group in result { group.size > 0 }
 
-  // Each row goes on from the last.
+  // Each group goes on from the last.
   claim start_of(result, result.size) == items.size
-  claim every r in 0..result.size { is_row(result[r], start_of(result, r), items, fits, room) }
+  claim every at in 0..result.size {
+    is_group(result[at], start_of(result, at), items, fits, room)
+  }
 
-  var rows = List<List<T>>(), row = List<T>(), used = 0
+  var groups = List<List<T>>(), group = List<T>(), used = 0
   for i, item in items {
-    invariant start_of(rows, rows.size) + row.size == i and used >= 0
+    invariant start_of(groups, groups.size) + group.size == i and used >= 0
 
-    if not row.is_empty() and used + fits[i].needs > room {
-      rows.push(row)
-      row = []
+    if not group.is_empty() and used + fits[i].needs > room {
+      groups.push(group)
+      group = []
       used = 0
     }
 
-    if row.is_empty() { used += fits[i].lead }
-    row.push(item)
+    if group.is_empty() { used += fits[i].lead }
+    group.push(item)
     used += fits[i].size
   }
 
-  if not row.is_empty() { rows.push(row) }
-  rows
+  if not group.is_empty() { groups.push(group) }
+  groups
 }

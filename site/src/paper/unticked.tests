@@ -1,4 +1,4 @@
-// Phrases that are left off the practice sheet, as the family sees them.
+// Phrases that are unticked, and so left off the practice sheet, as the family sees them.
 import test_tabs { BrowserTab, css, open_tab, role }
 import ../rules/book { Book }
 import ../rules/samples { book_of, four_lessons }

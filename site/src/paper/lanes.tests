@@ -1,9 +1,11 @@
-// A blank bar has only its row to say which cue it is, so rows are measured here from the paper.
+// A blank bar has only its lane to say which cue it is, so lanes are measured here from the paper.
 import test_tabs { BrowserTab, css, role }
 import ../rules/cue { Cue, Face }
 import ../rules/phrase { Phrase, Span }
 import ../rules/samples { book_of }
-import ../steps { open_sheet, open_with, printed_cues, printed_phrases, review_up_to, rows_of_bars }
+import ../steps {
+  open_sheet, open_with, printed_cues, printed_phrases, review_up_to, lanes_of_bars,
+}
 
 with test_tabs
 
@@ -13,13 +15,13 @@ fn cover(edit phrase: Phrase, face: Face, first: Size, last: Size) {
   phrase.stretch_cue(Cue.of(face), none, Span { first, last })
 }
 
-// The labels that a reader finds under each row of bars, from the lowest row up.
-fn read_rows(tab: BrowserTab) -> List<Text> {
+// The labels that a reader finds under each lane of bars, from the lowest lane up.
+fn read_lanes(tab: BrowserTab) -> List<Text> {
   var found = List<Text>()
-  rows = rows_of_bars(tab)
+  lanes = lanes_of_bars(tab)
   for i, bar in printed_cues(tab) {
-    while found.size <= rows[i] { found.push("") }
-    found[rows[i]].add(bar.cut(':').1 else "")
+    while found.size <= lanes[i] { found.push("") }
+    found[lanes[i]].add(bar.cut(':').1 else "")
   }
 
   found.map(labels => Text(labels.trim()))
@@ -31,7 +33,7 @@ fn blank_the_cues(tab: BrowserTab) {
   expect tab.texts(css(".page .bar")).all(words => words == "gap")
 }
 
-test "two cues that a line break cuts don't swap rows, on either version or in review" {
+test "two cues that a line break cuts don't swap lanes, on either version or in review" {
   var book = book_of([today, ""])
   (book.sheets[0].title, book.sheets[1].title) = ("Park", "Later")
   cover(edit book.sheets[0].phrases[0], :head_nod, 2, 5)
@@ -39,33 +41,33 @@ test "two cues that a line break cuts don't swap rows, on either version or in r
   tab = open_with(book)
   if each(false, true) { review_up_to(tab, "Later", 1) } else { open_sheet(tab, "Park") }
   expect printed_phrases(tab) == ["TODAY YOU WANT", "GO PARK PLAY"]
-  expect read_rows(tab) == ["TODAY YOU WANT GO", "WANT GO PARK PLAY"]
+  expect read_lanes(tab) == ["TODAY YOU WANT GO", "WANT GO PARK PLAY"]
   blank_the_cues(tab)
-  expect read_rows(tab) == ["TODAY YOU WANT GO", "WANT GO PARK PLAY"]
+  expect read_lanes(tab) == ["TODAY YOU WANT GO", "WANT GO PARK PLAY"]
 }
 
-test "a cue keeps its row over eight lines and a page break, and the pages fit their paper" {
+test "a cue keeps its lane over eight lines and a page break, and the pages fit their paper" {
   labels = List.filled_by(24, i => "S{i + 1}")
   var book = book_of([labels.join(" ")])
   cover(edit book.sheets[0].phrases[0], :head_nod, 2, 23)
   cover(edit book.sheets[0].phrases[0], :brows_up, 0, 21)
   tab = open_with(book)
   expect printed_phrases(tab).size == 8 and tab.is_enabled("Print 2 pages")
-  expect read_rows(tab) == [labels[..22].join(" "), labels[2..].join(" ")]
+  expect read_lanes(tab) == [labels[..22].join(" "), labels[2..].join(" ")]
 
   // 254 mm is 960 pixels.
   tab.set_printing(true)
   expect tab.bounding_boxes(css(".printed")).map(page => page.height.round()) == [960.0, 960.0]
 }
 
-test "a cue keeps its row even if that leaves an empty one beneath it" {
+test "a cue keeps its lane even if that leaves an empty one beneath it" {
   var book = book_of([today])
   cover(edit book.sheets[0].phrases[0], :brows_up, 0, 1)
   cover(edit book.sheets[0].phrases[0], :head_nod, 1, 4)
   tab = open_with(book)
-  expect read_rows(tab) == ["TODAY YOU", "YOU WANT GO PARK"]
+  expect read_lanes(tab) == ["TODAY YOU", "YOU WANT GO PARK"]
   blank_the_cues(tab)
-  expect read_rows(tab) == ["TODAY YOU", "YOU WANT GO PARK"]
+  expect read_lanes(tab) == ["TODAY YOU", "YOU WANT GO PARK"]
 }
 
 test "a cue that starts after the break is stacked as it is over the whole phrase" {
@@ -81,5 +83,5 @@ test "a cue that starts after the break is stacked as it is over the whole phras
     "Head nod: GO PARK",
     "Big smile: PARK PLAY",
   ]
-  expect rows_of_bars(tab) == [0, 1, 1, 2]
+  expect lanes_of_bars(tab) == [0, 1, 1, 2]
 }

@@ -4,7 +4,7 @@
 // strip. So signs take turns, though learned ones only get the room that unfamiliar ones leave.
 
 // What a strip needs to know of a sheet. `signs` has those of its review phrases, and then its own.
-pub data Outline { signs: List<Int>, review_size: Size }
+pub data Outline { signs: List<Int>, strip_size: Size }
 
 pub fn Outline.shows(self, sign: Int) -> Bool { @signs.has(sign) }
 
@@ -18,12 +18,12 @@ pub spec fn is_taught(sign: Int, sheets: [Outline]) -> Bool {
   sheets.any(sheet => sheet.shows(sign))
 }
 
-pub fn review_for(sheet: Outline, earlier: [Outline], learned: Set<Int>) -> List<Int> {
+pub fn strip_signs(sheet: Outline, earlier: [Outline], learned: Set<Int>) -> List<Int> {
   claim every sign in result { is_taught(sign, earlier) and not sheet.shows(sign) }
-  claim has_no_repeats(result) and result.size <= sheet.review_size
+  claim has_no_repeats(result) and result.size <= sheet.strip_size
 
   // The strip is only short if there's nothing more to review.
-  claim result.size == sheet.review_size or every sign: Int {
+  claim result.size == sheet.strip_size or every sign: Int {
     if is_taught(sign, earlier) and not sheet.shows(sign) { result.has(sign) }
   }
 
@@ -42,8 +42,8 @@ pub fn review_for(sheet: Outline, earlier: [Outline], learned: Set<Int>) -> List
   for done, past in earlier {
     invariant every sign: Int { queue.has(sign) == is_taught(sign, earlier[..done]) }
 
-    reviewed = next_in_line(queue, past, learned)
-    send_to_back(edit queue, reviewed)
+    strip = next_in_line(queue, past, learned)
+    send_to_back(edit queue, strip)
     send_to_back(edit queue, past.signs)
   }
 
@@ -54,8 +54,8 @@ pub fn review_for(sheet: Outline, earlier: [Outline], learned: Set<Int>) -> List
 fn next_in_line(queue: [Int], sheet: Outline, learned: Set<Int>) -> List<Int> {
   proved require has_no_repeats(queue)
   claim every sign in result { queue.has(sign) and not sheet.shows(sign) }
-  claim has_no_repeats(result) and result.size <= sheet.review_size
-  claim result.size == sheet.review_size
+  claim has_no_repeats(result) and result.size <= sheet.strip_size
+  claim result.size == sheet.strip_size
     or every sign in queue { sheet.shows(sign) or result.has(sign) }
   claim every at in 0..result.size {
     if learned.has(result[at]) {
@@ -69,7 +69,7 @@ fn next_in_line(queue: [Int], sheet: Outline, learned: Set<Int>) -> List<Int> {
   waiting = queue.filter(sign => not shown.has(sign))
   var strip =
     waiting.filter(sign => not learned.has(sign)) + waiting.filter(sign => learned.has(sign))
-  strip.truncate(sheet.review_size)
+  strip.truncate(sheet.strip_size)
   strip
 }
 

@@ -6,8 +6,11 @@ import ./sheet { PhraseCount }
 // The strip of each sheet in turn, with room for two signs.
 fn strips(lessons: [Str], learned: Str = "") -> List<Text> {
   book = book_of(lessons, learned: learned)
-  sheets = book.sheets.map(sheet => Outline { signs: sheet.signs(), review_size: 2 })
-  List.filled_by(sheets.size, i => labels(book, review_for(sheets[i], sheets[..i], book.learned())))
+  sheets = book.sheets.map(sheet => Outline { signs: sheet.signs(), strip_size: 2 })
+  List.filled_by(
+    sheets.size,
+    i => labels(book, strip_signs(sheets[i], sheets[..i], book.learned())),
+  )
 }
 
 test "a strip has signs from earlier sheets, but none of its own sheet's" {
@@ -67,7 +70,7 @@ fn expect_modeled_strips(lessons: [Lesson], learned: [Word]) {
   typed = lessons.map(lesson => "{spelled(lesson.phrases.0)},{spelled(lesson.phrases.1)}")
   var book = book_of(typed.map(sheet => sheet[..]), learned: spelled(learned))
   for i, edit sheet in book.sheets {
-    (sheet.review_size, sheet.review_phrases) = (lessons[i].strip_size, lessons[i].review_phrases)
+    (sheet.strip_size, sheet.review_phrases) = (lessons[i].strip_size, lessons[i].review_phrases)
   }
 
   for i, strip in modeled_strips(lessons, learned) {
