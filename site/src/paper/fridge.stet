@@ -3,6 +3,7 @@ import icons { Icon }
 import widgets/tabs
 import ../family/current
 import ../family/family
+import ../rules/hints { keeps_a_label, wants_a_sketch }
 import ../rules/practice { lay_out_both }
 import ./pages { Pages }
 import ./print_options { PrintOptions }
@@ -40,12 +41,12 @@ pub view Fridge() {
         if @page_count == 0 { "Print" } else { "Print {@page_count.with_noun("page", "pages")}" }
       </button>
       <PrintOptions has_gaps={@printout != :full}/>
-      if @printout != :full and @layouts.practice.keeps_a_label(current.sheet.gaps, family.book) {
+      if @printout != :full and keeps_a_label(@layouts.practice, current.sheet.gaps, family.book) {
         <small class="kept-labels">
           "A reminder box keeps its label while it has nothing else to show, so add a sketch or a note to make it a gap."
         </small>
       }
-      if @printout != :full and @layouts.practice.wants_a_sketch(family.book) {
+      if @printout != :full and wants_a_sketch(@layouts.practice, family.book) {
         <small class="kept-labels">
           "A learned sign in the review strip keeps its label while it has nothing drawn, and a sketch would let it be a gap."
         </small>

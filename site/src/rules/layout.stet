@@ -2,7 +2,6 @@
 import ./bars { Bar, are_drawn_over, are_parts_of, bars_over, cut_to }
 import ./book { Book }
 import ./cue { Cue }
-import ./gaps { Gaps }
 import ./line { Line, Section, Setting }
 import ./measures { card_gap, page_width }
 import ./phrase { Card, Phrase, Span }
@@ -10,9 +9,9 @@ import ./reading {
   heads_a_new_phrase, holds_one_phrase, is_a_run, is_joined_up, keeps_its_lanes, names_its_source,
   opens_only_cut_ends,
 }
-import ./strip { Outline, has_no_repeats, is_taught, strip_signs }
 import ./review_phrases { Place, are_all_different, are_well_chosen, is_among, review_phrases_of }
 import ./sheet { CardSize, Sheet }
+import ./strip { has_no_repeats, is_sign_due, strip_of }
 import ./tiles { Tile, are_in_order, follows, reminds_at_first_use, reminds_once, tiles_of }
 import ./wrap { Fit, start_of, wrap }
 
@@ -27,31 +26,6 @@ pub fn Layout.lines(self) -> List<Line> { @pages.flat_map(page => page) }
 
 // Everything that's printed, in reading order.
 pub fn Layout.tiles(self) -> List<Tile> { @lines().flat_map(line => line.tiles) }
-
-// Whether the practice sheet keeps any reminder's label because its box would be empty without it.
-pub fn Layout.keeps_a_label(self, gaps: Gaps, book: Book) -> Bool {
-  @pages.any(page => page.any(line => {
-    line.tiles.any(tile => gaps.refuses_gap(tile, book.sign(tile.card.sign), line.is_in_strip()))
-  }))
-}
-
-// Whether the strip has a learned sign with nothing drawn, which can't be a gap.
-pub fn Layout.wants_a_sketch(self, book: Book) -> Bool {
-  @strip.any(card => {
-    sign = book.sign(card.sign)
-    sign.is_learned and not sign.sketch.has_drawing()
-  })
-}
-
-// Whether a sign is on a sheet that's earlier in the list, and isn't on this one, in its own
-// phrases or those that it reviews.
-spec fn is_sign_due(sign: Int, book: Book, index: Size, review_phrases: [Place]) -> Bool {
-  require index < book.sheets.size
-
-  not book.sheets[index].shows(sign)
-    and not review_phrases.any(place => place.shows(sign, book.sheets))
-    and any earlier in 0..index { book.sheets[earlier].shows(sign) }
-}
 
 // The full sheet.
 pub fn lay_out(book: Book, index: Size) -> Layout {
@@ -115,8 +89,7 @@ pub fn lay_out(book: Book, index: Size) -> Layout {
   }
 
   chosen = review_phrases_of(book.sheets, index)
-  strip = strip_of(outlines_of(book, index, chosen), index, book.learned())
-  arrange(book, index, chosen[index], strip, unticked: [])
+  arrange(book, index, chosen[index], strip_of(book, index, chosen), unticked: [])
 }
 
 // The cards of each phrase that isn't at one of these positions.
@@ -276,42 +249,6 @@ fn pages_of(lines: [Line], sheet: Sheet, book: Book) -> List<List<Line>> {
 
   room = measures.room_for_lines(sheet.name())
   wrap(lines, lines.map(line => fit_down(line, lines, room, book)), room)
-}
-
-// A sign has no card of its own in the strip, so it borrows the sign's id, which no card has.
-fn strip_of(outlines: [Outline], index: Size, learned: Set<Int>) -> List<Card> {
-  signs = strip_signs(outlines[index], outlines[..index], learned)
-  signs.map(sign => Card { id: sign, sign })
-}
-
-// `chosen` has the review phrases of each sheet up to the one at `index`.
-fn outlines_of(book: Book, index: Size, chosen: [List<Place>]) -> List<Outline> {
-  proved require index < book.sheets.size and chosen.size == index + 1
-  proved require every i in 0..=index {
-    every place in chosen[i] { is_among(place, book.sheets, i) }
-  }
-
-  claim result.size == index + 1 and result[index].strip_size == book.sheets[index].strip_size
-
-  // A review phrase brings no sign that an earlier sheet doesn't have.
-  claim every sign: Int {
-    is_sign_due(sign, book, index, chosen[index])
-      == (is_taught(sign, result[..index]) and not result[index].shows(sign))
-  }
-
-  List.filled_by(index + 1, i => outline_of(book.sheets, i, chosen[i]))
-}
-
-fn outline_of(sheets: [Sheet], index: Size, review_phrases: [Place]) -> Outline {
-  claim result.strip_size == sheets[index].strip_size
-  claim every sign: Int {
-    result.shows(sign)
-      == (sheets[index].shows(sign) or review_phrases.any(place => place.shows(sign, sheets)))
-  }
-
-  cards = review_phrases.flat_map(place => place.phrase_in(sheets).cards)
-  signs = cards.map(card => card.sign) + sheets[index].signs()
-  Outline { signs, strip_size: sheets[index].strip_size }
 }
 
 fn card_size_of(tile: Tile, sheet: Sheet) -> CardSize {

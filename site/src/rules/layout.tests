@@ -1,5 +1,4 @@
 import ./cue { Cue }
-import ./gaps { Pattern }
 import ./phrase { Span }
 import ./samples { book_of, labels }
 
@@ -72,31 +71,6 @@ test "every line has one phrase's cards, under that phrase's translation" (lengt
     phrase = book.sheets[0].phrases.first_where(each => each.translation == translation)
     expect line.tiles.all(tile => phrase?.cards.has(tile.card) == true)
     expect line.has_heading() == (phrase?.cards.first() == line.tiles[0].card)
-  }
-}
-
-test "a label only counts as kept where a gap was asked for" {
-  var book = book_of(["OLD", "KNOWN NEW"], learned: "KNOWN")
-  layout = lay_out(book, 1)
-  expect layout.keeps_a_label(Gaps { pattern: :every_sign }, book)
-  for pattern in [Pattern.every_other, :learned, :cues, :translations] {
-    expect not layout.keeps_a_label(Gaps { pattern }, book)
-  }
-
-  // No pattern blanks a sign in the strip that has no sketch, but a hand may have.
-  (new, in_strip) = (layout.tiles()[1].card.id, layout.strip[0].id)
-  var gaps = Gaps { pattern: :every_sign }
-  gaps.chosen[new] = false
-  expect not layout.keeps_a_label(gaps, book)
-  gaps.chosen[in_strip] = true
-  expect layout.keeps_a_label(gaps, book)
-}
-
-test "a sketch is only wanted for a learned sign that's in the strip" {
-  for (learned, is_wanted) in [("OLD", true), ("NOW", false)] {
-    book = book_of(["OLD NOW", "NOW"], learned: learned)
-    expect lay_out(book, 1).wants_a_sketch(book) == is_wanted
-    expect not lay_out(book, 0).wants_a_sketch(book)
   }
 }
 
