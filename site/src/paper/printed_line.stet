@@ -4,7 +4,8 @@ import ../face { FaceIcon }
 import ../family/family
 import ../rules/bars { Bar }
 import ../rules/gaps { needs_label }
-import ../rules/line { Line, Section, continued, credit }
+import ../rules/line { Line, continued, credit }
+import ../rules/passages { Section }
 import ../rules/tiles { Tile }
 import ./printed_card { PrintedCard }
 import ../rules/version { Version }

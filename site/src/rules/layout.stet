@@ -2,15 +2,17 @@
 import ./bars { Bar, are_drawn_over, are_parts_of, bars_over, cut_to }
 import ./book { Book }
 import ./cue { Cue }
-import ./line { Line, Section, Setting }
+import ./line { Line, Setting }
 import ./measures { card_gap, page_width }
-import ./phrase { Card, Phrase, Span }
+import ./passages { Passage, passages_of }
+import ./phrase { Card, Span }
 import ./reading {
-  heads_a_new_phrase, holds_one_phrase, is_a_run, is_joined_up, keeps_its_lanes, names_its_source,
-  opens_only_cut_ends,
+  are_passages_of, holds_one_passage, is_a_run, is_joined_up, keeps_its_lanes, opens_only_cut_ends,
+  read_well,
 }
-import ./review_phrases { Place, are_all_different, are_well_chosen, is_among, review_phrases_of }
-import ./sheet { CardSize, Sheet }
+import ./review_phrases {
+  Place, are_all_different, are_well_chosen, is_among, phrases_at, review_phrases_of,
+}
 import ./strip { has_no_repeats, is_sign_due, strip_of }
 import ./tiles { Tile, are_in_order, follows, reminds_at_first_use, reminds_once, tiles_of }
 import ./wrap { Fit, start_of, wrap }
@@ -18,9 +20,12 @@ import ./wrap { Fit, start_of, wrap }
 // Each card is measured with the gap after it, and the last on a line needs none.
 const line_room = page_width + card_gap
 
-// `review_phrases` says where in the book those are from. `strip` is the review strip's cards,
-// which are also the last lines of `pages`.
-pub data Layout { pages: List<List<Line>>, review_phrases: List<Place>, strip: List<Card> }
+pub data Layout {
+  pages: List<List<Line>>,
+  passages: List<Passage>,      // What its tiles are from. An unticked phrase is here too.
+  review_phrases: List<Place>,  // Where in the book those are from.
+  strip: List<Card>,
+}
 
 pub fn Layout.lines(self) -> List<Line> { @pages.flat_map(page => page) }
 
@@ -33,37 +38,21 @@ pub fn lay_out(book: Book, index: Size) -> Layout {
 
   // A review phrase is an earlier sheet's phrase, and isn't the same as any other on this sheet.
   claim every place in result.review_phrases { is_among(place, book.sheets, index) }
-  spec returning =
-    result.review_phrases.map(place => book.sheets[place.sheet].phrases[place.phrase])
   claim are_all_different(result.review_phrases, book.sheets, index)
   claim are_well_chosen(result.review_phrases, book.sheets, index)
 
   // The sheet's own cards come in the order entered, then its review phrases', then its review
   // strip, and nothing else.
   claim result.tiles().map(tile => tile.card)
-    == book.sheets[index].cards() + returning.flat_map(phrase => phrase.cards) + result.strip
+    == book.sheets[index].cards()
+      + phrases_at(result.review_phrases, book.sheets).flat_map(phrase => phrase.cards)
+      + result.strip
   claim reminds_at_first_use(result.tiles(), book.learned())
   claim reminds_once(result.tiles(), book.learned())
 
-  // A line holds one phrase, and is under that phrase's heading.
-  spec lines = result.lines()
-  spec sections = book.sheets[index].phrases + returning + [Phrase { id: 0, cards: result.strip }]
-  claim every line in lines { holds_one_phrase(line, sections) }
-  claim lines.is_empty() or lines[0].has_heading()
-  claim every i in 1..lines.size { heads_a_new_phrase(lines[i - 1], lines[i]) }
-
-  // Only a review phrase says where it's from, and it has small cards.
-  spec names = result.review_phrases.map(place => book.sheets[place.sheet].name())
-  claim every line in lines { names_its_source(line, book.sheets[index], names) }
-
-  // A cue that's cut by a break is open on both sides of it, and no other end is open.
-  claim every line in lines { opens_only_cut_ends(line, sections) }
-  claim every i in 1..lines.size {
-    every cue: Cue { is_joined_up(lines[i - 1], lines[i], cue) }
-  }
-
-  // It goes on in the same lane, so even a blank bar reads as covering just its own signs.
-  claim every i in 1..lines.size { keeps_its_lanes(lines[i - 1], lines[i]) }
+  // Each has the right heading, and its cues read the same across every break.
+  claim are_passages_of(result.passages, book.sheets, index, result.review_phrases, result.strip)
+  claim read_well(result.lines(), result.passages)
 
   // The strip has signs that are due, once each and with no cues. It's only short if it has them
   // all.
@@ -89,182 +78,126 @@ pub fn lay_out(book: Book, index: Size) -> Layout {
   }
 
   chosen = review_phrases_of(book.sheets, index)
-  arrange(book, index, chosen[index], strip_of(book, index, chosen), unticked: [])
+  (review_phrases, strip) = (chosen[index], strip_of(book, index, chosen))
+  passages = passages_of(book.sheets, index, review_phrases, strip)
+  pages = arrange(passages, book.sheets[index].name(), book, unticked: [])
+  Layout { pages, passages, review_phrases, strip }
 }
 
-// The cards of each phrase that isn't at one of these positions.
-pub spec fn cards_except(positions: [Size], phrases: [Phrase]) -> [Card] {
-  last = phrases.last() else return []
-  before = cards_except(positions, phrases[..phrases.size - 1])
-  if positions.has(phrases.size - 1) { before } else { before + last.cards }
+// The cards of each passage that isn't at one of these positions.
+pub spec fn cards_except(positions: [Size], passages: [Passage]) -> [Card] {
+  last = passages.last() else return []
+  before = cards_except(positions, passages[..passages.size - 1])
+  if positions.has(passages.size - 1) { before } else { before + last.cards }
 }
 
-// Whether a layout's lines keep the rules for headings and cues that `lay_out` claims.
-pub spec fn reads_well(layout: Layout, book: Book, index: Size) -> Bool {
-  sheet = book.sheets.get(index) else return false
-  places = layout.review_phrases
-  if not (every place in places { is_among(place, book.sheets, index) }) { return false }
-  returning = places.map(place => book.sheets[place.sheet].phrases[place.phrase])
-  sections = sheet.phrases + returning + [Phrase { id: 0, cards: layout.strip }]
-  names = places.map(place => book.sheets[place.sheet].name())
-  lines = layout.lines()
-  (every line in lines { holds_one_phrase(line, sections) })
-    and (every line in lines { names_its_source(line, sheet, names) })
-    and (every line in lines { opens_only_cut_ends(line, sections) })
-    and (lines.is_empty() or lines[0].has_heading())
-    and (every i in 1..lines.size { heads_a_new_phrase(lines[i - 1], lines[i]) })
-    and (every i in 1..lines.size { keeps_its_lanes(lines[i - 1], lines[i]) })
-    and every i in 1..lines.size {
-      every cue: Cue { is_joined_up(lines[i - 1], lines[i], cue) }
-    }
+// Puts passages on pages that have this title. `unticked` has the positions of those that aren't to
+// be printed.
+pub fn arrange(passages: [Passage], title: Str, book: Book, unticked: [Size]) -> List<List<Line>> {
+  spec lines = result.flat_map(page => page)
+  spec printed = lines.flat_map(line => line.tiles)
+  claim printed.map(tile => tile.card) == cards_except(unticked, passages)
+  claim every tile in printed { not unticked.has(tile.passage) }
+  claim reminds_at_first_use(printed, book.learned())
+  claim reminds_once(printed, book.learned())
+  claim read_well(lines, passages)
+
+  // An unticked phrase has no tiles, so it takes no reminder from a card that is printed.
+  tiles = tiles_of(emptied_at(unticked, passages), book.learned())
+  pages_of(lines_of(tiles, passages, book), title, book)
 }
 
-// Puts a sheet on pages once its review has been chosen. `unticked` has the positions of its own
-// phrases that aren't to be printed.
-pub fn arrange(
-  book: Book,
-  index: Size,
-  review_phrases: [Place],
-  strip: [Card],
-  unticked: [Size],
-) -> Layout {
-  require index < book.sheets.size
-  proved require every place in review_phrases { is_among(place, book.sheets, index) }
-  claim identical(result.review_phrases, review_phrases) and identical(result.strip, strip)
-  spec own = book.sheets[index].phrases
-  spec returning = review_phrases.map(place => book.sheets[place.sheet].phrases[place.phrase])
-  claim result.tiles().map(tile => tile.card)
-    == cards_except(unticked, own) + returning.flat_map(phrase => phrase.cards) + strip
-  claim every tile in result.tiles() { tile.phrase >= own.size or not unticked.has(tile.phrase) }
-  claim reminds_at_first_use(result.tiles(), book.learned())
-  claim reminds_once(result.tiles(), book.learned())
-  claim reads_well(result, book, index)
-
-  sheet = book.sheets[index]
-  earlier = phrases_at(review_phrases, book.sheets)
-  sources = review_phrases.map(place => Text(book.sheets[place.sheet].name()))
-  phrases = in_printed_order(sheet.phrases, earlier, strip)
-
-  // A phrase that's left off still takes a number, but has no tiles. So it takes no reminder from a
-  // card that is printed.
-  printed = in_printed_order(emptied_at(unticked, sheet.phrases), earlier, strip)
-  tiles = tiles_of(printed, book.learned())
-  pages = pages_of(lines_of(tiles, phrases, sources, sheet, book), sheet, book)
-  Layout { pages, review_phrases, strip }
-}
-
-fn phrases_at(places: [Place], sheets: [Sheet]) -> List<Phrase> {
-  claim identical(result, places.map(place => sheets[place.sheet].phrases[place.phrase]))
-
-  places.map(place => copy place.phrase_in(sheets))
-}
-
-fn emptied_at(positions: [Size], phrases: [Phrase]) -> List<Phrase> {
-  claim result.flat_map(phrase => phrase.cards) == cards_except(positions, phrases)
-  claim positions.size > 0 or identical(result, phrases)
-  claim result.size == phrases.size and every at in 0..phrases.size {
-    if positions.has(at) { result[at].cards.size == 0 } else { identical(result[at], phrases[at]) }
+fn emptied_at(positions: [Size], passages: [Passage]) -> List<Passage> {
+  claim result.flat_map(passage => passage.cards) == cards_except(positions, passages)
+  claim positions.size > 0 or identical(result, passages)
+  claim result.size == passages.size and every at in 0..passages.size {
+    if positions.has(at) { result[at].cards.size == 0 } else { identical(result[at], passages[at]) }
   }
 
-  var emptied = List<Phrase>()
-  for at, phrase in phrases {
-    emptied.push(if positions.has(at) { Phrase { ..phrase, cards: [] } } else { phrase })
+  var emptied = List<Passage>()
+  for at, passage in passages {
+    emptied.push(if positions.has(at) { Passage { ..passage, cards: [] } } else { passage })
   }
 
   emptied
 }
 
-// The strip goes last, as if it were a phrase, so its unfamiliar signs get their reminders too.
-fn in_printed_order(own: [Phrase], review_phrases: [Phrase], strip: [Card]) -> List<Phrase> {
-  claim identical(result, own + review_phrases + [Phrase { id: 0, cards: strip }])
-  claim result.flat_map(phrase => phrase.cards)
-    == own.flat_map(phrase => phrase.cards)
-      + review_phrases.flat_map(phrase => phrase.cards)
-      + strip
-
-  own + review_phrases + [Phrase { id: 0, cards: strip }]
-}
-
-fn lines_of(
-  tiles: [Tile],
-  phrases: [Phrase],
-  sources: [Text],
-  sheet: Sheet,
-  book: Book,
-) -> List<Line> {
-  proved require are_in_order(tiles, phrases)
+fn lines_of(tiles: [Tile], passages: [Passage], book: Book) -> List<Line> {
+  proved require are_in_order(tiles, passages)
   claim identical(result.flat_map(line => line.tiles), tiles)
-  claim every line in result {
-    holds_one_phrase(line, phrases) and opens_only_cut_ends(line, phrases)
-  }
+  claim read_well(result, passages)
 
-  claim every line in result { names_its_source(line, sheet, sources) }
-  claim result.is_empty() or result[0].has_heading()
-  claim every i in 1..result.size { heads_a_new_phrase(result[i - 1], result[i]) }
-  claim every i in 1..result.size { keeps_its_lanes(result[i - 1], result[i]) }
-  claim every i in 1..result.size {
-    every cue: Cue { is_joined_up(result[i - 1], result[i], cue) }
-  }
-
-  groups = groups_of(tiles, phrases, sheet, book)
-  bars = phrases.map(phrase => bars_over(phrase.cards))
+  groups = tiles_by_line(tiles, passages, book)
+  bars = passages.map(passage => bars_over(passage.cards))
   var lines = List<Line>()
-  for group in groups {
-    lines.push(line_of(group, bars[group[0].phrase], phrases, sources, sheet))
-  }
+  for group in groups { lines.push(line_of(group, bars[group[0].passage], passages)) }
 
   proof flat_map_same(lines, line => line.tiles, groups, group => group)
   prove every i in 1..lines.size {
     every cue: Cue { is_joined_up(lines[i - 1], lines[i], cue) }
   } by {
-    reading.neighbors_join_up(lines[i - 1], lines[i], phrases, cue)
+    reading.neighbors_join_up(lines[i - 1], lines[i], passages, cue)
   }
 
   prove every i in 1..lines.size { keeps_its_lanes(lines[i - 1], lines[i]) } by {
-    reading.neighbors_keep_lanes(lines[i - 1], lines[i], phrases, bars[groups[i][0].phrase])
+    reading.neighbors_keep_lanes(lines[i - 1], lines[i], passages, bars[groups[i][0].passage])
   }
 
   lines
 }
 
-fn groups_of(tiles: [Tile], phrases: [Phrase], sheet: Sheet, book: Book) -> List<List<Tile>> {
-  proved require are_in_order(tiles, phrases)
+fn tiles_by_line(tiles: [Tile], passages: [Passage], book: Book) -> List<List<Tile>> {
+  proved require are_in_order(tiles, passages)
   claim identical(result.flat_map(group => group), tiles)
-  claim every group in result { is_a_run(group, phrases) }
+  claim every group in result { is_a_run(group, passages) }
   claim result.is_empty() or result[0][0].position == 0
   claim every i in 1..result.size {
-    follows(result[i - 1][result[i - 1].size - 1], result[i][0], phrases)
+    follows(result[i - 1][result[i - 1].size - 1], result[i][0], passages)
   }
 
-  groups = wrap(tiles, tiles.map(tile => fit_across(tile, sheet, book)), line_room)
-  prove every r in 0..groups.size { is_a_run(groups[r], phrases) } by {
-    reading.group_is_a_run(groups[r], start_of(groups, r), tiles, phrases)
+  groups = wrap(tiles, tiles.map(tile => fit_across(tile, passages, book)), line_room)
+  prove every at in 0..groups.size { is_a_run(groups[at], passages) } by {
+    reading.group_is_a_run(groups[at], start_of(groups, at), tiles, passages)
   }
 
   groups
 }
 
-fn pages_of(lines: [Line], sheet: Sheet, book: Book) -> List<List<Line>> {
-  claim identical(result.flat_map(page => page), lines)
-
-  room = measures.room_for_lines(sheet.name())
-  wrap(lines, lines.map(line => fit_down(line, lines, room, book)), room)
-}
-
-fn card_size_of(tile: Tile, sheet: Sheet) -> CardSize {
-  if tile.phrase < sheet.phrases.size { sheet.card_size } else { :small }
-}
-
-// A phrase always begins a new line.
-fn fit_across(tile: Tile, sheet: Sheet, book: Book) -> Fit {
+// A passage always begins a new line.
+fn fit_across(tile: Tile, passages: [Passage], book: Book) -> Fit {
   claim if tile.position == 0 { result.needs > line_room }
 
   sign = book.sign(tile.card.sign)
-  size = measures.tile_size(sign, tile.has_reminder, card_size_of(tile, sheet)).width() + card_gap
+  card_size = passages[tile.passage].card_size
+  size = measures.tile_size(sign, tile.has_reminder, card_size).width() + card_gap
   Fit { size, needs: if tile.position == 0 { size + line_room } else { size } }
 }
 
-// A phrase is kept on one page, unless it's longer than a page.
+// `bars` are those of the tiles' whole passage.
+fn line_of(tiles: [Tile], bars: [Bar], passages: [Passage]) -> Line {
+  proved require is_a_run(tiles, passages)
+    and are_drawn_over(bars, passages[tiles[0].passage].cards)
+  claim identical(result.tiles, tiles) and are_parts_of(result.bars, bars, tiles[0].position)
+  claim holds_one_passage(result, passages) and opens_only_cut_ends(result, passages)
+
+  passage = passages[tiles[0].passage]
+  span = Span { first: tiles[0].position, last: tiles[0].position + tiles.size - 1 }
+  Line(tiles, cut_to(bars, span), Setting {
+    section: passage.section,
+    card_size: passage.card_size,
+    cues_before: passage.cards.get(span.first - 1)?.cues else [],
+    cues_after: passage.cards.get(span.last + 1)?.cues else [],
+  })
+}
+
+fn pages_of(lines: [Line], title: Str, book: Book) -> List<List<Line>> {
+  claim identical(result.flat_map(page => page), lines)
+
+  room = measures.room_for_lines(title)
+  wrap(lines, lines.map(line => fit_down(line, lines, room, book)), room)
+}
+
+// A passage is kept on one page, unless it's longer than a page.
 fn fit_down(line: Line, lines: [Line], room: Int, book: Book) -> Fit {
   size = line.height(book)
   if not line.has_heading() {
@@ -275,30 +208,4 @@ fn fit_down(line: Line, lines: [Line], room: Int, book: Book) -> Fit {
     .filter(other => other.setting.section == line.setting.section)
     .sum(each => each.height(book))
   Fit { size, needs: if whole <= room { max(size, whole) } else { size } }
-}
-
-// `bars` are those of the group's whole phrase. `sources` has a sheet's name for each review
-// phrase.
-fn line_of(group: [Tile], bars: [Bar], phrases: [Phrase], sources: [Text], sheet: Sheet) -> Line {
-  proved require is_a_run(group, phrases) and are_drawn_over(bars, phrases[group[0].phrase].cards)
-  claim identical(result.tiles, group) and are_parts_of(result.bars, bars, group[0].position)
-  claim holds_one_phrase(result, phrases) and opens_only_cut_ends(result, phrases)
-  claim names_its_source(result, sheet, sources)
-
-  first = group[0]
-  phrase = phrases[first.phrase]
-
-  // A phrase that has no cards yet isn't printed, so it doesn't take a number.
-  number = phrases[..first.phrase].count(each => not each.cards.is_empty()) + 1
-  span = Span { first: first.position, last: first.position + group.size - 1 }
-  Line(group, cut_to(bars, span), Setting {
-    section: if first.phrase == phrases.size - 1 {
-      :strip
-    } else {
-      :phrase(number, phrase.translation, sources.get(first.phrase - sheet.phrases.size))
-    },
-    card_size: card_size_of(first, sheet),
-    cues_before: phrase.cards.get(first.position - 1)?.cues else [],
-    cues_after: phrase.cards.get(first.position + group.size)?.cues else [],
-  })
 }

@@ -1,6 +1,7 @@
 import ./cue { Cue }
 import ./phrase { Span }
 import ./samples { book_of, labels }
+import ./sheet { CardSize }
 
 fn signs_by_line(book: Book, index: Size = 0) -> List<List<Text>> {
   lay_out(book, index).pages.map(page => {

@@ -4,12 +4,9 @@ import ./bars { Bar, are_apart, cover_exactly }
 import ./book { Book }
 import ./cue { Cue }
 import ./measures
+import ./passages { Section }
 import ./sheet { CardSize }
 import ./tiles { Tile }
-
-// What a line is a part of: a phrase, or the review strip. A review phrase has the name of the
-// sheet that it's from as its `source`, and is otherwise like any phrase.
-pub type Section = phrase(number: Size, translation: Text, source: Text?) | strip
 
 pub fn continued(translation: Str) -> Text { "{translation} (continued)" }
 

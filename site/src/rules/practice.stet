@@ -1,8 +1,11 @@
 // Lays out both versions of a sheet. The practice sheet leaves off the phrases that are unticked,
 // and the rest keep their numbers, so either can be checked against the other.
 import ./book { Book }
-import ./layout { Layout, arrange, cards_except, lay_out, reads_well }
+import ./layout { Layout, arrange, cards_except, lay_out }
+import ./passages { Passage }
 import ./phrase { Phrase }
+import ./reading { are_passages_of, read_well }
+import ./review_phrases { phrases_at }
 import ./sheet { Sheet }
 import ./tiles { reminds_at_first_use, reminds_once }
 
@@ -15,21 +18,20 @@ pub fn lay_out_both(book: Book, index: Size) -> Layouts {
   // The practice sheet has the ticked phrases in order, and then the full sheet's review.
   spec own = book.sheets[index].phrases
   spec places = result.full.review_phrases
-  spec returning = places.map(place => book.sheets[place.sheet].phrases[place.phrase])
   claim result.practice.review_phrases == places and result.practice.strip == result.full.strip
   claim result.practice.tiles().map(tile => tile.card)
     == own.filter(phrase => phrase.is_practiced).flat_map(phrase => phrase.cards)
-      + returning.flat_map(phrase => phrase.cards)
+      + phrases_at(places, book.sheets).flat_map(phrase => phrase.cards)
       + result.full.strip
   claim every tile in result.practice.tiles() {
-    tile.phrase >= own.size or own[tile.phrase].is_practiced
+    tile.passage >= own.size or own[tile.passage].is_practiced
   }
 
   // A phrase has the same number and translation on both.
   spec lines = result.practice.lines()
   claim every line in lines {
     every other in result.full.lines() {
-      if line.tiles.first()?.phrase == other.tiles.first()?.phrase {
+      if line.tiles.first()?.passage == other.tiles.first()?.passage {
         line.setting.section == other.setting.section
       }
     }
@@ -40,7 +42,9 @@ pub fn lay_out_both(book: Book, index: Size) -> Layouts {
   claim reminds_once(result.practice.tiles(), book.learned())
 
   // Its headings and its cues keep the full sheet's rules.
-  claim reads_well(result.practice, all_ticked(book), index)
+  spec passages = result.practice.passages
+  claim are_passages_of(passages, all_ticked(book).sheets, index, places, result.practice.strip)
+  claim read_well(lines, passages)
 
   // The layout is never shown a tick, so none can affect the full sheet or another sheet.
   ticked = all_ticked(book)
@@ -49,30 +53,35 @@ pub fn lay_out_both(book: Book, index: Size) -> Layouts {
   practice = if unticked.is_empty() {
     full
   } else {
-    arrange(ticked, index, full.review_phrases, full.strip, unticked)
+    Layout { ..full, pages: arrange(full.passages, ticked.sheets[index].name(), ticked, unticked) }
   }
 
-  proof has_ticked_cards(book.sheets[index].phrases, ticked.sheets[index].phrases, unticked)
+  proof has_ticked_cards(book.sheets[index].phrases, full.passages, unticked)
   proof flat_map_same(
-    full.review_phrases.map(place => book.sheets[place.sheet].phrases[place.phrase]),
+    phrases_at(full.review_phrases, book.sheets),
     phrase => phrase.cards,
-    full.review_phrases.map(place => ticked.sheets[place.sheet].phrases[place.phrase]),
-    phrase => phrase.cards,
+    full.passages[book.sheets[index].phrases.size..full.passages.size - 1],
+    passage => passage.cards,
   )
 
   Layouts { full, practice }
 }
 
-// Emptying the unticked phrases leaves the cards of the ticked ones.
-proof fn has_ticked_cards(own: [Phrase], ticked: [Phrase], unticked: [Size]) {
-  require ticked.size == own.size,
-    every at in 0..own.size { identical(ticked[at].cards, own[at].cards) }
-  require every at in 0..own.size { unticked.has(at) == not own[at].is_practiced }
-  claim cards_except(unticked, ticked)
-    == own.filter(phrase => phrase.is_practiced).flat_map(phrase => phrase.cards)
+// Emptying the unticked phrases leaves the cards of the ticked ones, and all that follows them.
+proof fn has_ticked_cards(own: [Phrase], passages: [Passage], unticked: [Size]) {
+  require own.size <= passages.size
+  require every at in 0..own.size { identical(passages[at].cards, own[at].cards) }
+  require every at in 0..passages.size {
+    unticked.has(at) == (at < own.size and not own[at].is_practiced)
+  }
 
-  if own.size > 0 {
-    has_ticked_cards(own[..own.size - 1], ticked[..own.size - 1], unticked)
+  claim cards_except(unticked, passages)
+    == own.filter(phrase => phrase.is_practiced).flat_map(phrase => phrase.cards)
+      + passages[own.size..].flat_map(passage => passage.cards)
+
+  if passages.size > 0 {
+    rest = passages.size - 1
+    has_ticked_cards(own[..min(own.size, rest)], passages[..rest], unticked)
   }
 }
 
@@ -115,6 +124,7 @@ fn all_ticked(book: Book) -> Book {
 
 fn unticked_positions(phrases: [Phrase]) -> List<Size> {
   claim every at in 0..phrases.size { result.has(at) == not phrases[at].is_practiced }
+  claim every at in result { at < phrases.size }
 
   var positions = List<Size>()
   for at, phrase in phrases {

@@ -1,5 +1,5 @@
 import random { Rng }
-import ./line { Section }
+import ./passages { Section }
 import ./samples { book_of, labels }
 
 // Each line of the practice sheet, with a * after each reminder box.

@@ -23,6 +23,12 @@ pub spec fn is_among(place: Place, sheets: [Sheet], count: Int) -> Bool {
     and place.phrase < sheet.phrases.size
 }
 
+pub spec fn phrases_at(places: [Place], sheets: [Sheet]) -> [Phrase] {
+  require every place in places { is_among(place, sheets, sheets.size) }
+
+  places.map(place => sheets[place.sheet].phrases[place.phrase])
+}
+
 spec fn is_on(phrase: Phrase, phrases: [Phrase]) -> Bool {
   any other in phrases { are_same(phrase, other) }
 }
