@@ -10,7 +10,7 @@ import ./family/family
 import ./family/replacing { Question, replace_book }
 import ./family/saving
 import ./family/unreadable
-import ./rules/book { Book }
+import ./rules/book { Book, read_book }
 
 pub view BackupButton() {
   <menus.Popover class="ghost" aria-label="Backup" popup_label="Backup">
@@ -71,7 +71,7 @@ action restore(file: File) {
 
 // No family can use up half of all the ids, and a book that had none left couldn't be added to.
 fn read_backup(text: Str) -> Book? {
-  book = try family.read_book(text)
+  book = try read_book(text)
   if book.next_id <= Int.max_value() / 2 { book } else { none }
 }
 

@@ -15,7 +15,7 @@ test "a backup carries the whole book to another device, where opening it can be
   phone.click("Backup")
   phone.click("Download a backup")
   backup = phone.downloads()[0]
-  expect family.read_book(backup.text()) == example_book()
+  expect read_book(backup.text()) == example_book()
 
   open_backup(home, backup.body)
   expect home.is_visible(
@@ -177,7 +177,7 @@ test "a saved book that's cut short can be downloaded, even once another has bee
   expect unreadable_offered(tab) == Text(cut)
   tab.click("Backup")
   tab.click("Download a backup")
-  expect family.read_book(tab.downloads().last()?.text() else "") == saved_book(tab)
+  expect read_book(tab.downloads().last()?.text() else "") == saved_book(tab)
   expect saved_labels(tab) == ["BED"]
 }
 

@@ -5,9 +5,9 @@ import widgets/dialog
 import widgets/menus
 import ../face { FaceIcon }
 import ../family/family
+import ../rules/book { labels_in }
 import ../rules/cue { Cue, cue_meant, ready_made }
 import ../rules/phrase { Phrase, cues_of }
-import ../rules/sign { labels_in }
 import ./cue_lanes { stretch }
 
 live saved_cues = cues_of(family.book.sheets.flat_map(sheet => sheet.cards()))

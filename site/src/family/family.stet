@@ -1,6 +1,4 @@
 // The family's book, and the ways to change it. Each change is saved, and can be undone.
-import json
-import unicode
 import ../rules/book { Book }
 import ../rules/phrase { Phrase }
 import ../rules/sheet { Sheet }
@@ -10,16 +8,6 @@ import ./history
 import ./saving
 
 pub live book = saving.book
-
-pub fn read_book(text: Str) -> Book? {
-  claim if result is some(book) { book.is_sound() }
-
-  var found = try json.try_decode<Book>(text)
-
-  // A backup that was edited by hand may have spaces around a label.
-  for _, edit sign in found.signs { sign.label = Text(unicode.trim(sign.label)) }
-  if found.is_sound() { found } else { none }
-}
 
 // Every change to the book goes through here. One that's typed names its `field`, so that a visit
 // to that field is undone in one step.

@@ -1,4 +1,5 @@
 import test_tabs { css, open_tab, role }
+import ../rules/book { read_book }
 import ../rules/samples { book_of, labels }
 import ../steps { add_cue, add_signs, cards, open_blank, open_with, printed_cues, saved_book }
 
@@ -83,17 +84,6 @@ test "closing a sign's dialog doesn't put back a label that another tab has chan
   other.click("Done")
   one.click("Done")
   expect cards(one) == "MILK"
-}
-
-// Nothing claims that reading accepts a sound book, or leaves it as it was.
-test "a book reads back as it was saved, whatever was typed in it" (typed: Text, prose: Text) {
-  var ours = Book.blank()
-  phrase = ours.sheets[0].phrases[0].id
-  ours.add_cards(phrase, "\u{feff}A A\u{200b} A\u{301} \u{85} {typed}")
-  ours.sheets[0].title = prose
-  ours.change_phrase(phrase, it => it.translation = copy prose)
-  for _, edit sign in ours.signs { (sign.meaning, sign.note) = (prose, prose) }
-  expect read_book(json.encode(ours)) == ours
 }
 
 test "the book that each undo and redo saves can be opened again" {

@@ -2,8 +2,7 @@
 // hasn't shown.
 import storage
 import ../example/lessons { example_book }
-import ../rules/book { Book }
-import ./family { read_book }
+import ../rules/book { Book, read_book }
 import ./history
 import ./unreadable
 

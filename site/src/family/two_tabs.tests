@@ -3,8 +3,7 @@ import json
 import random
 import test_tabs { BrowserTab, css, open_tab, wait }
 import ../example/lessons { example_book }
-import ./family
-import ../rules/book { Book }
+import ../rules/book { Book, read_book }
 import ../rules/samples { book_of, labels }
 import ../rules/sign { Sign }
 import ../steps { add_signs, cards, open_backup, open_with, saved_book }
@@ -59,7 +58,7 @@ test "undoing a backup that was too large to keep doesn't erase another tab's sh
   a.click("Backup")
   a.click("Download a backup")
   a.press("escape")
-  expect family.read_book(a.downloads()[0].text()) == large
+  expect read_book(a.downloads()[0].text()) == large
   for (button, shown) in [("Undo", "YOU WANT MILK"), ("Redo", "GO")] {
     a.click(button)
     expect saved_sheets(b) == meals_and_bath and cards(a) == shown

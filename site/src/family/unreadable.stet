@@ -1,5 +1,5 @@
 // Saved texts that couldn't be read as a book. None is thrown away, so a family can get it back.
-import ./family { read_book }
+import ../rules/book { read_book }
 import ./saving { book_key, saved_text }
 
 // The latest one stays under the book's key until a save succeeds.

@@ -1,6 +1,6 @@
 // What the face or the head does during a sign.
 import json { Json }
-import ./sign { labels_in, match_key }
+import ./book { labels_in, match_key }
 
 // The cues that the page has a picture for. Any other is `other`, in the teacher's own words.
 pub table Face  | words: Str {

@@ -1,10 +1,10 @@
 // What it means for a book to be sound, in the words that the proofs use. `Book.is_sound` is proved
 // to test just this.
 import unicode
-import ./book { Book }
+import ./book { Book, is_one_word }
 import ./phrase { Phrase }
 import ./sheet { Sheet }
-import ./sign { Sign, is_one_word }
+import ./sign { Sign }
 
 pub spec fn is_sound(book: Book) -> Bool { book.sheets.size > 0 and is_consistent(book) }
 

@@ -1,9 +1,11 @@
-// What typing into a phrase has to do, in the words of the claims on `Book.add_cards`.
+// What a typed word means: when two labels match, what's dropped from a word's end, and what typing
+// adds to a phrase. These are the words of the claims in book/labels.stet, on matching, typing and
+// renaming. None of them runs.
 import unicode
 import unicode/forms
 import ./book { Book }
+import ./changes { differ_only_at, keeps_signs }
 import ./phrase { Card }
-import ./sheet { Sheet }
 import ./sign { Sign }
 
 // Whether the words have become cards at the end of the phrase at this place, and nothing that was
@@ -88,27 +90,6 @@ spec fn adds_in_order(was: [Card], now: [Card], labels: [[u8]], signs: Map<Int, 
       and signs.get(card.sign) is some(sign)
       and key_of(sign.label) == key_of(labels[i])
   }
-}
-
-// Whether the sheets differ in nothing but the cards of the phrase at this place.
-pub spec fn differ_only_at(was: [Sheet], now: [Sheet], sheet: Int, phrase: Int) -> Bool {
-  now.size == was.size and every s in 0..was.size {
-    identical(Sheet { ..now[s], phrases: was[s].phrases }, was[s])
-      and now[s].phrases.size == was[s].phrases.size
-      and every p in 0..was[s].phrases.size {
-        (before, after) = (was[s].phrases[p], now[s].phrases[p])
-        after.id == before.id
-          and after.translation == before.translation
-          and after.review == before.review
-          and after.is_practiced == before.is_practiced
-          and ((s == sheet and p == phrase) or after.cards == before.cards)
-      }
-  }
-}
-
-// Whether each sign in `was` is still there, just as it was.
-pub spec fn keeps_signs(was: Map<Int, Sign>, now: Map<Int, Sign>) -> Bool {
-  every id, sign in was { now.get(id) == sign }
 }
 
 // Whether each new sign's label is a word that no other sign has.
