@@ -1,34 +1,30 @@
 // Where a sign is described. Changes are saved as they're made, so closing it never loses any.
-import browser
-import widgets/dialog
-import ../double_press
 import ../family/family
 import ../family/text_fields { subject }
 import ../rules/book { LabelProblem }
 import ../rules/sign { Sign }
 import ../sketch/pad { SketchPad }
+import ./double_press { GuardedDialog }
 
-var open_id: Int? = none
+// The open sign's id, and the click that opened it.
+var opened: (Int, PointerEvent)? = none
 
-pub fn open_sign(id: Int, click: PointerEvent) {
-  double_press.begin(click)
-  @open_id = id
-}
+pub fn open_sign(id: Int, click: PointerEvent) { @opened = (id, click) }
 
 // Another tab may remove the open sign, and after an undo its id may go to a different one.
 task close_if_gone {
-  run while @open_id is some(id) and not family.book.signs.has(id)
+  run while @opened is some((id, _)) and not family.book.signs.has(id)
 
-  @open_id = none
+  @opened = none
 }
 
 pub view SignDialog() {
-  if @open_id is some(id) and family.book.signs.get(id) is some(sign) {
-    <SignForm key={subject(id)} sign={sign}/>
+  if @opened is some((id, click)) and family.book.signs.get(id) is some(sign) {
+    <SignForm key={subject(id)} sign={sign} opened_by={click}/>
   }
 }
 
-view SignForm(sign: Sign) {
+view SignForm(sign: Sign, opened_by: PointerEvent) {
   // The label is only saved once it's finished, since one that's half typed may be another sign's.
   var draft: Text? = none
 
@@ -43,42 +39,44 @@ view SignForm(sign: Sign) {
 
   fn close() {
     save_label()
-    @open_id = none
+    @opened = none
   }
 
-  <dialog.Dialog
+  <GuardedDialog
     class="sign-dialog"
     aria-label="The sign {sign.label}"
-    on.mount={double_press.guard(element)}
-    on.pointerdown={double_press.note_press(event)}
+    opened_by={opened_by}
     on.close={close()}
   >
-    <form on.submit={if @problem is none { close() } else { Window.focus("sign-label") }}>
-      <SketchPad
-        sketch={sign.sketch}
-        on.change={family.change_sign(sign.id, it => it.sketch = copy value)}
-      />
-      <div class="details">
-        <label>
-          "Teacher's label"
-          <input
-            id="sign-label"
-            autocomplete="off"
-            spellcheck="false"
-            aria-invalid={@problem is not none}
-            value={@label}
-            on.input={@draft = value}
-            on.change={save_label()}
-          />
-        </label>
-        if @problem is some(problem) {
-          <p class="danger" role="alert">"{explain(problem)} For now it's still {sign.label}."</p>
-        }
-        <Details sign={sign}/>
-      </div>
-      <footer><button class="primary">"Done"</button></footer>
-    </form>
-  </dialog.Dialog>
+    view content(is_stray) {
+      <form on.submit={if @problem is none { close() } else { Window.focus("sign-label") }}>
+        <SketchPad
+          sketch={sign.sketch}
+          ignores_pointer={is_stray}
+          on.change={family.change_sign(sign.id, it => it.sketch = copy value)}
+        />
+        <div class="details">
+          <label>
+            "Teacher's label"
+            <input
+              id="sign-label"
+              autocomplete="off"
+              spellcheck="false"
+              aria-invalid={@problem is not none}
+              value={@label}
+              on.input={@draft = value}
+              on.change={save_label()}
+            />
+          </label>
+          if @problem is some(problem) {
+            <p class="danger" role="alert">"{explain(problem)} For now it's still {sign.label}."</p>
+          }
+          <Details sign={sign}/>
+        </div>
+        <footer><button class="primary">"Done"</button></footer>
+      </form>
+    }
+  </GuardedDialog>
 }
 
 view Details(sign: Sign) {

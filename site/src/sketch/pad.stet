@@ -1,7 +1,6 @@
 // The pad that a sign is sketched on, with its tools.
 import icons { Icon }
 import extra/undo
-import ../double_press
 import ../rules/geometry { Coordinate, Point, pad_size }
 import ../rules/sketch { Backdrop, Handshape, Sketch, Tool }
 import ./drawing { Drawing }
@@ -12,7 +11,8 @@ type Holder = pointer(Int) | keys
 // A press that's still going on.
 data Stroke { holder: Holder, tool: Tool, path: List<Point> }
 
-pub view SketchPad(sketch: Sketch, on.change: Sketch) {
+// While it `ignores_pointer`, only the keys draw.
+pub view SketchPad(sketch: Sketch, ignores_pointer: Bool, on.change: Sketch) {
   var tool = Tool.pen
   var history = undo.History<Sketch>.new()
   var last_made = sketch
@@ -70,7 +70,12 @@ pub view SketchPad(sketch: Sketch, on.change: Sketch) {
       </button>
     </div>
     <Stamps tool={edit @tool}/>
-    <Surface sketch={sketch} tool={@tool} on.draw={replace_with(value)}/>
+    <Surface
+      sketch={sketch}
+      tool={@tool}
+      ignores_pointer={ignores_pointer}
+      on.draw={replace_with(value)}
+    />
     <small class="muted">{hint_for(@tool)}</small>
     <div class="tools">
       <span class="muted">"Draw over"</span>
@@ -127,12 +132,12 @@ view Stamps(edit tool: Tool) {
 }
 
 // A stroke is shown as it's made, and is only kept if the tool is lifted in the ordinary way.
-view Surface(sketch: Sketch, tool: Tool, on.draw: Sketch) {
+view Surface(sketch: Sketch, tool: Tool, ignores_pointer: Bool, on.draw: Sketch) {
   var stroke: Stroke? = none
   var cursor: Point = (pad_size / 2, pad_size / 2)
 
-  live is_stray = @stroke?.holder is some(:pointer(_)) and double_press.is_left_over
-  live shown = with_stroke(sketch, if @is_stray { none } else { @stroke })
+  live is_ignored = ignores_pointer and @stroke?.holder is some(:pointer(_))
+  live shown = with_stroke(sketch, if @is_ignored { none } else { @stroke })
 
   // A second finger, or the side of a hand, doesn't take over the stroke.
   fn begin(holder: Holder, at: Point) {
