@@ -1,7 +1,7 @@
 import test_tabs { css, open_tab, role }
 import ./rules/book { Book }
 import ./rules/samples { book_of }
-import ./steps { open_with }
+import ./steps { open_with, show }
 
 with test_tabs
 
@@ -14,9 +14,9 @@ test "the editor's parts don't overlap when it has to scroll" {
 test "every screen fits a phone" {
   tab = open_tab("/")
   tab.resize(360, 740)
-  tab.click(role(:tab, "Both"))
+  show(tab, "Both")
   expect not tab.overflows_horizontally(css("html"))
-  tab.click(role(:tab, "Our signs"))
+  show(tab, "Our signs")
   expect not tab.overflows_horizontally(css("html"))
   tab.click("Sketch and describe MILK")
   expect not tab.overflows_horizontally(css("dialog"))
@@ -73,7 +73,7 @@ test "so can one that leaves a phrase off every practice sheet" {
   }
 
   tab = open_with(book)
-  tab.click(role(:tab, "Both"))
+  show(tab, "Both")
   tab.type("Translation of phrase 2", "More, please")
   expect tab.texts(css(".practice h3"))[0] == "2 More, please"
   expect tab.count(css(".practice .credit")) == 3 and tab.count(css(".practice .strip .tile")) == 6

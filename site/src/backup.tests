@@ -1,10 +1,11 @@
 import random
-import test_tabs { BrowserTab, becomes_true, css, open_tab, role }
+import test_tabs { BrowserTab, css, open_tab, role }
 import ./example/lessons { example_book }
 import ./rules/samples { book_of }
 import ./rules/sketch { Hand }
 import ./steps {
-  add_signs, cards, open_backup, open_blank, open_with, printed_phrases, saved_book, saved_labels,
+  add_signs, cards, download_backup, download_by, open_backup, open_blank, open_with,
+  printed_phrases, restore_backup, saved_book, saved_labels,
 }
 
 with test_tabs
@@ -12,12 +13,10 @@ with test_tabs
 test "a backup carries the whole book to another device, where opening it can be undone" {
   home = open_with(book_of(["A B"]))
   phone = open_tab("/", browser: "phone")
-  phone.click("Backup")
-  phone.click("Download a backup")
-  backup = phone.downloads()[0]
-  expect read_book(backup.text()) == example_book()
+  backup = download_backup(phone)
+  expect read_book(backup) == example_book()
 
-  open_backup(home, backup.body)
+  open_backup(home, backup)
   expect home.is_visible(
     "The backup has 2 sheets and 11 signs. It takes the place of the 1 sheet and 2 signs here."
   )
@@ -30,32 +29,23 @@ test "a backup carries the whole book to another device, where opening it can be
 test "a file that isn't a sound book, or that's declined, changes nothing" {
   tab = open_with(book_of(["A B"]))
   for text in ["", `{}`, json.encode(Book { ..book_of(["C"]), signs: Map() })] {
-    open_backup(tab, text.bytes)
+    open_backup(tab, text)
     expect tab.has_text(css(".toasts"), "That file isn't a backup from this page.")
     expect cards(tab) == "A B" and tab.count(css("dialog")) == 0
     tab.reload()
   }
 
-  open_backup(tab, json.encode(book_of(["C"])).bytes)
+  open_backup(tab, json.encode(book_of(["C"])))
   tab.click(role(:button, "Cancel"))
   expect cards(tab) == "A B"
 }
 
 // The page wrote this when typing `YOU YOU?` still made two signs.
-const older_backup = `{"signs":[`
-  + `[4,{"id":4,"label":"YOU","meaning":"","note":"",`
-  + `"sketch":{"backdrop":"blank","marks":[]},"is_learned":false}],`
-  + `[6,{"id":6,"label":"YOU?","meaning":"","note":"",`
-  + `"sketch":{"backdrop":"blank","marks":[]},"is_learned":false}]],`
-  + `"sheets":[{"id":1,"title":"","phrases":[{"id":3,`
-  + `"cards":[{"id":5,"sign":4,"cues":[]},{"id":7,"sign":6,"cues":[]}],"translation":""}],`
-  + `"card_size":"medium","gaps":{"pattern":"every_other","chosen":[]},"review_size":6}],`
-  + `"next_id":8,"is_example":false}`
+const older_backup: Str = embed "backups/punctuated_label.json"
 
 test "a backup keeps a sign whose label ends in punctuation, and typing that label means it" {
   tab = open_blank()
-  open_backup(tab, older_backup.bytes)
-  tab.click("Replace our book")
+  restore_backup(tab, older_backup)
   tab.reload()
   expect cards(tab) == "YOU YOU?"
   add_signs(tab, 1, "you? YOU!")
@@ -64,20 +54,11 @@ test "a backup keeps a sign whose label ends in punctuation, and typing that lab
 
 // The page wrote this when a curly apostrophe still made a second sign. Its strip's size was then
 // edited by hand.
-const look_alike_backup = `{"signs":[`
-  + `[4,{"id":4,"label":"DON'T","meaning":"","note":"",`
-  + `"sketch":{"backdrop":"blank","marks":[]},"is_learned":false}],`
-  + `[6,{"id":6,"label":"DON’T","meaning":"","note":"",`
-  + `"sketch":{"backdrop":"blank","marks":[]},"is_learned":false}]],`
-  + `"sheets":[{"id":1,"title":"","phrases":[{"id":3,`
-  + `"cards":[{"id":5,"sign":4,"cues":[]},{"id":7,"sign":6,"cues":[]}],"translation":""}],`
-  + `"card_size":"medium","gaps":{"pattern":"every_other","chosen":[]},"review_size":4}],`
-  + `"next_id":8,"is_example":false}`
+const look_alike_backup: Str = embed "backups/look_alikes.json"
 
 test "a backup keeps its look-alike signs, and each one's own spelling means it" {
   tab = open_blank()
-  open_backup(tab, look_alike_backup.bytes)
-  tab.click("Replace our book")
+  restore_backup(tab, look_alike_backup)
   expect cards(tab) == "DON'T DON’T"
   for label in ["DON'T", "DON’T"] {
     tab.click("Sketch and describe {label}")
@@ -91,8 +72,7 @@ test "a backup keeps its look-alike signs, and each one's own spelling means it"
 
 test "the menu shows a strip's size that was edited by hand" {
   tab = open_blank()
-  open_backup(tab, look_alike_backup.bytes)
-  tab.click("Replace our book")
+  restore_backup(tab, look_alike_backup)
   expect tab.value("Review strip") == "4"
   expect tab.texts(css(`option[value="4"]`)) == ["Up to 4 signs"]
 }
@@ -101,8 +81,7 @@ test "a backup that has spaces around a label still opens after that label has b
   var book = book_of(["MILK"])
   for _, edit sign in book.signs { sign.label = " MILK\u{a0}" }
   tab = open_blank()
-  open_backup(tab, json.encode(book).bytes)
-  tab.click("Replace our book")
+  restore_backup(tab, json.encode(book))
   add_signs(tab, 1, "MILK")
   tab.reload()
   expect tab.count(css(".trouble")) == 0
@@ -111,7 +90,7 @@ test "a backup that has spaces around a label still opens after that label has b
 
 test "a backup that has no ids left to give out is refused" {
   tab = open_with(book_of(["A"]))
-  open_backup(tab, json.encode(Book { ..book_of(["B"]), next_id: Int.max_value() }).bytes)
+  open_backup(tab, json.encode(Book { ..book_of(["B"]), next_id: Int.max_value() }))
   expect tab.count(css("dialog")) == 0
   expect tab.has_text(css(".toasts"), "That file isn't a backup from this page.")
 }
@@ -131,7 +110,7 @@ test "whatever extreme number a backup holds, the book that's then open can be a
   }
 
   tab = open_with(book_of(["A"]))
-  open_backup(tab, json.encode(book).bytes)
+  open_backup(tab, json.encode(book))
   if tab.count(css("dialog")) > 0 { tab.click("Replace our book") }
   add_signs(tab, 1, "B C")
   expect cards(tab) == "A B C" and tab.count(css(".page")) == 1
@@ -145,14 +124,7 @@ fn unreadable_offered(tab: BrowserTab) -> Text? {
   expect tab.is_visible("Download a backup")
   var text: Text? = none
   if tab.is_visible(offer) {
-    earlier = tab.downloads().size
-    tab.click(offer)
-
-    // After ten downloads in quick succession, the next one takes a moment to come.
-    expect becomes_true(5s, () => tab.downloads().size > earlier)
-    [file] = tab.downloads()[earlier..] else panic("expected one more download")
-    expect file.name == "family-sign-book-unreadable.json"
-    text = Text(file.body.utf8() else panic("the file isn't text"))
+    text = download_by(tab, offer, "family-sign-book-unreadable.json")
   }
 
   tab.press("escape")
@@ -175,9 +147,7 @@ test "a saved book that's cut short can be downloaded, even once another has bee
   add_signs(tab, 1, "BED")
   tab.reload()
   expect unreadable_offered(tab) == Text(cut)
-  tab.click("Backup")
-  tab.click("Download a backup")
-  expect read_book(tab.downloads().last()?.text() else "") == saved_book(tab)
+  expect read_book(download_backup(tab)) == saved_book(tab)
   expect saved_labels(tab) == ["BED"]
 }
 
@@ -224,10 +194,7 @@ test "whatever two tabs do, both offer the latest text that couldn't be read" {
       }
       :undo => if tab.is_enabled("Undo") { tab.click("Undo") }
       :reload => tab.reload()
-      :open_a_backup => {
-        open_backup(tab, json.encode(book_of(["B{step}"])).bytes)
-        tab.click("Replace our book")
-      }
+      :open_a_backup => { restore_backup(tab, json.encode(book_of(["B{step}"]))) }
     }
 
     before = tab.stored(:unsent, "book")
@@ -259,11 +226,8 @@ const every_field: Str = embed "backups/every_field.json"
 
 test "a book is saved and downloaded under the names that it has always had" {
   tab = open_blank()
-  open_backup(tab, every_field.bytes)
-  tab.click("Replace our book")
+  restore_backup(tab, every_field)
   expect tab.stored(:unsent, "book") == Text(every_field)
   expect tab.value("Review strip") == "9" and printed_phrases(tab) == ["BATH", "MORE"]
-  tab.click("Backup")
-  tab.click("Download a backup")
-  expect tab.downloads()[0].text() == every_field
+  expect download_backup(tab) == every_field
 }

@@ -2,7 +2,7 @@ import test_tabs { BrowserTab, css, open_tab, role }
 import ../rules/samples { book_of, four_lessons }
 import ../steps {
   add_signs, cards, headings, open_sheet, open_with, printed_cues, printed_phrases, review_up_to,
-  saved_book,
+  saved_book, show,
 }
 
 with test_tabs
@@ -84,7 +84,7 @@ test "a copy has its Review choice, but no gap that either sheet chose by hand" 
   card = book.sheets[0].phrases[0].cards[1].id
   for edit sheet in book.sheets { sheet.gaps.chosen[card] = true }
   tab = open_with(book)
-  tab.click(role(:tab, "Practice"))
+  show(tab, "Practice")
   expect printed_phrases(tab) == ["gap", "gap gap"]
   reuse_called(tab, "A B")
   expect printed_phrases(tab) == ["gap", "gap B"] and tab.value("Review of phrase 2") == "first"

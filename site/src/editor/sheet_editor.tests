@@ -1,6 +1,6 @@
 import test_tabs { css, role }
 import ../rules/samples { book_of }
-import ../steps { add_signs, cards, open_blank, open_with, reminded, saved_labels }
+import ../steps { add_signs, cards, open_blank, open_with, reminded, saved_labels, show }
 
 with test_tabs
 
@@ -132,8 +132,8 @@ test "a card is moved by dragging it, and that doesn't open it" {
 test "labels that aren't added yet are still there after a look at our signs" {
   tab = open_blank()
   tab.type("Signs to add to phrase 1", "YOU WANT")
-  tab.click(role(:tab, "Our signs"))
-  tab.click(role(:tab, "Sheets"))
+  show(tab, "Our signs")
+  show(tab, "Sheets")
   expect tab.value("Signs to add to phrase 1") == "YOU WANT"
 }
 

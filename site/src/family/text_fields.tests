@@ -2,7 +2,7 @@
 import json
 import test_tabs { BrowserTab, css, open_tab }
 import ../rules/samples { book_of }
-import ../steps { open_backup, open_sheet, open_with, saved_book }
+import ../steps { open_sheet, open_with, restore_backup, saved_book }
 
 with test_tabs
 
@@ -44,10 +44,7 @@ table Field   | label: Str                         | is_in_dialog: Bool {
 // The ways that another sheet, phrase and sign can take the place of those in view.
 type Swap = deleted_sheet | backup | undone_backup | other_tabs_backup
 
-fn replace_book(tab: BrowserTab) {
-  open_backup(tab, json.encode(book_of(["C", "D"])).bytes)
-  tab.click("Replace our book")
-}
+fn replace_book(tab: BrowserTab) { restore_backup(tab, json.encode(book_of(["C", "D"]))) }
 
 // The backup's things have the same ids as the book's, as any two books' may.
 test "no field's undo or redo brings in what was typed for something else" {

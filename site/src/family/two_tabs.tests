@@ -6,7 +6,9 @@ import ../example/lessons { example_book }
 import ../rules/book { Book, read_book }
 import ../rules/samples { book_of, labels }
 import ../rules/sign { Sign }
-import ../steps { add_signs, cards, open_backup, open_with, saved_book }
+import ../steps {
+  add_signs, cards, download_backup, open_backup, open_with, restore_backup, saved_book,
+}
 
 with test_tabs
 
@@ -49,16 +51,12 @@ test "undoing a backup that was too large to keep doesn't erase another tab's sh
 
   large.next_id += 1
   (a, b) = (open_with(one_sheet("Meals", "YOU WANT MILK")), open_tab("/"))
-  open_backup(a, json.encode(large).bytes)
-  a.click("Replace our book")
+  restore_backup(a, json.encode(large))
   expect warning(a).contains("couldn't save") and not warning(a).contains("another tab")
 
   add_bath(b)
   expect cards(a) == "GO"
-  a.click("Backup")
-  a.click("Download a backup")
-  a.press("escape")
-  expect read_book(a.downloads()[0].text()) == large
+  expect read_book(download_backup(a)) == large
   for (button, shown) in [("Undo", "YOU WANT MILK"), ("Redo", "GO")] {
     a.click(button)
     expect saved_sheets(b) == meals_and_bath and cards(a) == shown
@@ -196,12 +194,12 @@ test "a question about the example can't erase the book that another tab has mad
 test "a question about a backup can't erase a sheet that it didn't count, but can be asked afresh" {
   (a, b) = (open_with(one_sheet("Meals", "YOU WANT MILK")), open_tab("/"))
   park = json.encode(one_sheet("Park", "GO"))
-  open_backup(a, park.bytes)
+  open_backup(a, park)
   add_bath(b)
   click_if_offered(a, "Replace our book")
   expect saved_sheets(b) == meals_and_bath and says_changed(a)
 
-  open_backup(a, park.bytes)
+  open_backup(a, park)
   expect a.has_text(css("dialog"), "It takes the place of the 2 sheets and 5 signs here.")
   a.click("Replace our book")
   expect saved_sheets(b) == ["Park: GO"] and not says_changed(a)
@@ -229,7 +227,7 @@ test "however a book is replaced, that only happens to the one that the family a
     a.click("Start our own book")
   } else if way != :unasked {
     if way == :after_failure { add_with_no_room(a, "MORE") }
-    open_backup(a, json.encode(one_sheet("Park", "")).bytes)
+    open_backup(a, json.encode(one_sheet("Park", "")))
   }
 
   match meanwhile {
@@ -256,8 +254,7 @@ test "an overtaken tab can open a backup and undo that, and saves neither" {
   add_bath(b)
   expect saved_sheets(b) == meals_and_bath
 
-  open_backup(a, json.encode(one_sheet("Park", "GO")).bytes)
-  a.click("Replace our book")
+  restore_backup(a, json.encode(one_sheet("Park", "GO")))
   expect a.texts(css(".sheet-name")) == ["Park"] and cards(a) == "GO"
   expect warning(a).contains("another tab") and saved_sheets(b) == meals_and_bath
   a.click("Undo")

@@ -1,8 +1,8 @@
-import test_tabs { BrowserTab, css, role }
+import test_tabs { BrowserTab, css }
 import ../rules/cue { Cue }
 import ../rules/phrase { Span }
 import ../rules/samples { book_of }
-import ../steps { open_blank, open_with, printed, printed_cues }
+import ../steps { open_blank, open_with, printed, printed_cues, show }
 
 with test_tabs
 
@@ -19,7 +19,7 @@ fn practicing() -> BrowserTab {
   phrase.translation = "More milk?"
   phrase.stretch_cue(Cue.of(:brows_up), none, Span { first: 1, last: 2 })
   tab = open_with(book)
-  tab.click(role(:tab, "Practice"))
+  show(tab, "Practice")
   tab
 }
 
@@ -59,7 +59,7 @@ test "pressing a card blanks it or fills it in, until another pattern is chosen"
 
 test "both versions have the same cards in the same columns, and only the full one has them all" {
   tab = practicing()
-  tab.click(role(:tab, "Both"))
+  show(tab, "Both")
   expect tab.is_enabled("Print 2 pages")
   expect printed(tab) == "WANT MORE MILK X BARE OLD gap MORE gap X BARE OLD"
   columns = tab.bounding_boxes(css(".tile")).map(tile => (tile.x, tile.width))

@@ -1,10 +1,10 @@
 // A blank bar has only its lane to say which cue it is, so lanes are measured here from the paper.
-import test_tabs { BrowserTab, css, role }
+import test_tabs { BrowserTab, css }
 import ../rules/cue { Cue, Face }
 import ../rules/phrase { Phrase, Span }
 import ../rules/samples { book_of }
 import ../steps {
-  open_sheet, open_with, printed_cues, printed_phrases, review_up_to, lanes_of_bars,
+  lanes_of_bars, open_sheet, open_with, printed_cues, printed_phrases, review_up_to, show,
 }
 
 with test_tabs
@@ -28,7 +28,7 @@ fn read_lanes(tab: BrowserTab) -> List<Text> {
 }
 
 fn blank_the_cues(tab: BrowserTab) {
-  tab.click(role(:tab, "Practice"))
+  show(tab, "Practice")
   tab.type("Leave gaps for", "Facial cues")
   expect tab.texts(css(".page .bar")).all(words => words == "gap")
 }

@@ -1,11 +1,11 @@
-import test_tabs { css, role }
+import test_tabs { css }
 import unicode
 import ../rules/book { Book }
 import ../rules/cue { Cue }
 import ../rules/phrase { Span }
 import ../rules/samples { book_of }
 import ../rules/sheet { CardSize }
-import ../steps { add_signs, open_blank, open_with, printed, printed_cues, reminded }
+import ../steps { add_signs, open_blank, open_with, printed, printed_cues, reminded, show }
 
 with test_tabs
 
@@ -118,7 +118,7 @@ test "pages that are filled to the foot still fit their paper, in both versions"
   }
 
   tab = open_with(book)
-  tab.click(role(:tab, "Both"))
+  show(tab, "Both")
   for size in CardSize.all {
     tab.type("Cards", size.label)
     tab.set_printing(true)
@@ -136,7 +136,7 @@ test "a phrase that goes on to another page takes its number and translation alo
   tab = open_with(book)
   expect tab.count(css(".page")) == 2
   expect tab.texts(css(".page h3")) == ["1 Time for bed", "1 Time for bed (continued)"]
-  tab.click(role(:tab, "Practice"))
+  show(tab, "Practice")
   tab.type("Leave gaps for", "Translations")
   expect tab.texts(css(".page h3")) == ["1 gap", "1 (continued)"]
 }

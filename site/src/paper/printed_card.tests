@@ -1,7 +1,9 @@
 import test_tabs { BrowserTab, css, role }
 import ../rules/gaps { Gaps, Pattern }
 import ../rules/samples { book_of }
-import ../steps { add_signs, open_blank, open_with, printed, printed_phrases, reminded, saved_book }
+import ../steps {
+  add_signs, open_blank, open_with, printed, printed_phrases, reminded, saved_book, show,
+}
 
 with test_tabs
 
@@ -12,7 +14,7 @@ const why_strip_stays = "A learned sign in the review strip keeps its label whil
 fn practicing(labels: Str) -> BrowserTab {
   tab = open_blank()
   add_signs(tab, 1, labels)
-  tab.click(role(:tab, "Practice"))
+  show(tab, "Practice")
   tab
 }
 
@@ -40,9 +42,9 @@ test "boxes with no sketch or note keep their labels, and only the practice prev
   tab = practicing("BATH TIME NOW")
   expect reminded(tab) == "BATH TIME NOW"
   expect tab.is_visible(why_labels_stay)
-  tab.click(role(:tab, "Full sheet"))
+  show(tab, "Full sheet")
   expect not tab.is_visible(why_labels_stay)
-  tab.click(role(:tab, "Both"))
+  show(tab, "Both")
   expect tab.is_visible(why_labels_stay)
   tab.set_printing(true)
   expect reminded(tab) == "BATH TIME NOW BATH TIME NOW"
@@ -74,7 +76,7 @@ test "pressing a box that needs its label changes nothing, and a later card is s
 
   // A reload forgets what there was to undo.
   tab.reload()
-  tab.click(role(:tab, "Practice"))
+  show(tab, "Practice")
   expect printed(tab) == "BED TIME gap" and reminded(tab) == "BED TIME"
   expect tab.count(css(".empty-card")) == 1
   press_card(tab, 1)
@@ -92,9 +94,9 @@ test "a box in the strip that was blanked by hand has its label back while its n
   expect reminded(tab) == "BED gap"
 
   for (note, boxes) in [("  ", "BED NOW"), ("Drop both hands", "BED gap")] {
-    tab.click(role(:tab, "Our signs"))
+    show(tab, "Our signs")
     write_note(tab, "NOW", note)
-    tab.click(role(:tab, "Sheets"))
+    show(tab, "Sheets")
     expect reminded(tab) == boxes
   }
 }
@@ -122,7 +124,7 @@ test "under any gaps, each box shows its label, a drawing or a note" {
   }
 
   tab = open_with(book)
-  tab.click(role(:tab, "Practice"))
+  show(tab, "Practice")
   for sheet in book.sheets {
     tab.click(role(:button, sheet.title))
     boxes = tab.texts(css(".reminder .gloss"))
@@ -140,17 +142,17 @@ fn milk_in_strip() -> BrowserTab {
   (milk.meaning, milk.note, milk.sketch.backdrop) = ("milk", "Squeeze a fist", :body)
   book.sheets[1].gaps.pattern = :cues
   tab = open_with(book)
-  tab.click(role(:tab, "Practice"))
+  show(tab, "Practice")
   tab
 }
 
 fn sketch_milk(tab: BrowserTab, tool: Str) {
-  tab.click(role(:tab, "Our signs"))
+  show(tab, "Our signs")
   tab.click("Sketch and describe MILK")
   tab.click(tool)
   stroke(tab)
   tab.click("Done")
-  tab.click(role(:tab, "Sheets"))
+  show(tab, "Sheets")
 }
 
 test "a learned card in the strip with nothing drawn can't be blanked, and only the preview says why" {
@@ -158,9 +160,9 @@ test "a learned card in the strip with nothing drawn can't be blanked, and only 
   press_card(tab, 1, line: ".strip")
   expect printed(tab) == "BED MILK" and tab.texts(css(".strip .meaning")) == ["milk"]
   expect tab.is_disabled("Undo") and tab.is_visible(why_strip_stays)
-  tab.click(role(:tab, "Full sheet"))
+  show(tab, "Full sheet")
   expect not tab.is_visible(why_strip_stays)
-  tab.click(role(:tab, "Both"))
+  show(tab, "Both")
   expect tab.is_visible(why_strip_stays)
   tab.set_printing(true)
   expect printed(tab) == "BED MILK BED MILK" and not tab.is_visible(why_strip_stays)
@@ -196,7 +198,7 @@ test "under any gaps, each card in the strip shows its label, a drawing or a not
   chosen = if is_by_hand { Map.of(book.signs.keys(), id => (id, true)) } else { Map<Int, Bool>() }
   book.sheets[1].gaps = Gaps { pattern, chosen }
   tab = open_with(book)
-  tab.click(role(:tab, "Practice"))
+  show(tab, "Practice")
   expect printed(tab) == match (is_by_hand, pattern) {
     (true, _) => "new-bare gap gap BARE NOTED gap"
     (_, :every_sign) => "new-bare new-noted gap BARE NOTED gap"

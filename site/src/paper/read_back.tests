@@ -1,7 +1,7 @@
 // Reads random books back from the paper, going by where things are really drawn, and compares each
 // card with what was entered. The layout is only asked which phrases and signs are for review.
 import random { Rng }
-import test_tabs { BoundingBox, BrowserTab, css, role }
+import test_tabs { BoundingBox, BrowserTab, css }
 import ../rules/book { Book }
 import ../rules/cue { Cue }
 import ../rules/gaps { Pattern }
@@ -9,7 +9,7 @@ import ../rules/layout { lay_out }
 import ../rules/phrase { Card, Phrase, Span }
 import ../rules/samples { book_of }
 import ../rules/sheet { CardSize, PhraseCount, Sheet }
-import ../steps { open_with, lanes_of_bars }
+import ../steps { lanes_of_bars, open_with, show }
 
 with test_tabs
 
@@ -284,7 +284,7 @@ fn expect_both_versions(seed: Int, review_phrases: PhraseCount, unticks: Bool = 
   expect reviewed(book).is_empty() == (review_phrases == 0)
   tab = open_with(book)
   for is_practice in [false, true] {
-    if is_practice { tab.click(role(:tab, "Practice")) }
+    if is_practice { show(tab, "Practice") }
     tab.set_printing(true)
     expect_as_entered(tab, book, is_practice)
     expect_lanes_kept(tab)

@@ -4,54 +4,18 @@ import ../rules/cue { Cue }
 import ../rules/phrase { Span }
 import ../rules/samples { book_of, four_lessons }
 import ../steps {
-  add_signs, headings, open_backup, open_blank, open_sheet, open_with, printed_cues,
-  printed_phrases, reminded, review_up_to, saved_book, strip,
+  add_signs, download_backup, headings, open_backup, open_blank, open_sheet, open_with,
+  printed_cues, printed_phrases, reminded, restore_backup, review_up_to, saved_book, show, strip,
 }
 
 with test_tabs
 
 // The page wrote this for the four lessons, before it had review phrases.
-const older_backup =
-  `{"signs":[[4,{"id":4,"label":"YOU","meaning":"","note":"","sketch":{"backdrop":"blank",`
-    + `"marks":[]},"is_learned":false}],[6,{"id":6,"label":"WANT","meaning":"","note":"",`
-    + `"sketch":{"backdrop":"blank","marks":[]},"is_learned":false}],[8,{"id":8,"label":"MILK",`
-    + `"meaning":"","note":"","sketch":{"backdrop":"blank","marks":[]},"is_learned":false}],[11,`
-    + `{"id":11,"label":"EAT","meaning":"","note":"","sketch":{"backdrop":"blank","marks":[]},`
-    + `"is_learned":false}],[13,{"id":13,"label":"FINISH","meaning":"","note":"",`
-    + `"sketch":{"backdrop":"blank","marks":[]},"is_learned":false}],[18,{"id":18,"label":"BATH",`
-    + `"meaning":"","note":"","sketch":{"backdrop":"blank","marks":[]},"is_learned":false}],[20,`
-    + `{"id":20,"label":"TIME","meaning":"","note":"","sketch":{"backdrop":"blank","marks":[]},`
-    + `"is_learned":false}],[23,{"id":23,"label":"DUCK","meaning":"","note":"",`
-    + `"sketch":{"backdrop":"blank","marks":[]},"is_learned":false}],[25,{"id":25,"label":"WHERE",`
-    + `"meaning":"","note":"","sketch":{"backdrop":"blank","marks":[]},"is_learned":false}],[32,`
-    + `{"id":32,"label":"BOOK","meaning":"","note":"","sketch":{"backdrop":"blank","marks":[]},`
-    + `"is_learned":false}],[37,{"id":37,"label":"GO","meaning":"","note":"",`
-    + `"sketch":{"backdrop":"blank","marks":[]},"is_learned":false}],[39,{"id":39,"label":"PLAY",`
-    + `"meaning":"","note":"","sketch":{"backdrop":"blank","marks":[]},"is_learned":false}]],`
-    + `"sheets":[{"id":1,"title":"Meals","phrases":[{"id":3,"cards":[{"id":5,"sign":4,`
-    + `"cues":[{"face":"brows_up","words":"Eyebrows raised"}]},{"id":7,"sign":6,`
-    + `"cues":[{"face":"brows_up","words":"Eyebrows raised"}]},{"id":9,"sign":8,`
-    + `"cues":[{"face":"brows_up","words":"Eyebrows raised"}]}],"translation":"Do you want milk?"},`
-    + `{"id":10,"cards":[{"id":12,"sign":11,"cues":[]},{"id":14,"sign":13,"cues":[]}],`
-    + `"translation":"All done."}],"card_size":"medium","gaps":{"pattern":"every_other",`
-    + `"chosen":[]},"review_size":6},{"id":15,"title":"Bath","phrases":[{"id":17,"cards":[{"id":19,`
-    + `"sign":18,"cues":[]},{"id":21,"sign":20,"cues":[]}],"translation":"Bath time!"},{"id":22,`
-    + `"cards":[{"id":24,"sign":23,"cues":[]},{"id":26,"sign":25,"cues":[{"face":"brows_down",`
-    + `"words":"Eyebrows lowered"}]}],"translation":"Where's the duck?"}],"card_size":"medium",`
-    + `"gaps":{"pattern":"every_other","chosen":[]},"review_size":6},{"id":27,"title":"Bed",`
-    + `"phrases":[{"id":29,"cards":[{"id":30,"sign":4,"cues":[{"face":"brows_up",`
-    + `"words":"Eyebrows raised"}]},{"id":31,"sign":6,"cues":[{"face":"brows_up",`
-    + `"words":"Eyebrows raised"}]},{"id":33,"sign":32,"cues":[{"face":"brows_up",`
-    + `"words":"Eyebrows raised"}]}],"translation":"Do you want a book?"}],"card_size":"medium",`
-    + `"gaps":{"pattern":"every_other","chosen":[]},"review_size":6},{"id":34,"title":"Park",`
-    + `"phrases":[{"id":36,"cards":[{"id":38,"sign":37,"cues":[]},{"id":40,"sign":39,"cues":[]}],`
-    + `"translation":"Let's play."}],"card_size":"medium","gaps":{"pattern":"every_other",`
-    + `"chosen":[]},"review_size":6}],"next_id":41,"is_example":false}`
+const older_backup: Str = embed "../backups/before_review_phrases.json"
 
 test "an older book has no review phrases, until a sheet asks for them" {
   tab = open_blank()
-  open_backup(tab, older_backup.bytes)
-  tab.click("Replace our book")
+  restore_backup(tab, older_backup)
   expect saved_book(tab) == four_lessons()
   open_sheet(tab, "Bed")
   expect tab.value("Review phrases") == "0" and printed_phrases(tab) == ["YOU WANT BOOK"]
@@ -78,7 +42,7 @@ test "review phrases take this sheet's gaps, and always say where they're from" 
   for _, edit sign in book.signs { sign.is_learned = true }
   tab = open_with(book)
   review_up_to(tab, "Bed", 2)
-  tab.click(role(:tab, "Practice"))
+  show(tab, "Practice")
   expect printed_phrases(tab)[1..] == ["gap WANT gap", "gap FINISH"]
   expect tab.count(css(".empty-card")) == 5
 
@@ -88,7 +52,7 @@ test "review phrases take this sheet's gaps, and always say where they're from" 
   expect printed_phrases(tab)[1..] == ["gap WANT gap", "gap FINISH"]
   tab.click("Leave a gap for MILK")
   tab.reload()
-  tab.click(role(:tab, "Practice"))
+  show(tab, "Practice")
   expect printed_phrases(tab) == ["gap WANT gap", "gap WANT MILK", "gap FINISH"]
   open_sheet(tab, "Meals")
   expect printed_phrases(tab) == ["gap gap gap", "gap FINISH"]
@@ -172,11 +136,9 @@ test "a phrase can go first or never, which a reload and a backup both keep" {
   tab.reload()
   expect_eating_first_and_no_bath(tab)
 
-  tab.click("Backup")
-  tab.click("Download a backup")
+  backup = download_backup(tab)
   phone = open_tab("/", browser: "phone")
-  open_backup(phone, tab.downloads()[0].body)
-  phone.click("Replace our book")
+  restore_backup(phone, backup)
   expect_eating_first_and_no_bath(phone)
 }
 
@@ -184,7 +146,7 @@ test "a backup that asks for more review phrases than the menu has is refused" {
   (count, is_opened) = each(("3", true), ("4", false), ("-1", false))
   tab = open_blank()
   edited = older_backup.replace(`"review_size":6`, `"review_size":6,"review_phrases":` + count)
-  open_backup(tab, edited.bytes)
+  open_backup(tab, edited)
   expect tab.is_visible("Replace our book") == is_opened
 }
 
@@ -228,7 +190,7 @@ test "pages that review phrases fill to the foot still fit their paper, in both 
   book.sheets[1].review_phrases = 3
   book.sheets[1].gaps.pattern = :translations
   tab = open_with(book)
-  tab.click(role(:tab, "Both"))
+  show(tab, "Both")
   for size in ["Small", "Medium", "Large"] {
     tab.type("Cards", size)
     tab.set_printing(true)
@@ -242,7 +204,7 @@ test "a gap that was chosen in a review phrase doesn't pass to a later copy of i
   for i, title in ["Meals", "Bath", "Bed"] { book.sheets[i].title = title }
   (book.sheets[2].strip_size, book.sheets[2].review_phrases) = (0, 1)
   tab = open_with(book)
-  tab.click(role(:tab, "Practice"))
+  show(tab, "Practice")
   tab.click("Leave a gap for FINISH")
   expect printed_phrases(tab) == ["gap", "gap gap"]
 
@@ -252,6 +214,6 @@ test "a gap that was chosen in a review phrase doesn't pass to a later copy of i
   review_up_to(tab, "Bed", 2)
   expect printed_phrases(tab) == ["gap", "gap", "gap FINISH"] and strip(tab) == ""
   expect headings(tab) == ["1", "2 Review, from Bath", "3 Review, from Bath"]
-  tab.click(role(:tab, "Full sheet"))
+  show(tab, "Full sheet")
   expect printed_phrases(tab) == ["SLEEP", "GO", "EAT FINISH"]
 }

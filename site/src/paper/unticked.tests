@@ -3,14 +3,14 @@ import test_tabs { BrowserTab, css, open_tab, role }
 import ../rules/book { Book }
 import ../rules/samples { book_of, four_lessons }
 import ../steps {
-  headings, open_backup, open_blank, open_sheet, open_with, printed, printed_cues, printed_phrases,
-  reminded, review_up_to, saved_book, strip,
+  download_backup, headings, open_blank, open_sheet, open_with, printed, printed_cues,
+  printed_phrases, reminded, restore_backup, review_up_to, saved_book, show, strip,
 }
 
 with test_tabs
 
 // The page wrote this for `learned_lessons`, before a phrase could be left off.
-const older_backup: [u8] = embed "backup_before_ticks.json"
+const older_backup: Str = embed "../backups/before_ticks.json"
 
 const all_left_off =
   "Every phrase is left off the practice sheet. Tick “On the practice sheet” to bring one back."
@@ -32,12 +32,9 @@ fn untick(tab: BrowserTab, sheet: Str, phrases: [Int]) {
   for phrase in phrases { tab.click(box_of(phrase)) }
 }
 
-fn show(tab: BrowserTab, printout: Str) { tab.click(role(:tab, printout)) }
-
 test "an older book's phrases are all ticked, and unticking one moves the next up" {
   tab = open_blank()
-  open_backup(tab, older_backup)
-  tab.click("Replace our book")
+  restore_backup(tab, older_backup)
   expect saved_book(tab) == learned_lessons()
   for (sheet, count) in [("Park", 1), ("Bed", 1), ("Bath", 2), ("Meals", 2)] {
     open_sheet(tab, sheet)
@@ -79,11 +76,9 @@ test "a reload and a backup keep a phrase unticked, and keep the gaps that were 
   tab.reload()
   expect ticks(tab) == [false, true]
 
-  tab.click("Backup")
-  tab.click("Download a backup")
+  backup = download_backup(tab)
   phone = open_tab("/", browser: "phone")
-  open_backup(phone, tab.downloads()[0].body)
-  phone.click("Replace our book")
+  restore_backup(phone, backup)
   open_sheet(phone, "Meals")
   show(phone, "Practice")
   expect ticks(phone) == [false, true] and printed_phrases(phone) == ["gap FINISH"]

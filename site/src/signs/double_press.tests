@@ -1,10 +1,9 @@
 // Opening a sign changes nothing, even by a double click or a double tap.
-import json
 import test_tabs { BrowserTab, css, open_blank_tab, role, wait }
 import ../example/lessons { example_book }
 import ../rules/book { Book }
 import ../rules/samples { book_of }
-import ../steps { saved_book }
+import ../steps { reload_with, saved_book, show }
 
 with test_tabs
 
@@ -17,8 +16,7 @@ fn open_on(device: Device, book: Book) -> BrowserTab {
   if device == :phone { tab.add_touch_screen() }
   if device == :phone { tab.resize(390, 844) } else { tab.resize(1366, 768) }
   tab.visit("/")
-  tab.store(:unsent, "book", json.encode(book))
-  tab.reload()
+  reload_with(tab, book)
   tab
 }
 
@@ -49,7 +47,7 @@ test "a double press on a card draws nothing, and a separate press on the pad ma
 
 fn expect_each_sign_just_opens(device: Device, book: Book) {
   tab = open_on(device, book)
-  tab.click(role(:tab, "Our signs"))
+  show(tab, "Our signs")
   for _, sign in book.signs {
     wait(1s)
     press_twice(tab, device, sign.label)
