@@ -42,38 +42,6 @@ pub fn printed(tab: BrowserTab) -> Text { tab.texts(css(".gloss")).join(" ") }
 
 pub fn reminded(tab: BrowserTab) -> Text { tab.texts(css(".reminder .gloss")).join(" ") }
 
-// Each bar's words and the labels of the cards beneath it, going by where they're really drawn.
-pub fn printed_cues(tab: BrowserTab) -> List<Text> {
-  words = tab.texts(css(".page .bar"))
-  if words.is_empty() { return [] }
-  bars = tab.bounding_boxes(css(".page .bar"))
-  tiles = tab.bounding_boxes(css(".tile"))
-  labels = tab.texts(css(".gloss"))
-
-  List.filled_by(bars.size, i => {
-    bar = bars[i]
-    line_top =
-      tiles.map(tile => tile.y).first_where(y => y > bar.y) else panic("nothing is below a bar")
-    var beneath = List<Text>()
-    for at, tile in tiles {
-      overlaps = tile.x < bar.x + bar.width and bar.x < tile.x + tile.width
-      if overlaps and (tile.y - line_top).abs() < 1.0 { beneath.push(labels[at]) }
-    }
-
-    "{words[i]}: {beneath.join(" ")}"
-  })
-}
-
-// Each bar's lane, counted up from the cards by how far above them it's really drawn. It takes
-// every lane to be as tall as that bar, with a little space beneath.
-pub fn lanes_of_bars(tab: BrowserTab) -> List<Int> {
-  tiles = tab.bounding_boxes(css(".tile"))
-  tab.bounding_boxes(css(".page .bar")).map(bar => {
-    below = tiles.first_where(tile => tile.y > bar.y) else panic("nothing is below a bar")
-    ((below.y - bar.y) / (bar.height * 74.0 / 64.0) - 1.0).round().to_int() else panic("no lane")
-  })
-}
-
 pub fn add_cue(tab: BrowserTab, phrase: Int, words: Str) {
   tab.click("Add a facial cue to phrase {phrase}")
   tab.click(role(:menuitem, words))

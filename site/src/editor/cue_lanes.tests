@@ -1,7 +1,8 @@
 import random
 import test_tabs { BrowserTab, css, role }
 import ../rules/samples { book_of }
-import ../steps { add_cue, open_with, printed_cues, saved_book }
+import ../paper/measuring { printed_cues }
+import ../steps { add_cue, open_with, saved_book }
 
 with test_tabs
 

@@ -3,7 +3,8 @@ import test_tabs { BrowserTab, css, role }
 import ../rules/book { Book }
 import ../rules/cue { Cue }
 import ../rules/samples { book_of }
-import ../steps { add_cue, open_with, printed_cues, saved_book }
+import ../paper/measuring { printed_cues }
+import ../steps { add_cue, open_with, saved_book }
 
 with test_tabs
 

@@ -1,8 +1,9 @@
 import test_tabs { BrowserTab, css, open_tab, role }
 import ../rules/samples { book_of, four_lessons }
+import ../paper/measuring { printed_cues }
 import ../steps {
-  add_signs, cards, headings, open_sheet, open_with, printed_cues, printed_phrases, review_up_to,
-  saved_book, show,
+  add_signs, cards, headings, open_sheet, open_with, printed_phrases, review_up_to, saved_book,
+  show,
 }
 
 with test_tabs

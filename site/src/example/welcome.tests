@@ -1,5 +1,6 @@
 import test_tabs { css, open_tab, role }
-import ../steps { add_signs, cards, printed, printed_cues, reminded }
+import ../paper/measuring { printed_cues }
+import ../steps { add_signs, cards, printed, reminded }
 
 with test_tabs
 

@@ -1,7 +1,8 @@
 import test_tabs { css, open_tab, role }
 import ../rules/book { read_book }
 import ../rules/samples { book_of, labels }
-import ../steps { add_cue, add_signs, cards, open_blank, open_with, printed_cues, saved_book }
+import ../paper/measuring { printed_cues }
+import ../steps { add_cue, add_signs, cards, open_blank, open_with, saved_book }
 
 with test_tabs
 

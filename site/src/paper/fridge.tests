@@ -2,7 +2,8 @@ import test_tabs { BrowserTab, css }
 import ../rules/cue { Cue }
 import ../rules/phrase { Span }
 import ../rules/samples { book_of }
-import ../steps { open_blank, open_with, printed, printed_cues, show }
+import ../steps { open_blank, open_with, printed, show }
+import ./measuring { expect_pages_fit, printed_cues }
 
 with test_tabs
 
@@ -72,9 +73,7 @@ test "only the sheets are printed, at their real size" {
   tab.set_printing(true)
   expect tab.count(css(".page")) == 1
   expect tab.texts(css("button, input, select, h1, .controls")).is_empty()
-
-  // 186 mm is 703 pixels.
-  expect tab.bounding_box(css(".printed")).width.round() == 703.0
+  expect_pages_fit(tab)
 }
 
 test "there's nothing to print until there's a sign" { expect open_blank().is_disabled("Print") }

@@ -3,9 +3,8 @@ import test_tabs { BrowserTab, css }
 import ../rules/cue { Cue, Face }
 import ../rules/phrase { Phrase, Span }
 import ../rules/samples { book_of }
-import ../steps {
-  lanes_of_bars, open_sheet, open_with, printed_cues, printed_phrases, review_up_to, show,
-}
+import ../steps { open_sheet, open_with, printed_phrases, review_up_to, show }
+import ./measuring { bars_on, expect_pages_fit, printed_cues }
 
 with test_tabs
 
@@ -18,7 +17,7 @@ fn cover(edit phrase: Phrase, face: Face, first: Size, last: Size) {
 // The labels that a reader finds under each lane of bars, from the lowest lane up.
 fn read_lanes(tab: BrowserTab) -> List<Text> {
   var found = List<Text>()
-  lanes = lanes_of_bars(tab)
+  lanes = bars_on(tab).map(bar => bar.lane)
   for i, bar in printed_cues(tab) {
     while found.size <= lanes[i] { found.push("") }
     found[lanes[i]].add(bar.cut(':').1 else "")
@@ -54,10 +53,8 @@ test "a cue keeps its lane over eight lines and a page break, and the pages fit 
   tab = open_with(book)
   expect printed_phrases(tab).size == 8 and tab.is_enabled("Print 2 pages")
   expect read_lanes(tab) == [labels[..22].join(" "), labels[2..].join(" ")]
-
-  // 254 mm is 960 pixels.
-  tab.set_printing(true)
-  expect tab.bounding_boxes(css(".printed")).map(page => page.height.round()) == [960.0, 960.0]
+  expect tab.count(css(".printed")) == 2
+  expect_pages_fit(tab)
 }
 
 test "a cue keeps its lane even if that leaves an empty one beneath it" {
@@ -83,5 +80,5 @@ test "a cue that starts after the break is stacked as it is over the whole phras
     "Head nod: GO PARK",
     "Big smile: PARK PLAY",
   ]
-  expect lanes_of_bars(tab) == [0, 1, 1, 2]
+  expect bars_on(tab).map(bar => bar.lane) == [0, 1, 1, 2]
 }

@@ -5,7 +5,8 @@ import ../rules/cue { Cue }
 import ../rules/phrase { Span }
 import ../rules/samples { book_of }
 import ../rules/sheet { CardSize }
-import ../steps { add_signs, open_blank, open_with, printed, printed_cues, reminded, show }
+import ../steps { add_signs, open_blank, open_with, printed, reminded, show }
+import ./measuring { expect_pages_fit, printed_cues }
 
 with test_tabs
 
@@ -121,11 +122,7 @@ test "pages that are filled to the foot still fit their paper, in both versions"
   show(tab, "Both")
   for size in CardSize.all {
     tab.type("Cards", size.label)
-    tab.set_printing(true)
-
-    // 254 mm is 960 pixels.
-    for page in tab.bounding_boxes(css(".printed")) { expect page.height.round() == 960.0 }
-    tab.set_printing(false)
+    expect_pages_fit(tab)
   }
 }
 
@@ -163,5 +160,5 @@ test "every card has its phrase's heading above it on its own page, which still 
     })
   }
 
-  for page in pages { expect page.height.round() == 960.0 }
+  expect_pages_fit(tab)
 }

@@ -9,7 +9,8 @@ import ../rules/layout { lay_out }
 import ../rules/phrase { Card, Phrase, Span }
 import ../rules/samples { book_of }
 import ../rules/sheet { CardSize, PhraseCount, Sheet }
-import ../steps { lanes_of_bars, open_with, show }
+import ../steps { open_with, show }
+import ./measuring { bars_on, is_level, pieces, shares_columns, texts_in, tiles_on }
 
 with test_tabs
 
@@ -104,46 +105,15 @@ fn marked(words: Str, is_open_before: Bool, is_open_after: Bool) -> Text {
   "{if is_open_before { "<" } else { "" }}{words}{if is_open_after { ">" } else { "" }}"
 }
 
-data Piece { text: Text, box: BoundingBox }
-
-fn pieces(tab: BrowserTab, selector: Str) -> List<Piece> {
-  texts = tab.texts(css(".page {selector}"))
-  if texts.is_empty() { return [] }
-  boxes = tab.bounding_boxes(css(".page {selector}"))
-  List.filled_by(texts.size, i => Piece { text: texts[i], box: boxes[i] })
-}
-
-fn is_level(a: BoundingBox, b: BoundingBox) -> Bool { (a.y - b.y).abs() < 1.0 }
-
-fn shares_columns(a: BoundingBox, b: BoundingBox) -> Bool {
-  a.x < b.x + b.width and b.x < a.x + a.width
-}
-
-// The cards' places, from the top and then from the left.
-fn tiles_on(tab: BrowserTab) -> List<BoundingBox> {
-  var tiles = pieces(tab, ".tile").map(tile => tile.box)
-  tiles.sort_with((a, b) => if is_level(a, b) { a.x < b.x } else { a.y < b.y })
-  tiles
-}
-
-fn texts_in(tile: BoundingBox, found: [Piece]) -> List<Text> {
-  found.filter(piece => piece.box.overlaps(tile)).map(piece => piece.text)
-}
-
 fn read_paper(tab: BrowserTab, tiles: [BoundingBox]) -> List<Reading> {
   (headings, labels, pens) = (pieces(tab, "h3"), pieces(tab, ".gloss"), pieces(tab, ".pen"))
   (reminders, notes) = (pieces(tab, ".reminder"), pieces(tab, ".help p"))
-  (meanings, bars) = (pieces(tab, ".meaning"), pieces(tab, ".bar"))
-  (open_before, open_after) = (pieces(tab, ".open-before"), pieces(tab, ".open-after"))
+  (meanings, bars) = (pieces(tab, ".meaning"), bars_on(tab))
   for bar in bars { expect bars.count(other => other.box.overlaps(bar.box)) == 1 }
 
-  tiles.map(tile => {
-    over = bars.filter(bar => {
-      shares_columns(bar.box, tile)
-        and tiles.first_where(next => next.y > bar.box.y) is some(next)
-        and is_level(next, tile)
-    })
-
+  List.filled_by(tiles.size, at => {
+    tile = tiles[at]
+    over = bars.filter(bar => bar.cards.has(at))
     under = meanings.filter(meaning => {
       shares_columns(meaning.box, tile)
         and tiles.last_where(last => last.y < meaning.box.y) is some(last)
@@ -160,9 +130,9 @@ fn read_paper(tab: BrowserTab, tiles: [BoundingBox]) -> List<Reading> {
       cues: over
         .map(
           bar => marked(
-            bar.text,
-            open_before.has(bar) and bar.box.x > tile.x - 1.0,
-            open_after.has(bar) and bar.box.x + bar.box.width < tile.x + tile.width + 1.0,
+            bar.words,
+            bar.is_open_before and bar.box.x > tile.x - 1.0,
+            bar.is_open_after and bar.box.x + bar.box.width < tile.x + tile.width + 1.0,
           )
         )
         .sorted(),
@@ -256,18 +226,12 @@ fn expect_as_entered(tab: BrowserTab, book: Book, is_practice: Bool) {
 
 // The bars that one line leaves open go on in the same lanes of the next.
 fn expect_lanes_kept(tab: BrowserTab) {
-  bars = pieces(tab, ".bar")
-  if bars.is_empty() { return }
-  (lanes, tiles) = (lanes_of_bars(tab), tiles_on(tab))
-  (open_before, open_after) = (pieces(tab, ".open-before"), pieces(tab, ".open-after"))
   var cut = List<(Int, Int, Text)>(), resumed = List<(Int, Int, Text)>()
 
   // A break is known by how many cards come before it.
-  for i, bar in bars {
-    first = tiles.count(tile => tile.y < bar.box.y)
-    next = first + tiles.count(tile => is_level(tile, tiles[first]))
-    if open_after.has(bar) { cut.push((next, lanes[i], bar.text)) }
-    if open_before.has(bar) { resumed.push((first, lanes[i], bar.text)) }
+  for bar in bars_on(tab) {
+    if bar.is_open_after { cut.push((bar.line[0] + bar.line.size, bar.lane, bar.words)) }
+    if bar.is_open_before { resumed.push((bar.line[0], bar.lane, bar.words)) }
   }
 
   expect cut.sorted() == resumed.sorted()

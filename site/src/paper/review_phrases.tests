@@ -5,8 +5,9 @@ import ../rules/phrase { Span }
 import ../rules/samples { book_of, four_lessons }
 import ../steps {
   add_signs, download_backup, headings, open_backup, open_blank, open_sheet, open_with,
-  printed_cues, printed_phrases, reminded, restore_backup, review_up_to, saved_book, show, strip,
+  printed_phrases, reminded, restore_backup, review_up_to, saved_book, show, strip,
 }
+import ./measuring { expect_pages_fit, printed_cues }
 
 with test_tabs
 
@@ -174,12 +175,8 @@ test "a long review phrase keeps its cue and its heading from page to page, and 
   expect page_count > 1
   expect headings(tab)
     == ["1", "2 {translation} Review, from {title}"] + List.filled(page_count - 1, again)
-
-  // 254 mm is 960 pixels, and 186 mm is 703.
   expect not tab.overflows_horizontally(css(".printed"))
-  for page in tab.bounding_boxes(css(".printed")) {
-    expect (page.width.round(), page.height.round()) == (703.0, 960.0)
-  }
+  expect_pages_fit(tab)
 }
 
 test "pages that review phrases fill to the foot still fit their paper, in both versions" {
@@ -193,9 +190,7 @@ test "pages that review phrases fill to the foot still fit their paper, in both 
   show(tab, "Both")
   for size in ["Small", "Medium", "Large"] {
     tab.type("Cards", size)
-    tab.set_printing(true)
-    for page in tab.bounding_boxes(css(".printed")) { expect page.height.round() == 960.0 }
-    tab.set_printing(false)
+    expect_pages_fit(tab)
   }
 }
 

@@ -3,9 +3,10 @@ import test_tabs { BrowserTab, css, open_tab, role }
 import ../rules/book { Book }
 import ../rules/samples { book_of, four_lessons }
 import ../steps {
-  download_backup, headings, open_blank, open_sheet, open_with, printed, printed_cues,
-  printed_phrases, reminded, restore_backup, review_up_to, saved_book, show, strip,
+  download_backup, headings, open_blank, open_sheet, open_with, printed, printed_phrases, reminded,
+  restore_backup, review_up_to, saved_book, show, strip,
 }
+import ./measuring { printed_cues }
 
 with test_tabs
 
