@@ -52,7 +52,7 @@ test "a book of 100 sheets and 500 signs can still be typed in" {
   expect tab.count(css(".strip .tile")) == 6
 }
 
-test "so can one whose sheets have six phrases each, and all review three more" {
+test "a book of 100 sheets that each have six phrases and review three can still be typed in" {
   set_time_limit(2m)
   var book = large_book(6)
   for edit sheet in book.sheets { sheet.review_phrases = 3 }
@@ -64,7 +64,7 @@ test "so can one whose sheets have six phrases each, and all review three more" 
   expect tab.count(role(:menuitem)) == 99 * 6
 }
 
-test "so can one that leaves a phrase off every practice sheet" {
+test "a book of 100 sheets that each have an unticked phrase can still be typed in" {
   set_time_limit(2m)
   var book = large_book(6)
   for edit sheet in book.sheets {

@@ -70,7 +70,7 @@ test "a backup keeps its look-alike signs, and each one's own spelling means it"
   expect cards(tab) == "DON'T DON’T DON’T DON'T" and saved_labels(tab) == ["DON'T", "DON’T"]
 }
 
-test "the menu shows a strip's size that was edited by hand" {
+test "the Review strip menu shows a strip's size that was edited by hand" {
   tab = open_blank()
   restore_backup(tab, look_alike_backup)
   expect tab.value("Review strip") == "4"
@@ -151,7 +151,7 @@ test "a saved book that's cut short can be downloaded, even once another has bee
   expect saved_labels(tab) == ["BED"]
 }
 
-test "if it has happened again, the later text is offered, even one that has been seen before" {
+test "of several unreadable books the latest is offered, even one that has been seen before" {
   tab = open_tab("/")
   for text in ["first", "second", "first", "third"] {
     tab.store(:unsent, "book", text)

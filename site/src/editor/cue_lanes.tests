@@ -1,7 +1,7 @@
 import random
 import test_tabs { BrowserTab, css, role }
-import ../rules/samples { book_of }
 import ../paper/measuring { printed_cues }
+import ../rules/samples { book_of }
 import ../steps { add_cue, open_with, saved_book }
 
 with test_tabs

@@ -1,9 +1,9 @@
 import random
 import test_tabs { BrowserTab, css, role }
+import ../paper/measuring { printed_cues }
 import ../rules/book { Book }
 import ../rules/cue { Cue }
 import ../rules/samples { book_of }
-import ../paper/measuring { printed_cues }
 import ../steps { add_cue, open_with, saved_book }
 
 with test_tabs
@@ -70,7 +70,7 @@ test "typed words add the one cue that they mean, unless the phrase has it, and 
   }
 }
 
-test "the menu offers no cue whose words the phrase has" {
+test "the Facial cue menu offers no cue whose words the phrase has" {
   tab = open_with(older_book())
   for (phrase, is_offered) in [(1, false), (2, true)] {
     tab.click("Add a facial cue to phrase {phrase}")

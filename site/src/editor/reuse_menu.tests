@@ -1,6 +1,6 @@
 import test_tabs { BrowserTab, css, open_tab, role }
-import ../rules/samples { book_of, four_lessons }
 import ../paper/measuring { printed_cues }
+import ../rules/samples { book_of, four_lessons }
 import ../steps {
   add_signs, cards, headings, open_sheet, open_with, printed_phrases, review_up_to, saved_book,
   show,
@@ -15,7 +15,7 @@ fn reuse_called(tab: BrowserTab, words: Str) {
   tab.click(role(:menuitem, words))
 }
 
-test "the menu has every phrase with cards on the other sheets, under its sheet's name" {
+test "the Reuse menu has every phrase with cards on the other sheets, under its sheet's name" {
   var book = four_lessons()
   _ = book.add_phrase(book.sheets[0].id)
   _ = book.add_sheet()
@@ -31,12 +31,12 @@ test "the menu has every phrase with cards on the other sheets, under its sheet'
   expect tab.count(role(:menuitem)) == 4
 }
 
-test "it's disabled unless another sheet has a card" {
+test "Reuse a phrase is disabled unless another sheet has a card" {
   (sheets, is_disabled) = each(("A", true), (",;A", true), ("A;", false))
   expect open_with(book_of(sheets.split(';').list())).is_disabled(button) == is_disabled
 }
 
-test "a copy takes the place of a new sheet's empty phrase, in one step" {
+test "a reused copy takes the place of a new sheet's empty phrase, in one step" {
   tab = open_with(four_lessons())
   tab.click("New sheet")
   before = saved_book(tab)
@@ -50,7 +50,7 @@ test "a copy takes the place of a new sheet's empty phrase, in one step" {
   expect cards(tab) == "DUCK WHERE"
 }
 
-test "a copy stands for its phrase on later sheets, until it's edited into another" {
+test "a reused copy stands for its phrase on later sheets, until it's edited into another" {
   tab = open_with(four_lessons())
   review_up_to(tab, "Park", 3)
   review_up_to(tab, "Bed", 2)
@@ -78,7 +78,7 @@ test "a copy stands for its phrase on later sheets, until it's edited into anoth
   expect headings(tab)[2] == "3 Do you want milk? Review, from Meals"
 }
 
-test "a copy has its Review choice, but no gap that either sheet chose by hand" {
+test "a reused copy has its Review choice, but no gap that either sheet chose by hand" {
   var book = book_of(["A B", "C"], learned: "A B C")
   book.sheets[0].phrases[0].review = :first
   book.sheets[1].review_phrases = 1
@@ -91,7 +91,7 @@ test "a copy has its Review choice, but no gap that either sheet chose by hand" 
   expect printed_phrases(tab) == ["gap", "gap B"] and tab.value("Review of phrase 2") == "first"
 }
 
-test "an open menu follows another tab's edits" {
+test "an open Reuse menu follows another tab's edits" {
   tab = open_with(book_of(["A", "B"]))
   other = open_tab("/")
   tab.click(button)
@@ -101,7 +101,7 @@ test "an open menu follows another tab's edits" {
   expect cards(tab) == "B A C" and saved_book(tab).is_sound()
 }
 
-test "long phrases and many sheets fit a phone's screen" {
+test "a Reuse menu of long phrases and many sheets fits a phone's screen" {
   var book = book_of(List.filled(30, "GRANDMOTHER-VISIT ".repeat(9)).map(lesson => lesson[..]))
   book.sheets[0].title = "W".repeat(80)
   book.sheets[0].phrases[0].translation = "W".repeat(200)

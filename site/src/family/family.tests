@@ -1,7 +1,7 @@
-import test_tabs { css, open_tab, role }
+import test_tabs { css, open_tab }
+import ../paper/measuring { printed_cues }
 import ../rules/book { read_book }
 import ../rules/samples { book_of, labels }
-import ../paper/measuring { printed_cues }
 import ../steps { add_cue, add_signs, cards, open_blank, open_with, saved_book }
 
 with test_tabs
@@ -40,24 +40,6 @@ test "opening a sign and closing it again is nothing to undo" {
   expect tab.is_disabled("Undo")
 }
 
-test "two tabs share one book, and neither can undo the other's work" {
-  one = open_blank()
-  other = open_tab("/")
-  add_signs(one, 1, "A")
-  add_signs(other, 1, "B")
-  expect cards(one) == "A B" and cards(other) == "A B"
-  expect one.is_disabled("Undo") and other.is_enabled("Undo")
-}
-
-test "a sign's dialog closes if another tab removes the sign" {
-  one = open_with(book_of(["A B"]))
-  other = open_tab("/")
-  one.click("Sketch and describe A")
-  expect one.is_visible(css("dialog"))
-  other.click("Remove A")
-  expect not one.is_visible(css("dialog")) and cards(one) == "B"
-}
-
 test "the family is told when a save fails" {
   tab = open_blank()
   expect tab.count(css(".trouble")) == 0
@@ -76,17 +58,6 @@ test "the family is told when the saved book can't be read, and its text isn't l
   expect tab.stored(:unsent, "book.unread") == "damaged"
 }
 
-test "closing a sign's dialog doesn't put back a label that another tab has changed" {
-  one = open_with(book_of(["MLIK"]))
-  other = open_tab("/")
-  one.click("Sketch and describe MLIK")
-  other.click("Sketch and describe MLIK")
-  other.type("Teacher's label", "MILK")
-  other.click("Done")
-  one.click("Done")
-  expect cards(one) == "MILK"
-}
-
 test "the book that each undo and redo saves can be opened again" {
   tab = open_with(book_of(["A B", "B C"]))
   add_signs(tab, 1, "D")
@@ -103,37 +74,6 @@ test "the book that each undo and redo saves can be opened again" {
   }
 }
 
-test "the pad's undo doesn't erase what another tab has put in the sketch" {
-  one = open_with(book_of(["A"]))
-  other = open_tab("/")
-  for tab in [one, other] { tab.click("Sketch and describe A") }
-  one.click("Body")
-  other.click("Face")
-  expect one.is_disabled("Undo the last mark") and other.is_enabled("Undo the last mark")
-}
-
-test "a label that was saved isn't saved again over another tab's" {
-  one = open_with(book_of(["MLIK"]))
-  other = open_tab("/")
-  for tab in [one, other] { tab.click("Sketch and describe MLIK") }
-  one.type("Teacher's label", "MILC")
-  one.press("tab")
-  other.type("Teacher's label", "MILK")
-  other.click("Done")
-  one.click("Done")
-  expect cards(one) == "MILK"
-}
-
-test "a dialog that closed with its sign doesn't open by itself on the next new sign" {
-  one = open_blank()
-  other = open_tab("/")
-  add_signs(other, 1, "A")
-  one.click("Sketch and describe A")
-  other.click("Undo")
-  add_signs(other, 1, "B")
-  expect not one.is_visible(css("dialog")) and cards(one) == "B"
-}
-
 test "undo brings back a note that was typed over on a later visit" {
   tab = open_with(book_of(["A"]))
   for note in ["Tap twice", "x"] {
@@ -144,37 +84,6 @@ test "undo brings back a note that was typed over on a later visit" {
 
   tab.click("Undo")
   expect tab.texts(css(".help p")) == ["Tap twice"]
-}
-
-table TextField | label: Str                         | is_in_dialog: Bool {
-  title         | "Sheet title"                      | false
-  translation   | "Translation of phrase 1"          | false
-  sign_label    | "Teacher's label"                  | true
-  meaning       | "Meaning, to print under the card" | true
-  note          | "Reminder of how to sign it"       | true
-}
-
-test "each visit to a field is one step to undo, however the field is left" {
-  (field, leaves_by_key) = (each(TextField.all), each(false, true))
-  tab = open_with(book_of(["A"]))
-  var earlier = List<Book>()
-  for text in ["One", "Two"] {
-    earlier.push(saved_book(tab))
-    if field.is_in_dialog { tab.click(css(".sign-card .open")) }
-    tab.type(field.label, text)
-    if leaves_by_key {
-      tab.press(if field.is_in_dialog { "escape" } else { "tab" })
-    } else {
-      tab.click(if field.is_in_dialog { "Done" } else { role(:tab, "Both") })
-    }
-  }
-
-  for book in reverse earlier {
-    tab.click("Undo")
-    expect saved_book(tab) == book
-  }
-
-  expect tab.is_disabled("Undo")
 }
 
 test "Undo goes back exactly 100 steps" {

@@ -1,6 +1,8 @@
-// The keyboard's undo and redo in a text field are the browser's own.
+// Undoing what was typed, by the Undo button and by the keyboard's undo, which is the browser's
+// own.
 import json
-import test_tabs { BrowserTab, css, open_tab }
+import test_tabs { BrowserTab, css, open_tab, role }
+import ../rules/book { Book }
 import ../rules/samples { book_of }
 import ../steps { open_sheet, open_with, restore_backup, saved_book }
 
@@ -39,6 +41,32 @@ table Field   | label: Str                         | is_in_dialog: Bool {
   sign_label  | "Teacher's label"                  | true
   meaning     | "Meaning, to print under the card" | true
   note        | "Reminder of how to sign it"       | true
+}
+
+test "each visit to a field is one step to undo, however the field is left" {
+  set_time_limit(2m)
+
+  // Labels that aren't added yet are no part of the book.
+  (field, leaves_by_key) = (each(Field.all.filter(other => other != :signs)), each(false, true))
+  tab = open_with(book_of(["A"]))
+  var earlier = List<Book>()
+  for text in ["One", "Two"] {
+    earlier.push(saved_book(tab))
+    if field.is_in_dialog { tab.click(css(".sign-card .open")) }
+    tab.type(field.label, text)
+    if leaves_by_key {
+      tab.press(if field.is_in_dialog { "escape" } else { "tab" })
+    } else {
+      tab.click(if field.is_in_dialog { "Done" } else { role(:tab, "Both") })
+    }
+  }
+
+  for book in reverse earlier {
+    tab.click("Undo")
+    expect saved_book(tab) == book
+  }
+
+  expect tab.is_disabled("Undo")
 }
 
 // The ways that another sheet, phrase and sign can take the place of those in view.

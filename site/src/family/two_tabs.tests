@@ -1,4 +1,4 @@
-// No tab saves over work from another tab that it hasn't shown.
+// Tabs share one book, and none saves over work from another that it hasn't shown.
 import json
 import random
 import test_tabs { BrowserTab, css, open_tab, wait }
@@ -7,7 +7,7 @@ import ../rules/book { Book, read_book }
 import ../rules/samples { book_of, labels }
 import ../rules/sign { Sign }
 import ../steps {
-  add_signs, cards, download_backup, open_backup, open_with, restore_backup, saved_book,
+  add_signs, cards, download_backup, open_backup, open_blank, open_with, restore_backup, saved_book,
 }
 
 with test_tabs
@@ -39,6 +39,15 @@ fn saved_sheets(tab: BrowserTab) -> List<Text> {
 fn warning(tab: BrowserTab) -> Text { tab.texts(css(".trouble")).join(" ") }
 
 const meals_and_bath: List<Text> = ["Meals: YOU WANT MILK", "Bath: DUCK WHERE"]
+
+test "two tabs share one book, and neither can undo the other's work" {
+  one = open_blank()
+  other = open_tab("/")
+  add_signs(one, 1, "A")
+  add_signs(other, 1, "B")
+  expect cards(one) == "A B" and cards(other) == "A B"
+  expect one.is_disabled("Undo") and other.is_enabled("Undo")
+}
 
 test "undoing a backup that was too large to keep doesn't erase another tab's sheet" {
   set_time_limit(2m)
@@ -124,7 +133,7 @@ test "nothing that a tab does erases a save that it wasn't told of" {
   }
 }
 
-// What a tab's changes have come to.
+// The model's own account of what a tab's changes have come to.
 type Standing = saved | unsaved | overtaken
 
 // A run takes some seconds, so the seeds are listed and not generated.
@@ -259,4 +268,55 @@ test "an overtaken tab can open a backup and undo that, and saves neither" {
   expect warning(a).contains("another tab") and saved_sheets(b) == meals_and_bath
   a.click("Undo")
   expect cards(a) == "YOU WANT MILK MORE" and saved_sheets(b) == meals_and_bath
+}
+
+test "a sign's dialog closes if another tab removes the sign" {
+  one = open_with(book_of(["A B"]))
+  other = open_tab("/")
+  one.click("Sketch and describe A")
+  expect one.is_visible(css("dialog"))
+  other.click("Remove A")
+  expect not one.is_visible(css("dialog")) and cards(one) == "B"
+}
+
+test "closing a sign's dialog doesn't put back a label that another tab has changed" {
+  one = open_with(book_of(["MLIK"]))
+  other = open_tab("/")
+  one.click("Sketch and describe MLIK")
+  other.click("Sketch and describe MLIK")
+  other.type("Teacher's label", "MILK")
+  other.click("Done")
+  one.click("Done")
+  expect cards(one) == "MILK"
+}
+
+test "the pad's undo doesn't erase what another tab has put in the sketch" {
+  one = open_with(book_of(["A"]))
+  other = open_tab("/")
+  for tab in [one, other] { tab.click("Sketch and describe A") }
+  one.click("Body")
+  other.click("Face")
+  expect one.is_disabled("Undo the last mark") and other.is_enabled("Undo the last mark")
+}
+
+test "a label that was saved isn't saved again over another tab's" {
+  one = open_with(book_of(["MLIK"]))
+  other = open_tab("/")
+  for tab in [one, other] { tab.click("Sketch and describe MLIK") }
+  one.type("Teacher's label", "MILC")
+  one.press("tab")
+  other.type("Teacher's label", "MILK")
+  other.click("Done")
+  one.click("Done")
+  expect cards(one) == "MILK"
+}
+
+test "a dialog that closed with its sign doesn't open by itself on the next new sign" {
+  one = open_blank()
+  other = open_tab("/")
+  add_signs(other, 1, "A")
+  one.click("Sketch and describe A")
+  other.click("Undo")
+  add_signs(other, 1, "B")
+  expect not one.is_visible(css("dialog")) and cards(one) == "B"
 }

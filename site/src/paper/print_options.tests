@@ -8,7 +8,7 @@ fn shown_size(tab: BrowserTab) -> List<Text> {
   tab.texts(css("[name=review-strip] option[value=\"{tab.value("Review strip")}\"]"))
 }
 
-test "the menu shows whatever size the open sheet's strip has" {
+test "the Review strip menu shows whatever size the open sheet's strip has" {
   (size, words) = each(
     (Size(0), "None"),
     (Size(1), "Up to 1 sign"),

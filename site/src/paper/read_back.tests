@@ -262,12 +262,12 @@ test "both versions of a random sheet read back as they were entered" {
   expect_both_versions(each(0..20), 0)
 }
 
-test "so do its review phrases" {
+test "both versions of a random sheet with review phrases read back as they were entered" {
   set_time_limit(3m)
   expect_both_versions(each(20..30), 3)
 }
 
-test "so do both versions when every other phrase is unticked" {
+test "both versions of a random sheet read back as entered when every other phrase is unticked" {
   set_time_limit(3m)
   expect_both_versions(each(30..40), 3, unticks: true)
 }

@@ -86,7 +86,9 @@ test "a strip takes unfamiliar signs first, and then those that have waited long
 }
 
 // Generated lists are mostly short, and a slip in the order may take many lessons to show.
-test "the strips of a whole term are in that order too" (seed: u64) {
+test "over a whole term, strips take unfamiliar signs and then those that have waited longest" (
+  seed: u64,
+) {
   var rng = random.new(seed), lessons = List<Lesson>()
   most_phrases = each(0, 3)
   for _ in 0..12 {
