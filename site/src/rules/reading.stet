@@ -33,7 +33,7 @@ pub spec fn are_passages_of(
 }
 
 // Whether the passage at `at` has this phrase's cards, under its number and its translation.
-pub spec fn prints_phrase(
+spec fn prints_phrase(
   passages: [Passage],
   at: Int,
   phrase: Phrase,
